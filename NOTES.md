@@ -1,0 +1,19 @@
+# Notes
+
+## Open questions about the spec
+- **What if two teams met more than once?** The spec speaks of chains of victories, so each victory
+  is a link of its own, and results aren't added up. One win by 5 therefore outweighs three losses
+  by 4 to the same team. Netting each pair's games would change that, and is the owner's call.
+- **Who goes first when the chains don't say?** A bracket needs distinct seeds, so tiebreaks decide,
+  and the last of them is the teams' names. A coin toss would be fairer to the Zebras, but couldn't
+  be checked by anyone.
+- **Is there more than one league or season?** The spec names one, so a database holds one.
+
+## Rules that must always hold
+1. My team is seeded above yours whenever our best chain to you is stronger than your best chain back.
+2. A score counts only once both captains have confirmed it. Nobody can confirm for the other side.
+3. A win counts in whole runs, and never for more than the cap.
+4. The order in which teams and scores were entered never affects the seeding.
+5. No game counts twice, and no captain can change or take back a confirmed score.
+6. Every placing is explained, and each chain that's shown is made of real, confirmed wins.
+7. A makeup game is offered only to teams that can't be compared, and winning it would compare them.
