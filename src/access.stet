@@ -1,0 +1,37 @@
+// Who is calling, and which rows they may reach. A statement takes each table from one of these
+// functions, so a handler can't forget the rule.
+
+import keys
+import sql
+import server/auth
+import server/http { Staff }
+import server/row_ids
+import server/tables
+
+// ## Callers
+
+// In order of rank, since the library knows a role by its number.
+pub type Role = captain | commissioner
+
+pub type Commissioner = Staff<Text>
+
+// The commissioner's token is a setting.
+pub fn sign_in(request: http.SignInRequest, commissioner_token: keys.Key) -> auth.SignIn<Text> {
+  proof = auth.verify_key("COMMISSIONER_TOKEN", request.bearer(), commissioner_token) catch e {
+    return auth.key_unavailable(e)
+  }
+
+  auth.by_proof_lookup(proof, _ => :found("commissioner", Int(Role.commissioner)))
+}
+
+// ## Tables
+
+pub type Teams {}
+Teams is tables.Shared { name = "team" }
+
+pub Teams is row_ids.Table {
+  Key = Int
+  fn column() -> row_ids.Column { Teams.whole().ids_in("id") }
+}
+
+pub fn teams_to_manage(_: Commissioner) -> sql.Writable<Teams, sql.Everyone> { Teams.rows() }

@@ -1,0 +1,24 @@
+// The tables. Every statement in the program is checked against them.
+import server/db
+import server/idempotency_sql
+
+pub type Migrations {}
+
+// At startup the server runs any of these that it hasn't run before. To change a table, add a step
+// at the end, and never edit one that has run.
+pub Migrations is db.Schema {
+  steps = [
+    db.app_id("e668d3c8745b12d4"),
+    idempotency_sql.create_table,
+    db.step(
+      "create_team",
+      """
+        create table team (
+          id bigserial primary key,
+          name text not null,
+          name_key text not null unique,
+          token_hash bytea unique)
+        """,
+    ),
+  ]
+}

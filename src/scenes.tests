@@ -1,0 +1,27 @@
+// Helpers for the tests that run the real server beside an empty database.
+import json
+import keys { FakeKeys }
+import server/db { Schema }
+import server/scenarios { Reply, TestClient, as_user }
+import server/test_db
+import ./database
+import ./main
+
+const commissioner_token: Str = "the commissioner's token for tests"
+
+// The test database accepts any client, so its password is empty.
+pub fn fake_keys() -> FakeKeys {
+  FakeKeys.with_keys([("DATABASE_URL", "".bytes), ("COMMISSIONER_TOKEN", commissioner_token.bytes)])
+}
+
+pub fn with_server(scene: fn()) { test_db.run(main.main, database.Migrations.steps, scene) }
+
+pub fn with_token(name: Str, token: Str) -> TestClient {
+  as_user(name).with_header("authorization", "Bearer {token}")
+}
+
+pub fn commissioner() -> TestClient { with_token("commissioner", commissioner_token) }
+
+pub fn post_team(name: Str) -> Reply {
+  commissioner().post("/teams", json.object().put("name", name).finish())
+}

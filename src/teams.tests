@@ -1,0 +1,33 @@
+import keys
+import tasks
+import server/scenarios { anonymous }
+import ./scenes { post_team, with_server, with_token }
+
+with scenarios
+with Keys, keys.KeyChecks = scenes.fake_keys()
+
+test "only the commissioner adds a team" {
+  with_server(() => {
+    expect anonymous().post("/teams", `{"name":"Owls"}`).status() == 401
+    expect with_token("guesser", "not the right token").post("/teams", `{"name":"Owls"}`).status()
+      == 401
+    added = post_team(" Owls ")
+    expect added.status() == 201 and added.text_at("name") == "Owls"
+  })
+}
+
+test "a name is printable, and differs from the others by more than case" {
+  with_server(() => {
+    for name in ["", "  ", "a\nb", "x".repeat(61)] { expect post_team(name).status() == 400 }
+    expect post_team("Équipe").status() == 201
+    expect post_team("éQUIPE ").text_at("code") == "name_taken"
+  })
+}
+
+test "of two teams added at once, only one gets the last place" {
+  with_server(() => {
+    for n in 1..max_teams { expect post_team("Team {n}").status() == 201 }
+    statuses = tasks.map_index(2, n => post_team("Late {n}").status())
+    expect statuses.sorted() == [201, 409]
+  })
+}
