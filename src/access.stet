@@ -15,13 +15,23 @@ pub type Role = captain | commissioner
 
 pub type Commissioner = Staff<Text>
 
-// The commissioner's token is a setting.
+data TokenOwner is sql.Row { id: Int }
+
+// The commissioner's token is a setting. A captain's is stored with their team, as its hash, and
+// signs them in under the team's id.
 pub fn sign_in(request: http.SignInRequest, commissioner_token: keys.Key) -> auth.SignIn<Text> {
   proof = auth.verify_key("COMMISSIONER_TOKEN", request.bearer(), commissioner_token) catch e {
     return auth.key_unavailable(e)
   }
 
-  auth.by_proof_lookup(proof, _ => :found("commissioner", Int(Role.commissioner)))
+  if proof is not none {
+    return auth.by_proof_lookup(proof, _ => :found("commissioner", Int(Role.commissioner)))
+  }
+
+  auth.by_hash(request.bearer(), hash => {
+    team = Teams.whole().find_by_token<TokenOwner>("token_hash", hash) else return :unknown
+    :found("{team.id}", Int(Role.captain))
+  })
 }
 
 // ## Tables
@@ -33,5 +43,7 @@ pub Teams is row_ids.Table {
   Key = Int
   fn column() -> row_ids.Column { Teams.whole().ids_in("id") }
 }
+
+pub fn teams() -> sql.Rows<Teams> { Teams.rows().read_only() }
 
 pub fn teams_to_manage(_: Commissioner) -> sql.Writable<Teams, sql.Everyone> { Teams.rows() }

@@ -25,3 +25,11 @@ pub fn commissioner() -> TestClient { with_token("commissioner", commissioner_to
 pub fn post_team(name: Str) -> Reply {
   commissioner().post("/teams", json.object().put("name", name).finish())
 }
+
+pub data Club { id: Int, captain: TestClient }
+
+pub fn add_club(name: Str) -> Club {
+  id = post_team(name).int_at("id")
+  token = commissioner().post("/teams/{id}/token", "").text_at("token")
+  Club { id, captain: with_token(name, token) }
+}

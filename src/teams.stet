@@ -1,21 +1,38 @@
-// The commissioner keeps the list of teams.
+// The commissioner keeps the list of teams, and hands each captain a token.
 import error
 import json { Json }
 import sql { Row }
 import unicode
+import server/auth
 import server/db { Tx }
-import server/http { Created }
+import server/http { Anyone, Created }
 import server/row
 import server/row_ids { Id }
 import server/verbs { Verbs }
 import ./access { Commissioner, Teams }
 
-pub fn add_routes(edit router: http.Router<Text>) { router.change("POST /teams", add_team) }
+pub fn add_routes(edit router: http.Router<Text>) {
+  router.query("GET /teams", list_teams)
+  router.change("POST /teams", add_team)
+  router.change("DELETE /teams/:id", remove_team)
+
+  // A token is never stored, so a retry can't be sent the same one. It gets a new one.
+  router.change("POST /teams/:id/token", replace_token, key: :ignored)
+}
 
 // Seeding takes time in proportion to the cube of the number of teams.
 const max_teams = 128
 
 pub data Team is Json, Row { id: Id<Teams>, name: Text }
+
+// The order doesn't depend on when each team was added, or on the database's locale.
+pub fn in_name_order(edit tx: Tx) -> List<Team> {
+  tx.all<Team>("select id, name from {access.teams()} order by name_key collate \"C\"")
+}
+
+data TeamList is Json { items: List<Team> }
+
+fn list_teams(_: Anyone, edit tx: Tx) -> TeamList { TeamList { items: in_name_order(edit tx) } }
 
 type Name = Text where is_name(it), "must be 1 to 60 printable characters"
 
@@ -40,4 +57,15 @@ fn add_team(commissioner: Commissioner, edit tx: Tx, new: NewTeam) -> Created<Te
       """)
       else fail error.conflict("Another team has that name.", code: "name_taken")
   )
+}
+
+fn remove_team(commissioner: Commissioner, edit tx: Tx, id: Int) {
+  tx.must_change("delete from {access.teams_to_manage(commissioner)} where id = {id}")
+}
+
+// The team's last token stops working.
+fn replace_token(commissioner: Commissioner, edit tx: Tx, id: Int) -> http.Response {
+  (teams, token) = (access.teams_to_manage(commissioner), auth.new_token())
+  tx.must_change("update {teams} set token_hash = {token.hash} where id = {id}")
+  http.json_with_token(201, "token", token)
 }

@@ -1,7 +1,7 @@
 import keys
 import tasks
 import server/scenarios { anonymous }
-import ./scenes { post_team, with_server, with_token }
+import ./scenes { add_club, commissioner, post_team, with_server, with_token }
 
 with scenarios
 with Keys, keys.KeyChecks = scenes.fake_keys()
@@ -29,5 +29,35 @@ test "of two teams added at once, only one gets the last place" {
     for n in 1..max_teams { expect post_team("Team {n}").status() == 201 }
     statuses = tasks.map_index(2, n => post_team("Late {n}").status())
     expect statuses.sorted() == [201, 409]
+  })
+}
+
+test "anyone can list the teams, which come in order of name" {
+  with_server(() => {
+    for name in ["Owls", "bats", "Crows"] { _ = post_team(name) }
+    listed = anonymous().get("/teams")
+    expect List.filled_by(3, at => listed.text_at("items.{at}.name")) == ["bats", "Crows", "Owls"]
+  })
+}
+
+test "a captain can't manage the teams" {
+  with_server(() => {
+    (owls, bats) = (add_club("Owls"), add_club("Bats"))
+    expect owls.captain.post("/teams", `{"name":"Crows"}`).status() == 403
+    expect owls.captain.post("/teams/{bats.id}/token", "").status() == 403
+    expect owls.captain.delete("/teams/{bats.id}").status() == 403
+  })
+}
+
+test "a token ends when it's replaced, or its team is removed" {
+  with_server(() => {
+    (owls, bats) = (add_club("Owls"), add_club("Bats"))
+    expect commissioner().post("/teams/{owls.id}/token", "").status() == 201
+    expect commissioner().delete("/teams/{bats.id}").status() == 204
+    for club in [owls, bats] {
+      expect club.captain.delete("/teams/{club.id}").status() == 401
+    }
+
+    expect commissioner().post("/teams/{bats.id}/token", "").status() == 404
   })
 }
