@@ -1,0 +1,47 @@
+// Chains of victories: we beat who beat you. A chain is as strong as its narrowest margin.
+import ./season { Cap, Game, Runs, Season }
+
+// Has a row for each team that a chain starts from, and a column for each that it ends at.
+type Grid<T> = List<List<T>>
+
+// The strongest chain between every two teams of a season.
+pub type Chains { pub readonly season: Season, strengths: Grid<Runs> }
+
+pub fn Chains.new(take season: Season) -> Chains {
+  wins = widest_wins(season)
+  var strengths = wins.map(row => row.map(win => margin_of(win, season.cap)))
+  for via in 0..season.team_count { strengths = also_through(strengths, via) }
+  Chains { season, strengths }
+}
+
+// Returns the strength of the best chain, or 0 if there's no chain.
+pub fn Chains.strength(self, from: Size, to: Size) -> Runs { @strengths[from][to] }
+
+pub fn Chains.outranks(self, team: Size, other: Size) -> Bool {
+  @strength(team, other) > @strength(other, team)
+}
+
+// Finds each team's widest win over each other team. Of equal wins, it keeps the first.
+fn widest_wins(season: Season) -> Grid<Game?> {
+  no_wins: List<Game?> = List.filled(season.team_count, none)
+  var wins = List.filled(season.team_count, no_wins)
+  for game in season.games {
+    (winner, loser) = (game.winner().team, game.loser().team)
+    if game.margin(season.cap) > margin_of(wins[winner][loser], season.cap) {
+      wins[winner][loser] = game
+    }
+  }
+
+  wins
+}
+
+fn margin_of(win: Game?, cap: Cap) -> Runs {
+  if win is some(game) { game.margin(cap) } else { 0 }
+}
+
+// One round of Floyd and Warshall's algorithm, which lets chains pass through one more team.
+fn also_through(strengths: Grid<Runs>, via: Size) -> Grid<Runs> {
+  List.filled_by(strengths.size, from => List.filled_by(strengths.size, to => {
+    max(strengths[from][to], min(strengths[from][via], strengths[via][to]))
+  }))
+}

@@ -1,0 +1,33 @@
+import ./samples { Sample, season_of }
+
+test "a chain is as strong as its narrowest margin" {
+  chains = Chains(season_of(4, 10, [(0, 9, 1, 1), (2, 2, 1, 5), (2, 6, 3, 0)]))
+  expect chains.strength(0, 3) == 3 and chains.strength(3, 0) == 0
+}
+
+test "a strong chain outweighs a narrow loss" {
+  chains = Chains(season_of(3, 10, [(0, 5, 1, 0), (1, 4, 2, 0), (2, 1, 0, 0)]))
+  expect chains.outranks(0, 2) and not chains.outranks(2, 0)
+}
+
+test "the cap limits a lopsided win" {
+  scores: List<(Size, Runs, Size, Runs)> = [(0, 30, 1, 0), (1, 7, 0, 0)]
+  expect Chains(season_of(2, 8, scores)).outranks(0, 1)
+  expect not Chains(season_of(2, 7, scores)).outranks(0, 1)
+}
+
+test "a tie is no link, and rematches aren't added up" {
+  chains = Chains(season_of(3, 10, [(0, 2, 1, 0), (0, 3, 1, 0), (1, 4, 2, 4)]))
+  expect chains.strength(0, 1) == 3 and chains.strength(1, 2) == 0 and chains.strength(2, 1) == 0
+}
+
+test "strengths match those found by trying every chain" (sample: Sample) {
+  chains = Chains(sample.season())
+  for from in 0..samples.team_count {
+    for to in 0..samples.team_count {
+      if from != to {
+        expect chains.strength(from, to) == sample.best_chain(from, to)
+      }
+    }
+  }
+}
