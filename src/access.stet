@@ -1,12 +1,14 @@
 // Who is calling, and which rows they may reach. A statement takes each table from one of these
 // functions, so a handler can't forget the rule.
 
+import error
 import keys
 import sql
 import server/auth
-import server/http { Staff }
+import server/http { SignedIn, Staff }
 import server/row_ids
 import server/tables
+import server/verbs
 
 // ## Callers
 
@@ -14,6 +16,21 @@ import server/tables
 pub type Role = captain | commissioner
 
 pub type Commissioner = Staff<Text>
+
+pub check Captain { pub readonly team_id: Int }
+
+// The commissioner is refused, since only the two sides can vouch for a score.
+pub Captain is verbs.Caller<Text> {
+  checks = ["captain"]
+  fn admit(take by: SignedIn<Text>, _given: (), edit _tx: verbs.NoDatabase) -> Captain {
+    as_captain(by)
+  }
+}
+
+fn as_captain(caller: SignedIn<Text>) -> Captain {
+  if caller.role != Int(Role.captain) { fail error.forbidden("Only a captain can do that.") }
+  Captain { team_id: caller.id.to_int() else panic("a captain signs in under their team's id") }
+}
 
 data TokenOwner is sql.Row { id: Int }
 
@@ -47,3 +64,17 @@ pub Teams is row_ids.Table {
 pub fn teams() -> sql.Rows<Teams> { Teams.rows().read_only() }
 
 pub fn teams_to_manage(_: Commissioner) -> sql.Writable<Teams, sql.Everyone> { Teams.rows() }
+
+pub type Games {}
+
+Games is tables.Shared {
+  name = "game"
+  fixed = ["played_on", "number", "reporter_id", "reporter_runs", "opponent_id", "opponent_runs"]
+}
+
+pub fn games() -> sql.Rows<Games> { Games.rows().read_only() }
+
+// A captain reports for their own team, and can't mark their own report as confirmed.
+pub fn own_reports(captain: Captain) -> sql.Writable<Games, sql.Everyone> {
+  Games.rows().restrict_to("reporter_id = {captain.team_id} and not is_confirmed")
+}

@@ -20,5 +20,24 @@ pub Migrations is db.Schema {
           token_hash bytea unique)
         """,
     ),
+    db.step(
+      "create_game",
+      """
+        create table game (
+          id bigserial primary key,
+          played_on date not null,
+          number bigint not null check (number >= 1),
+          reporter_id bigint not null references team,
+          reporter_runs bigint not null check (reporter_runs between 0 and 999),
+          opponent_id bigint not null references team,
+          opponent_runs bigint not null check (opponent_runs between 0 and 999),
+          is_confirmed boolean not null default false,
+          constraint two_teams check (reporter_id <> opponent_id));
+        create unique index reported_once on game (
+          played_on, number, least(reporter_id, opponent_id), greatest(reporter_id, opponent_id));
+        create index game_by_reporter on game (reporter_id);
+        create index game_by_opponent on game (opponent_id)
+        """,
+    ),
   ]
 }

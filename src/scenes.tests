@@ -33,3 +33,15 @@ pub fn add_club(name: Str) -> Club {
   token = commissioner().post("/teams/{id}/token", "").text_at("token")
   Club { id, captain: with_token(name, token) }
 }
+
+pub fn Club.report(
+  self,
+  ours: Int,
+  opponent: Club,
+  theirs: Int,
+  on: Str = "2027-02-06",
+  number: Int = 1,
+) -> Reply {
+  body = json.object().put("played_on", on).put("number", number).put("opponent_id", opponent.id)
+  @captain.post("/games", body.put("our_runs", ours).put("their_runs", theirs).finish())
+}

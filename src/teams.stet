@@ -60,6 +60,11 @@ fn add_team(commissioner: Commissioner, edit tx: Tx, new: NewTeam) -> Created<Te
 }
 
 fn remove_team(commissioner: Commissioner, edit tx: Tx, id: Int) {
+  if tx.one<Int>("select id from {access.games()} where {id} in (reporter_id, opponent_id) limit 1")
+      is not none {
+    fail error.conflict("Remove the team's games first.", code: "has_games")
+  }
+
   tx.must_change("delete from {access.teams_to_manage(commissioner)} where id = {id}")
 }
 

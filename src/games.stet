@@ -1,0 +1,88 @@
+// Captains report the scores of their games.
+import error
+import json { Json }
+import sql { Row }
+import time { Date }
+import server/db { Page, Tx }
+import server/http { Anyone, Created }
+import server/owned
+import server/row
+import server/verbs { Verbs }
+import ./access { Captain }
+import ./season { Runs }
+
+pub fn add_routes(edit router: http.Router<Text>) {
+  router.read("GET /games", list_games)
+  router.query("GET /games/:id", show_game)
+  router.change("POST /games", report)
+}
+
+// Only a team's own reports count towards this, so no captain can use up another's.
+const max_reports = 250
+
+// A game is told from others by its two teams, its day, and its number in a doubleheader.
+pub data Report is Json, Row {
+  id: Int,
+  played_on: Date,
+  number: Int,
+  reporter_id: Int,
+  reporter_runs: Runs,
+  opponent_id: Int,
+  opponent_runs: Runs,
+  is_confirmed: Bool,
+}
+
+data Filter is http.Query { team_id: Int? = none, is_confirmed: Bool? = none }
+
+fn list_games(_: Anyone, filter: Filter, paging: owned.Wanted<200>) -> Page<Report> {
+  var rows = access.games()
+  if filter.team_id is some(id) {
+    rows = rows.where("(reporter_id = {id} or opponent_id = {id})")
+  }
+
+  if filter.is_confirmed is some(wanted) { rows = rows.where("is_confirmed = {wanted}") }
+  db.page<Report>(rows, "id", paging.page())
+}
+
+fn show_game(_: Anyone, edit tx: Tx, id: Int) -> Report {
+  error.found(tx.find<Report>(access.games(), id))
+}
+
+type GameNumber = Int where 1 <= it <= 99
+
+data NewReport is Json {
+  opponent_id: Int,
+  played_on: Date,
+  number: GameNumber = 1,
+  our_runs: Runs,
+  their_runs: Runs,
+}
+
+fn report(captain: Captain, edit tx: Tx, new: NewReport) -> Created<Report> {
+  if new.opponent_id == captain.team_id {
+    fail error.bad_request("A team can't play itself.", code: "same_team")
+  }
+
+  if tx.one<Int>("select id from {access.teams()} where id = {new.opponent_id}") is none {
+    fail error.bad_request("No team has that opponent_id.", code: "no_such_team")
+  }
+
+  reported = row.required(
+    tx.one<Int>("select count(*) from {access.games()} where reporter_id = {captain.team_id}")
+  )
+  if reported >= max_reports {
+    fail error.conflict("Your team has reported too many games.", code: "too_many_games")
+  }
+
+  Created(
+    tx.execute_one<Report>("""
+      insert into {access.own_reports(captain)}
+        (played_on, number, reporter_id, reporter_runs, opponent_id, opponent_runs)
+      values (
+        {new.played_on}, {new.number}, {captain.team_id}, {new.our_runs},
+        {new.opponent_id}, {new.their_runs})
+      on conflict do nothing returning *
+      """)
+      else fail error.conflict("That game has already been reported.", code: "already_reported")
+  )
+}
