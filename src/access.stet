@@ -5,7 +5,7 @@ import error
 import keys
 import sql
 import server/auth
-import server/http { SignedIn, Staff }
+import server/http { MaybeStaff, SignedIn, Staff }
 import server/row_ids
 import server/tables
 import server/verbs
@@ -77,4 +77,17 @@ pub fn games() -> sql.Rows<Games> { Games.rows().read_only() }
 // A captain reports for their own team, and can't mark their own report as confirmed.
 pub fn own_reports(captain: Captain) -> sql.Writable<Games, sql.Everyone> {
   Games.rows().restrict_to("reporter_id = {captain.team_id} and not is_confirmed")
+}
+
+// Reporting a score vouches for it, so the one who has to confirm it is the other captain.
+pub fn games_to_confirm(captain: Captain) -> sql.Writable<Games, sql.Everyone> {
+  Games.rows().where("opponent_id = {captain.team_id}")
+}
+
+// Either captain can drop a score until it's confirmed. After that only the commissioner can, or a
+// team could erase its losses.
+pub fn games_to_remove(user: MaybeStaff<Text>) -> sql.Writable<Games, sql.Everyone> {
+  if user.staff is not none { return Games.rows() }
+  team_id = as_captain(user.caller).team_id
+  Games.rows().where("not is_confirmed and (reporter_id = {team_id} or opponent_id = {team_id})")
 }

@@ -1,5 +1,6 @@
 // The tables. Every statement in the program is checked against them.
 import server/db
+import server/db_rules
 import server/idempotency_sql
 
 pub type Migrations {}
@@ -39,5 +40,18 @@ pub Migrations is db.Schema {
         create index game_by_opponent on game (opponent_id)
         """,
     ),
+
+    // A corrected score is a new row with a new id, so a captain confirms just what they saw.
+    db_rules.on_update(
+      "score_is_only_confirmed",
+      "game",
+      """
+        new.is_confirmed
+          and (new.played_on, new.number) = (old.played_on, old.number)
+          and (new.reporter_id, new.reporter_runs) = (old.reporter_id, old.reporter_runs)
+          and (new.opponent_id, new.opponent_runs) = (old.opponent_id, old.opponent_runs)
+        """,
+    ),
+    db_rules.on_insert("score_starts_unconfirmed", "game", "not new.is_confirmed"),
   ]
 }

@@ -1,10 +1,10 @@
-// Captains report the scores of their games.
+// Captains report the scores of their games, and confirm each other's.
 import error
 import json { Json }
 import sql { Row }
 import time { Date }
 import server/db { Page, Tx }
-import server/http { Anyone, Created }
+import server/http { Anyone, Created, MaybeStaff }
 import server/owned
 import server/row
 import server/verbs { Verbs }
@@ -15,6 +15,8 @@ pub fn add_routes(edit router: http.Router<Text>) {
   router.read("GET /games", list_games)
   router.query("GET /games/:id", show_game)
   router.change("POST /games", report)
+  router.change("POST /games/:id/confirm", confirm)
+  router.change("DELETE /games/:id", remove)
 }
 
 // Only a team's own reports count towards this, so no captain can use up another's.
@@ -59,6 +61,8 @@ data NewReport is Json {
 }
 
 fn report(captain: Captain, edit tx: Tx, new: NewReport) -> Created<Report> {
+  if confirm_matching(captain, edit tx, new) is some(agreed) { return Created(agreed) }
+
   if new.opponent_id == captain.team_id {
     fail error.bad_request("A team can't play itself.", code: "same_team")
   }
@@ -85,4 +89,28 @@ fn report(captain: Captain, edit tx: Tx, new: NewReport) -> Created<Report> {
       """)
       else fail error.conflict("That game has already been reported.", code: "already_reported")
   )
+}
+
+// If the other captain has reported the same score, then both sides have vouched for it.
+fn confirm_matching(captain: Captain, edit tx: Tx, new: NewReport) -> Report? {
+  tx.execute_one<Report>("""
+    update {access.games_to_confirm(captain)} set is_confirmed = true
+    where reporter_id = {new.opponent_id} and played_on = {new.played_on} and number = {new.number}
+      and reporter_runs = {new.their_runs} and opponent_runs = {new.our_runs}
+    returning *
+    """)
+}
+
+fn confirm(captain: Captain, edit tx: Tx, id: Int) -> Report {
+  _ = error.found(tx.find<Report>(access.games(), id))
+  tx.execute_one<Report>(
+    "update {access.games_to_confirm(captain)} set is_confirmed = true where id = {id} returning *"
+  ) else fail error.forbidden("Only the opponent's captain can confirm a score.")
+}
+
+fn remove(user: MaybeStaff<Text>, edit tx: Tx, id: Int) {
+  _ = error.found(tx.find<Report>(access.games(), id))
+  if tx.execute_and_count("delete from {access.games_to_remove(user)} where id = {id}") == 0 {
+    fail error.forbidden("A captain can only remove their team's unconfirmed scores.")
+  }
 }

@@ -1,6 +1,7 @@
 import keys
 import tasks
 import server/scenarios { anonymous }
+import server/test_db
 import ./scenes { Club, add_club, commissioner, with_server }
 
 with scenarios
@@ -68,5 +69,97 @@ test "a team that has used up its reports doesn't hold back another" {
 
     expect owls.report(1, bats, 0).text_at("code") == "too_many_games"
     expect bats.report(0, owls, 1).status() == 201
+  })
+}
+
+test "only the other captain confirms a score" {
+  with_server(() => {
+    (owls, bats, crows) = (add_club("Owls"), add_club("Bats"), add_club("Crows"))
+    id = owls.report(7, bats, 3).int_at("id")
+    for client in [owls.captain, crows.captain, commissioner()] {
+      expect client.post("/games/{id}/confirm", "").status() == 403
+    }
+
+    expect crows.report(3, owls, 7).json_at("is_confirmed") == "false"
+    expect count_games("is_confirmed=true") == 0
+    for _ in 0..2 { expect bats.confirm(id).json_at("is_confirmed") == "true" }
+    expect count_games("is_confirmed=true") == 1
+  })
+}
+
+test "when both captains report the same score at once, it's one confirmed game" {
+  with_server(() => {
+    (clubs, runs) = ([add_club("Owls"), add_club("Bats")], [7, 3])
+    ids = tasks.map_index(
+      2,
+      at => clubs[at].report(runs[at], clubs[1 - at], runs[1 - at]).int_at("id"),
+    )
+    expect ids[0] == ids[1]
+    expect count_games() == 1 and count_games("is_confirmed=true") == 1
+  })
+}
+
+test "either side can drop a wrong score, and its replacement needs its own confirmation" {
+  with_server(() => {
+    (owls, bats, crows) = (add_club("Owls"), add_club("Bats"), add_club("Crows"))
+    for club in [owls, bats] {
+      id = owls.report(7, bats, 3).int_at("id")
+      expect crows.captain.delete("/games/{id}").status() == 403
+      expect club.captain.delete("/games/{id}").status() == 204
+    }
+
+    seen = owls.report(7, bats, 3).int_at("id")
+    expect owls.captain.delete("/games/{seen}").status() == 204
+    expect owls.report(17, bats, 3).status() == 201
+    expect bats.confirm(seen).status() == 404
+    expect count_games("is_confirmed=true") == 0
+  })
+}
+
+test "only the commissioner removes a confirmed score" {
+  with_server(() => {
+    (owls, bats) = (add_club("Owls"), add_club("Bats"))
+    id = owls.play(7, bats, 3)
+    for club in [owls, bats] { expect club.captain.delete("/games/{id}").status() == 403 }
+    expect commissioner().delete("/games/{id}").status() == 204
+    expect count_games() == 0
+  })
+}
+
+test "of a confirmation and a withdrawal at once, only one succeeds" {
+  with_server(() => {
+    (owls, bats) = (add_club("Owls"), add_club("Bats"))
+    id = owls.report(3, bats, 7).int_at("id")
+    statuses = simulate(only: [], () => tasks.map_index(2, at => {
+      if at == 0 { bats.confirm(id).status() } else { owls.captain.delete("/games/{id}").status() }
+    }))
+
+    expect (statuses, count_games()) is ([200, 403], 1) | ([404, 204], 0)
+  })
+}
+
+test "a report whose reply is lost can be sent again" {
+  with_server(() => {
+    (owls, bats) = (add_club("Owls"), add_club("Bats"))
+    retrying = Club { id: owls.id, captain: owls.captain.with_header("idempotency-key", "k") }
+    _ = simulate(only: [:lost_reply], () => retrying.report(7, bats, 3))
+    expect retrying.report(7, bats, 3).status() == 201
+    expect count_games() == 1 and count_games("is_confirmed=true") == 0
+  })
+}
+
+test "the database itself refuses to change a score, or to start it confirmed" {
+  with_server(() => {
+    _ = add_club("Owls").play(7, add_club("Bats"), 3)
+    with db.Pool = db.new_pool(), db.Db = test_db.of_scene() {
+      expect db.execute("update game set is_confirmed = true") == 1
+      expect db.execute("update game set opponent_runs = 8") fails error.Error { .. }
+      expect db.execute("update game set is_confirmed = false") fails error.Error { .. }
+      expect db.execute("""
+        insert into game
+          (played_on, number, reporter_id, reporter_runs, opponent_id, opponent_runs, is_confirmed)
+        values ('2027-02-07', 1, 1, 5, 2, 0, true)
+        """) fails error.Error { .. }
+    }
   })
 }

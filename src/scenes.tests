@@ -45,3 +45,12 @@ pub fn Club.report(
   body = json.object().put("played_on", on).put("number", number).put("opponent_id", opponent.id)
   @captain.post("/games", body.put("our_runs", ours).put("their_runs", theirs).finish())
 }
+
+pub fn Club.confirm(self, game_id: Int) -> Reply { @captain.post("/games/{game_id}/confirm", "") }
+
+// Reports a score and confirms it, and returns the game's id.
+pub fn Club.play(self, ours: Int, opponent: Club, theirs: Int) -> Int {
+  id = @report(ours, opponent, theirs).int_at("id")
+  expect opponent.confirm(id).status() == 200
+  id
+}
