@@ -91,3 +91,11 @@ pub fn games_to_remove(user: MaybeStaff<Text>) -> sql.Writable<Games, sql.Everyo
   team_id = as_captain(user.caller).team_id
   Games.rows().where("not is_confirmed and (reporter_id = {team_id} or opponent_id = {team_id})")
 }
+
+// This table has just one row.
+pub type League {}
+League is tables.Shared { name = "league" }
+
+pub fn league() -> sql.Rows<League> { League.rows().read_only() }
+
+pub fn league_to_manage(_: Commissioner) -> sql.Writable<League, sql.Everyone> { League.rows() }

@@ -53,5 +53,14 @@ pub Migrations is db.Schema {
         """,
     ),
     db_rules.on_insert("score_starts_unconfirmed", "game", "not new.is_confirmed"),
+    db.step(
+      "create_league",
+      """
+        create table league (
+          id bigint primary key check (id = 1),
+          cap bigint not null check (cap between 1 and 999));
+        insert into league (id, cap) values (1, 10)
+        """,
+    ),
   ]
 }

@@ -11,11 +11,13 @@ import server/http
 import ./access { Role }
 import ./database
 import ./games
+import ./league
 import ./teams
 
 fn add_routes(edit router: http.Router<Text>) {
   teams.add_routes(edit router)
   games.add_routes(edit router)
+  league.add_routes(edit router)
   router.health("/healthz", () => true)
 }
 

@@ -54,3 +54,7 @@ pub fn Club.play(self, ours: Int, opponent: Club, theirs: Int) -> Int {
   expect opponent.confirm(id).status() == 200
   id
 }
+
+pub fn set_cap(cap: Int) -> Reply {
+  commissioner().put("/league", json.object().put("cap", cap).finish())
+}
