@@ -34,6 +34,10 @@ pub data Report is Json, Row {
   is_confirmed: Bool,
 }
 
+pub fn in_order_played(edit tx: Tx) -> List<Report> {
+  tx.all<Report>("select * from {access.games()} order by played_on, number")
+}
+
 data Filter is http.Query { team_id: Int? = none, is_confirmed: Bool? = none }
 
 fn list_games(_: Anyone, filter: Filter, paging: owned.Wanted<200>) -> Page<Report> {

@@ -12,12 +12,14 @@ import ./access { Role }
 import ./database
 import ./games
 import ./league
+import ./playoffs
 import ./teams
 
 fn add_routes(edit router: http.Router<Text>) {
   teams.add_routes(edit router)
   games.add_routes(edit router)
   league.add_routes(edit router)
+  playoffs.add_routes(edit router)
   router.health("/healthz", () => true)
 }
 
