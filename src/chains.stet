@@ -5,13 +5,13 @@ import ./season { Cap, Game, Runs, Season }
 type Grid<T> = List<List<T>>
 
 // The strongest chain between every two teams of a season.
-pub type Chains { pub readonly season: Season, strengths: Grid<Runs> }
+pub type Chains { pub readonly season: Season, wins: Grid<Game?>, strengths: Grid<Runs> }
 
 pub fn Chains.new(take season: Season) -> Chains {
   wins = widest_wins(season)
   var strengths = wins.map(row => row.map(win => margin_of(win, season.cap)))
   for via in 0..season.team_count { strengths = also_through(strengths, via) }
-  Chains { season, strengths }
+  Chains { season, wins, strengths }
 }
 
 // Returns the strength of the best chain, or 0 if there's no chain.
@@ -20,6 +20,30 @@ pub fn Chains.strength(self, from: Size, to: Size) -> Runs { @strengths[from][to
 pub fn Chains.outranks(self, team: Size, other: Size) -> Bool {
   @strength(team, other) > @strength(other, team)
 }
+
+// Returns the wins of the best chain, or nothing if there's no chain. The search is breadth first,
+// so of the chains that are equally strong it finds the shortest, and then the first by name.
+pub fn Chains.best(self, from: Size, to: Size) -> List<Game> {
+  strength = @strength(from, to)
+  if strength == 0 { return [] }
+
+  var queue = Deque<Route>(), is_reached = List.filled(@season.team_count, false)
+  queue.push_back(Route { end: from, wins: [] })
+  while queue.pop_front() is some(route) {
+    for next, win in @wins[route.end] {
+      game = win else continue
+      if is_reached[next] or game.margin(@season.cap) < strength { continue }
+      longer = Route { end: next, wins: route.wins + [game] }
+      if next == to { return longer.wins }
+      is_reached[next] = true
+      queue.push_back(longer)
+    }
+  }
+
+  panic("a strength above 0 is that of some chain")
+}
+
+data Route { end: Size, wins: List<Game> }
 
 // Finds each team's widest win over each other team. Of equal wins, it keeps the first.
 fn widest_wins(season: Season) -> Grid<Game?> {

@@ -31,3 +31,29 @@ test "strengths match those found by trying every chain" (sample: Sample) {
     }
   }
 }
+
+test "the best chain is the strongest, and then the shortest" {
+  scores: List<(Size, Runs, Size, Runs)> = [(0, 9, 1, 0), (1, 8, 2, 0), (0, 5, 2, 0)]
+  expect Chains(season_of(3, 10, scores)).best(0, 2).map(game => game.id) == [0, 1]
+  expect Chains(season_of(3, 5, scores)).best(0, 2).map(game => game.id) == [2]
+  expect Chains(season_of(3, 5, scores)).best(2, 0).is_empty()
+}
+
+test "the best chain is made of real wins that join up" (sample: Sample) {
+  chains = Chains(sample.season())
+  for from in 0..samples.team_count {
+    for to in 0..samples.team_count {
+      if from == to { continue }
+      var at = from, margins = List<Int>()
+      for game in chains.best(from, to) {
+        played = sample.played[game.id]
+        next = if played.team == at { played.other } else { played.team }
+        margins.push(min(played.lead(at, next), sample.cap))
+        at = next
+      }
+
+      expect (margins.min() else 0) == sample.best_chain(from, to)
+      expect margins.is_empty() or at == to
+    }
+  }
+}
