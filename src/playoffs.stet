@@ -1,16 +1,21 @@
-// Publishes the seeds. They're worked out afresh for each request, so they're never stale.
+// Publishes the seeds and the reasons for them. They're worked out afresh for each request.
+import error
 import json { Json }
 import server/db { Tx }
 import server/http { Anyone }
 import server/verbs { Verbs }
 import ./chains { Chains }
+import ./explanations { Comparison }
 import ./games
 import ./league
 import ./season { Cap, Game, Season, Side }
-import ./seeding
+import ./seeding { Standing }
 import ./teams { Team }
 
-pub fn add_routes(edit router: http.Router<Text>) { router.read("GET /seeds", show_seeds) }
+pub fn add_routes(edit router: http.Router<Text>) {
+  router.read("GET /seeds", show_seeds)
+  router.read("GET /teams/:id/versus/:other_id", show_comparison)
+}
 
 // The league at one moment. The season knows each team by its position in `roster`.
 data Snapshot { roster: List<Team>, season: Season }
@@ -31,7 +36,15 @@ fn load(edit tx: Tx) -> Snapshot {
   }
 }
 
-data Placing { seed: Int, team: Team, outranks: Int, outranked_by: Int, run_difference: Int }
+data Placing {
+  seed: Int,
+  team: Team,
+  outranks: Int,
+  outranked_by: Int,
+  run_difference: Int,
+  why: Comparison?,
+}
+
 data Seeds is Json { cap: Cap, unconfirmed_games: Int, seeds: List<Placing> }
 
 fn show_seeds(_: Anyone, request: http.Request) -> Seeds {
@@ -50,6 +63,29 @@ fn seeds_of(roster: [Team], found: Chains) -> Seeds {
       outranks: standings[at].outranks,
       outranked_by: standings[at].outranked_by,
       run_difference: standings[at].run_difference,
+      why: explain_placing(roster, found, standings, at),
     }),
   }
+}
+
+// Compares a team with the next seed down. The last seed is compared with the one above it.
+fn explain_placing(roster: [Team], found: Chains, standings: [Standing], at: Size) -> Comparison? {
+  if standings.size == 1 { return none }
+  upper = if at + 1 < standings.size { at } else { at - 1 }
+  explanations.compare(roster, found, standings[upper], standings[upper + 1])
+}
+
+fn show_comparison(_: Anyone, request: http.Request, id: Int, other_id: Int) -> Comparison {
+  if id == other_id {
+    fail error.bad_request("Name two different teams.", code: "same_team")
+  }
+
+  snapshot = db.snapshot(tx => load(edit tx))
+  request.compute(() => {
+    found = Chains(snapshot.season)
+    pair = seeding.seed(found)
+      .filter(standing => [id, other_id].has(snapshot.roster[standing.team].id.value))
+    [upper, lower] = pair else fail error.not_found()
+    explanations.compare(snapshot.roster, found, upper, lower)
+  })
 }

@@ -59,3 +59,57 @@ test "the order in which teams and scores are entered doesn't matter" {
     expect seeded_names() == ["Crows", "Owls", "Aces", "Émus", "bats", "Dingoes"]
   })
 }
+
+fn explanations_given() -> List<Text> {
+  reply = anonymous().get("/seeds")
+  List.filled_by(reply.int_at("seeds.size"), at => reply.text_at("seeds.{at}.why.explanation"))
+}
+
+test "each placing comes with the chains behind it" {
+  with_server(() => {
+    (owls, bats, crows) = (add_club("Owls"), add_club("Bats"), add_club("Crows"))
+    _ = [owls.play(20, bats, 3), crows.play(1, bats, 5), crows.play(3, owls, 2)]
+    last = "Bats over Crows: Bats beat Crows 5-1, a chain worth 4 runs, and the best chain back is worth only 1."
+    expect explanations_given() == [
+      "Owls over Bats: Owls beat Bats 20-3, a chain worth 10 runs, and the best chain back is worth only 1.",
+      last,
+      last,
+    ]
+
+    reply = anonymous().get("/teams/{crows.id}/versus/{owls.id}")
+    expect reply.body == anonymous().get("/teams/{owls.id}/versus/{crows.id}").body
+    expect reply.text_at("upper.name") == "Owls" and reply.text_at("reason") == "stronger_chain"
+    expect reply.text_at("explanation")
+      .contains("Owls beat Bats 20-3, who beat Crows 5-1, a chain worth 4 runs")
+    expect reply.int_at("chain.strength") == 4 and reply.int_at("chain.wins.size") == 2
+    expect reply.json_at("chain.wins.0")
+      == `{"game_id":1,"winner":"Owls","winner_runs":20,"loser":"Bats","loser_runs":3,"counts_as":10}`
+    expect reply.int_at("chain_back.strength") == 1
+      and reply.int_at("chain_back.wins.0.game_id") == 3
+  })
+}
+
+test "a placing that the chains don't settle names its tiebreak" {
+  with_server(() => {
+    clubs = ["Aces", "Bats", "Crows", "Ducks", "Eels"].map(name => add_club(name))
+    _ = [clubs[0].play(2, clubs[1], 0), clubs[2].play(5, clubs[3], 0)]
+    expect explanations_given()[..2] == [
+      "Crows over Aces: no chain of victories joins them and their chain records are level, so it goes by capped run difference, 5 to 2.",
+      "Aces over Eels: no chain of victories joins them, so it goes by chain record, 1-0 to 0-0.",
+    ]
+
+    _ = clubs[1].report(2, clubs[0], 0, number: 2)
+    _ = clubs[0].report(0, clubs[1], 2, number: 2)
+    expect explanations_given()[1]
+      == "Aces over Bats: the best chain each way is worth 2 runs and the other tiebreaks are level, so it goes by name."
+  })
+}
+
+test "a comparison needs two teams" {
+  with_server(() => {
+    owls = add_club("Owls")
+    expect seeded_names() == ["Owls"]
+    expect anonymous().get("/teams/{owls.id}/versus/{owls.id}").status() == 400
+    expect anonymous().get("/teams/{owls.id}/versus/99").status() == 404
+  })
+}

@@ -1,0 +1,84 @@
+// Says why one team is seeded above another, in data and in words.
+import json { Json }
+import ./chains { Chains }
+import ./season { Runs }
+import ./seeding { Reason, Standing }
+import ./teams { Team }
+
+pub data Win {
+  game_id: Int,
+  winner: Text,
+  winner_runs: Runs,
+  loser: Text,
+  loser_runs: Runs,
+  counts_as: Runs,
+}
+
+pub data Chain { strength: Runs, wins: List<Win> }
+
+pub data Comparison is Json {
+  upper: Team,
+  lower: Team,
+  reason: Reason,
+  explanation: Text,
+  chain: Chain,
+  chain_back: Chain,
+}
+
+pub fn compare(roster: [Team], found: Chains, upper: Standing, lower: Standing) -> Comparison {
+  reason = seeding.reason(found, upper, lower)
+  chain = best_chain(roster, found, upper.team, lower.team)
+  chain_back = best_chain(roster, found, lower.team, upper.team)
+  because = in_words(reason, upper, lower, chain, chain_back)
+  Comparison {
+    upper: roster[upper.team],
+    lower: roster[lower.team],
+    reason,
+    explanation: "{roster[upper.team].name} over {roster[lower.team].name}: {because}.",
+    chain,
+    chain_back,
+  }
+}
+
+fn best_chain(roster: [Team], found: Chains, from: Size, to: Size) -> Chain {
+  wins = found.best(from, to).map(game => Win {
+    game_id: game.id,
+    winner: roster[game.winner().team].name,
+    winner_runs: game.winner().runs,
+    loser: roster[game.loser().team].name,
+    loser_runs: game.loser().runs,
+    counts_as: game.margin(found.season.cap),
+  })
+
+  Chain { strength: found.strength(from, to), wins }
+}
+
+fn in_words(reason: Reason, upper: Standing, lower: Standing, chain: Chain, back: Chain) -> Text {
+  level: Text = if chain.strength == 0 {
+    "no chain of victories joins them"
+  } else {
+    "the best chain each way is worth {chain.strength.with_noun("run", "runs")}"
+  }
+
+  match reason {
+    :stronger_chain if back.strength == 0 => "{chain.in_words()}, and there's no chain back"
+    :stronger_chain => "{chain.in_words()}, and the best chain back is worth only {back.strength}"
+    :chain_record => "{level}, so it goes by chain record, {record(upper)} to {record(lower)}"
+    :run_difference => "{level} and their chain records are level, so it goes by capped run "
+      + "difference, {upper.run_difference} to {lower.run_difference}"
+    :name => "{level} and the other tiebreaks are level, so it goes by name"
+  }
+}
+
+fn record(standing: Standing) -> Text { "{standing.outranks}-{standing.outranked_by}" }
+
+// As in "Owls beat Bats 7-3, who beat Crows 5-2, a chain worth 3 runs".
+fn Chain.in_words(self) -> Text {
+  links = List.filled_by(@wins.size, at => {
+    win = @wins[at]
+    winner: Str = if at == 0 { win.winner } else { "who" }
+    "{winner} beat {win.loser} {win.winner_runs}-{win.loser_runs}"
+  })
+
+  "{links.join(", ")}, a chain worth {@strength.with_noun("run", "runs")}"
+}
