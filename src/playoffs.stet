@@ -1,4 +1,4 @@
-// Publishes the seeds and the reasons for them. They're worked out afresh for each request.
+// Publishes the seeds, the reasons for them and the makeup games, all worked out for each request.
 import error
 import json { Json }
 import server/db { Tx }
@@ -8,6 +8,7 @@ import ./chains { Chains }
 import ./explanations { Comparison }
 import ./games
 import ./league
+import ./makeups
 import ./season { Cap, Game, Season, Side }
 import ./seeding { Standing }
 import ./teams { Team }
@@ -15,6 +16,7 @@ import ./teams { Team }
 pub fn add_routes(edit router: http.Router<Text>) {
   router.read("GET /seeds", show_seeds)
   router.read("GET /teams/:id/versus/:other_id", show_comparison)
+  router.read("GET /makeups", list_makeups)
 }
 
 // The league at one moment. The season knows each team by its position in `roster`.
@@ -87,5 +89,24 @@ fn show_comparison(_: Anyone, request: http.Request, id: Int, other_id: Int) -> 
       .filter(standing => [id, other_id].has(snapshot.roster[standing.team].id.value))
     [upper, lower] = pair else fail error.not_found()
     explanations.compare(snapshot.roster, found, upper, lower)
+  })
+}
+
+data MakeupGame { teams: [Team; 2], seeds: [Int; 2], win_by: Int }
+data MakeupList is Json { items: List<MakeupGame> }
+
+fn list_makeups(_: Anyone, request: http.Request) -> MakeupList {
+  snapshot = db.snapshot(tx => load(edit tx))
+  request.compute(() => {
+    found = Chains(snapshot.season)
+    standings = seeding.seed(found)
+    seeded = standings.map(standing => snapshot.roster[standing.team])
+    items = makeups.suggest(found, standings).map(game => MakeupGame {
+      teams: [seeded[game.upper], seeded[game.lower]],
+      seeds: [game.upper + 1, game.lower + 1],
+      win_by: game.win_by,
+    })
+
+    MakeupList { items }
   })
 }

@@ -113,3 +113,16 @@ test "a comparison needs two teams" {
     expect anonymous().get("/teams/{owls.id}/versus/99").status() == 404
   })
 }
+
+test "a makeup game is listed until it's played" {
+  with_server(() => {
+    (owls, bats, crows) = (add_club("Owls"), add_club("Bats"), add_club("Crows"))
+    _ = [owls.play(9, bats, 0), crows.play(2, bats, 0)]
+    expect anonymous().get("/makeups").json_at("items")
+      == `[{"teams":[{"id":1,"name":"Owls"},{"id":3,"name":"Crows"}],"seeds":[1,2],"win_by":1}]`
+
+    _ = crows.play(1, owls, 0)
+    expect anonymous().get("/makeups").int_at("items.size") == 0
+    expect seeded_names() == ["Crows", "Owls", "Bats"]
+  })
+}
