@@ -1,0 +1,84 @@
+#!/usr/bin/env python3
+"""Runs the built program on the largest league that it allows, with the longest names."""
+import json
+import os
+import subprocess
+import time
+import urllib.request
+from concurrent.futures import ThreadPoolExecutor
+
+TEAMS, REPORTS_EACH = 128, 250
+TOKEN = "the-commissioner's-token-for-this-script"
+
+
+def call(method, path, body=None):
+    request = urllib.request.Request(
+        os.environ["URL"] + path,
+        method=method,
+        data=None if body is None else json.dumps(body).encode(),
+        headers={"content-type": "application/json"},
+    )
+    if method != "GET":
+        request.add_header("authorization", f"Bearer {TOKEN}")
+    with urllib.request.urlopen(request, timeout=60) as reply:
+        return json.load(reply)
+
+
+def timed_get(path):
+    started = time.monotonic()
+    reply = call("GET", path)
+    print(f"GET {path}: {time.monotonic() - started:.2f} s")
+    return reply
+
+
+def run_sql(statement):
+    subprocess.run(["psql", "-q", os.environ["DATABASE_URL"], "-c", statement], check=True)
+
+
+def wait_until_ready():
+    for _ in range(600):
+        try:
+            return call("GET", "/league")
+        except OSError:
+            time.sleep(0.1)
+    raise SystemExit("the server didn't start")
+
+
+def check():
+    wait_until_ready()
+    ids = [call("POST", "/teams", {"name": f"{n:03}" + "🥎" * 57})["id"] for n in range(TEAMS)]
+    assert ids == list(range(1, TEAMS + 1))
+
+    # Each team routs the next, in a ring whose last link is narrower. Every other game is won by
+    # one run. So each chain back goes all the way around the ring, which is the longest it can be.
+    run_sql(f"""
+        insert into game (played_on, number, reporter_id, reporter_runs, opponent_id, opponent_runs)
+        select date '1900-01-01' + team * {REPORTS_EACH} + n, 1, team,
+          case when n > 0 then 1 when team = {TEAMS} then 5 else 999 end,
+          (team + n % {TEAMS - 1}) % {TEAMS} + 1, 0
+        from generate_series(1, {TEAMS}) team, generate_series(0, {REPORTS_EACH - 1}) n""")
+    assert len(timed_get("/makeups")["items"]) == TEAMS * (TEAMS - 1) // 2
+
+    run_sql("update game set is_confirmed = true")
+    seeds = timed_get("/seeds")["seeds"]
+    assert [placing["team"]["id"] for placing in seeds] == ids
+    for placing in seeds:
+        chain, back = placing["why"]["chain"], placing["why"]["chain_back"]
+        assert (chain["strength"], len(chain["wins"])) == (10, 1)
+        assert (back["strength"], len(back["wins"])) == (5, TEAMS - 1)
+
+    assert len(timed_get(f"/teams/{TEAMS}/versus/1")["chain"]["wins"]) == TEAMS - 1
+    assert timed_get("/makeups")["items"] == []
+    assert len(timed_get("/games?team_id=1")["items"]) == 200
+    assert len(timed_get("/teams")["items"]) == TEAMS
+
+    with ThreadPoolExecutor(8) as readers:
+        assert all(reply["seeds"] == seeds for reply in readers.map(timed_get, ["/seeds"] * 8))
+
+
+server = subprocess.Popen([os.environ["PROGRAM"]], env={**os.environ, "COMMISSIONER_TOKEN": TOKEN})
+try:
+    check()
+finally:
+    server.terminate()
+    server.wait()
