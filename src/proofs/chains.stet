@@ -1,0 +1,158 @@
+// Why the table of strengths ends up holding just the strength of each best chain.
+part of chains
+
+spec fn is_square<T: Exact>(grid: [List<T>], size: Int) -> Bool {
+  grid.size == size and every row in grid { row.size == size }
+}
+
+spec fn are_real_wins(league: Season, wins: [List<Game?>]) -> Bool {
+  is_square(wins, league.team_count) and every from in 0..wins.size, to in 0..wins.size {
+    if wins[from][to] is some(game) {
+      league.games.has(game) and victor(game) == from and beaten(game) == to
+    }
+  }
+}
+
+spec fn counted_if_any(win: Game?, cap: Int) -> Int {
+  if win is some(game) { counted(game, cap) } else { 0 }
+}
+
+spec fn are_as_wide_as(games: [Game], cap: Int, wins: [List<Game?>]) -> Bool {
+  is_square(wins, wins.size) and every game in games {
+    victor(game) < wins.size
+      and beaten(game) < wins.size
+      and counted(game, cap) <= counted_if_any(wins[victor(game)][beaten(game)], cap)
+  }
+}
+
+spec fn are_best(league: Season, strengths: [List<Runs>]) -> Bool {
+  is_square(strengths, league.team_count)
+    and every from in 0..strengths.size, to in 0..strengths.size {
+      strengths[from][to] == best_chain(league, from, to)
+    }
+}
+
+spec fn is_never_too_strong(league: Season, strengths: [List<Runs>]) -> Bool {
+  is_square(strengths, league.team_count)
+    and every from in 0..strengths.size, to in 0..strengths.size {
+      strengths[from][to] <= best_chain(league, from, to)
+    }
+}
+
+spec fn covers_wins(league: Season, strengths: [List<Runs>]) -> Bool {
+  is_square(strengths, league.team_count) and every game in league.games {
+    counted(game, league.cap) <= strengths[victor(game)][beaten(game)]
+  }
+}
+
+// Two chains that meet at one of the first `teams` teams are known to make a longer one.
+spec fn joins_below(strengths: [List<Runs>], teams: Int) -> Bool {
+  is_square(strengths, strengths.size)
+    and teams <= strengths.size
+    and every from in 0..strengths.size, via in 0..teams, to in 0..strengths.size {
+      strengths[from][to] >= min(strengths[from][via], strengths[via][to])
+    }
+}
+
+spec fn is_round(before: [List<Runs>], after: [List<Runs>], via: Size) -> Bool {
+  is_square(before, before.size)
+    and is_square(after, before.size)
+    and via < before.size
+    and every from in 0..before.size, to in 0..before.size {
+      after[from][to] == max(before[from][to], min(before[from][via], before[via][to]))
+    }
+}
+
+spec fn leads_from(league: Season, from: Int, route: Route, runs: Int) -> Bool {
+  if route.wins.size == 0 {
+    route.end == from
+  } else {
+    is_chain(league, route.wins, from, route.end, runs)
+  }
+}
+
+proof fn single_wins_are_chains(league: Season, wins: [List<Game?>], strengths: [List<Runs>]) {
+  require are_real_wins(league, wins), are_as_wide_as(league.games, league.cap, wins)
+  require is_square(strengths, league.team_count)
+  require every from in 0..wins.size, to in 0..wins.size {
+    strengths[from][to] == counted_if_any(wins[from][to], league.cap)
+  }
+
+  claim covers_wins(league, strengths) and is_never_too_strong(league, strengths)
+
+  prove every from in 0..wins.size, to in 0..wins.size {
+    strengths[from][to] <= best_chain(league, from, to)
+  } by {
+    if wins[from][to] is some(game) { rules.win_is_a_chain(league, game) }
+  }
+}
+
+proof fn round_keeps_bounds(league: Season, before: [List<Runs>], after: [List<Runs>], via: Size) {
+  require is_round(before, after, via), joins_below(before, via)
+  require covers_wins(league, before), is_never_too_strong(league, before)
+  claim covers_wins(league, after) and is_never_too_strong(league, after)
+  claim joins_below(after, via + 1)
+
+  prove every from in 0..after.size, to in 0..after.size {
+    after[from][to] <= best_chain(league, from, to)
+  } by {
+    rules.best_chains_join(league, from, via, to)
+  }
+
+  round_joins(before, after, via)
+}
+
+proof fn round_joins(before: [List<Runs>], after: [List<Runs>], via: Size) {
+  require is_round(before, after, via), joins_below(before, via)
+  claim joins_below(after, via + 1)
+
+  prove every from in 0..after.size, mid in 0..via + 1, to in 0..after.size {
+    after[from][to] >= min(after[from][mid], after[mid][to])
+  } by {
+    if mid < via {
+      prove before[from][to] >= min(before[from][mid], before[mid][to])
+      prove before[from][via] >= min(before[from][mid], before[mid][via])
+      prove before[via][to] >= min(before[via][mid], before[mid][to])
+    }
+  }
+}
+
+proof fn covers_chain(
+  league: Season,
+  strengths: [List<Runs>],
+  wins: [Game],
+  from: Int,
+  to: Int,
+  runs: Int,
+) {
+  require covers_wins(league, strengths), joins_below(strengths, league.team_count)
+  require is_chain(league, wins, from, to, runs)
+  decreases wins.size
+  claim 0 <= from < strengths.size and 0 <= to < strengths.size and runs <= strengths[from][to]
+
+  spec last = wins[wins.size - 1]
+  prove league.games.has(last) and runs <= strengths[victor(last)][to]
+  if wins.size > 1 {
+    covers_chain(league, strengths, wins[..wins.size - 1], from, victor(last), runs)
+  }
+}
+
+proof fn joined_strengths_are_best(league: Season, strengths: [List<Runs>]) {
+  require covers_wins(league, strengths), joins_below(strengths, league.team_count)
+  require is_never_too_strong(league, strengths)
+  claim are_best(league, strengths)
+
+  prove every from in 0..strengths.size, to in 0..strengths.size {
+    best_chain(league, from, to) <= strengths[from][to]
+  } by {
+    spec best = best_chain(league, from, to)
+    if best > 0 {
+      rules.best_chain_exists(league, from, to)
+      prove every wins: rules.AnyGames {
+        if is_chain(league, wins.games, from, to, best) { best <= strengths[from][to] }
+      } by {
+        covers_chain(league, strengths, wins.games, from, to, best)
+      }
+    }
+  }
+}

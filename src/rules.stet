@@ -1,0 +1,56 @@
+// SPEC.md's words as definitions, for claims to use. They call nothing of the program's, so a slip
+// in the code can't change what the claims mean.
+import ./season { Game, Season }
+
+part proofs/rules
+
+pub spec fn lead(game: Game) -> Int { game.reporter.runs - game.opponent.runs }
+
+pub spec fn victor(game: Game) -> Int {
+  if lead(game) > 0 { game.reporter.team } else { game.opponent.team }
+}
+
+pub spec fn beaten(game: Game) -> Int {
+  if lead(game) > 0 { game.opponent.team } else { game.reporter.team }
+}
+
+// "Only scores confirmed by both sides count, in whole runs up to the cap."
+pub spec fn counted(game: Game, cap: Int) -> Int {
+  if game.is_confirmed { min(max(lead(game), -lead(game)), cap) } else { 0 }
+}
+
+// "A chain is only as strong as its narrowest margin." This one is worth at least `runs`.
+pub spec fn is_chain(league: Season, wins: [Game], from: Int, to: Int, runs: Int) -> Bool {
+  runs >= 1
+    and wins.size >= 1
+    and victor(wins[0]) == from
+    and beaten(wins[wins.size - 1]) == to
+    and (every at in 1..wins.size { beaten(wins[at - 1]) == victor(wins[at]) })
+    and (every win in wins { league.games.has(win) and counted(win, league.cap) >= runs })
+}
+
+pub spec data AnyGames { games: List<Game> }
+
+pub spec fn has_chain(league: Season, from: Int, to: Int, runs: Int) -> Bool {
+  opaque
+  any wins: AnyGames { is_chain(league, wins.games, from, to, runs) }
+}
+
+// The strength of the best chain, or 0 if there's none.
+pub spec fn best_chain(league: Season, from: Int, to: Int) -> Int {
+  opaque
+
+  claim 0 <= result <= league.cap
+
+  best_up_to(league, from, to, league.cap)
+}
+
+spec fn best_up_to(league: Season, from: Int, to: Int, most: Int) -> Int {
+  decreases most
+  claim 0 <= result <= max(most, 0)
+  claim result == 0 or has_chain(league, from, to, result)
+  claim every runs in result + 1..=most { not has_chain(league, from, to, runs) }
+
+  if most <= 0 { return 0 }
+  if has_chain(league, from, to, most) { most } else { best_up_to(league, from, to, most - 1) }
+}
