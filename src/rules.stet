@@ -54,3 +54,23 @@ spec fn best_up_to(league: Season, from: Int, to: Int, most: Int) -> Int {
   if most <= 0 { return 0 }
   if has_chain(league, from, to, most) { most } else { best_up_to(league, from, to, most - 1) }
 }
+
+// "Its best chain to that team is stronger than the best chain back."
+pub spec fn is_stronger(league: Season, team: Int, other: Int) -> Bool {
+  best_chain(league, team, other) > best_chain(league, other, team)
+}
+
+// All that's meant to matter about a game. It has no id, and doesn't say who reported it.
+pub spec data Victory { winner: Int, loser: Int, runs: Int }
+
+pub spec fn victory(game: Game, cap: Int) -> Victory {
+  Victory { winner: victor(game), loser: beaten(game), runs: counted(game, cap) }
+}
+
+pub spec fn victories(games: [Game], cap: Int) -> [Victory] {
+  games.filter(game => counted(game, cap) > 0).map(game => victory(game, cap))
+}
+
+pub spec fn gain(won: Victory, team: Int) -> Int {
+  if won.winner == team { won.runs } else if won.loser == team { -won.runs } else { 0 }
+}

@@ -1,7 +1,10 @@
 // Puts the teams in order, and says why one is above another.
 import json { Json }
 import ./chains { Chains }
-import ./season { Cap, Game }
+import ./rules { gain, is_stronger, victories }
+import ./season { Cap, Game, Season }
+
+part proofs/seeding
 
 pub data Standing { team: Size, outranks: Int, outranked_by: Int, run_difference: Int }
 
@@ -10,16 +13,63 @@ pub data Standing { team: Size, outranks: Int, outranked_by: Int, run_difference
 // A team that outranks another also outranks all that the other does, and is outranked by fewer.
 // So sorting by chain record never goes against a chain, and also places teams that have none.
 pub fn seed(chains: Chains) -> List<Standing> {
+  // Each team has one seed, and none is below a team that it has the stronger chain to.
+  claim result.size == chains.season.team_count
+  claim every team in 0..result.size {
+    any standing in result { standing.team == team }
+  }
+
+  claim every upper in 0..result.size, lower in upper + 1..result.size {
+    not is_stronger(chains.season, result[lower].team, result[upper].team)
+  }
+
+  // The figures are right, and the tiebreaks are applied in order.
+  claim every standing in result { is_accurate(chains.season, standing) }
+  claim every upper in 0..result.size, lower in upper + 1..result.size {
+    goes_before(result[upper], result[lower])
+  }
+
   standings = List.filled_by(chains.season.team_count, team => standing_of(chains, team))
-  standings.sorted_by(
+  seeds = standings.sorted_by(
     standing => (-standing.chain_record(), -standing.run_difference, standing.team)
   )
+  prove every upper in 0..seeds.size, lower in upper + 1..seeds.size {
+    not is_stronger(chains.season, seeds[lower].team, seeds[upper].team)
+  } by {
+    stronger_has_better_record(chains.season, seeds[lower], seeds[upper])
+  }
+
+  seeds
+}
+
+spec fn is_accurate(league: Season, standing: Standing) -> Bool {
+  teams = range_list(0, league.team_count)
+  standing.team < league.team_count
+    and standing.outranks == teams.count(other => is_stronger(league, standing.team, other))
+    and standing.outranked_by == teams.count(other => is_stronger(league, other, standing.team))
+    and standing.run_difference
+      == victories(league.games, league.cap).sum(won => gain(won, standing.team))
+}
+
+spec fn goes_before(upper: Standing, lower: Standing) -> Bool {
+  lead = (upper.outranks - upper.outranked_by) - (lower.outranks - lower.outranked_by)
+  if lead != 0 { return lead > 0 }
+  if upper.run_difference != lower.run_difference {
+    return upper.run_difference > lower.run_difference
+  }
+
+  upper.team < lower.team
 }
 
 fn Standing.chain_record(self) -> Int { @outranks - @outranked_by }
 
 fn standing_of(chains: Chains, team: Size) -> Standing {
+  proved require team < chains.season.team_count
+  claim result.team == team and is_accurate(chains.season, result)
+
   teams = List.filled_by(chains.season.team_count, other => other)
+  prove teams == range_list(0, chains.season.team_count)
+  proof only_victories_gain(chains.season.games, chains.season.cap, team)
   Standing {
     team,
     outranks: teams.count(other => chains.outranks(team, other)),
@@ -29,6 +79,8 @@ fn standing_of(chains: Chains, team: Size) -> Standing {
 }
 
 fn runs_gained(game: Game, team: Size, cap: Cap) -> Int {
+  claim result == gain(rules.victory(game, cap), team)
+
   if game.winner().team == team { return game.margin(cap) }
   if game.loser().team == team { -game.margin(cap) } else { 0 }
 }
@@ -38,6 +90,8 @@ pub type Reason = stronger_chain | chain_record | run_difference | name
 pub Reason is Json
 
 pub fn reason(chains: Chains, upper: Standing, lower: Standing) -> Reason {
+  claim (result is :stronger_chain) == is_stronger(chains.season, upper.team, lower.team)
+
   if chains.outranks(upper.team, lower.team) { return :stronger_chain }
   if upper.chain_record() != lower.chain_record() { return :chain_record }
   if upper.run_difference != lower.run_difference { :run_difference } else { :name }
