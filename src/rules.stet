@@ -71,6 +71,10 @@ pub spec fn victories(games: [Game], cap: Int) -> [Victory] {
   games.filter(game => counted(game, cap) > 0).map(game => victory(game, cap))
 }
 
+pub spec fn have_same_victories(a: Season, b: Season) -> Bool {
+  is_permutation(victories(a.games, a.cap), victories(b.games, b.cap))
+}
+
 pub spec fn gain(won: Victory, team: Int) -> Int {
   if won.winner == team { won.runs } else if won.loser == team { -won.runs } else { 0 }
 }

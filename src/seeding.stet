@@ -42,6 +42,19 @@ pub fn seed(chains: Chains) -> List<Standing> {
   seeds
 }
 
+// The seeds depend only on who beat whom, and by how many counted runs. They don't depend on the
+// order of the games, their ids, who reported them, unconfirmed scores or runs past the cap.
+pub proof fn only_victories_matter(a: Chains, b: Chains) {
+  require a.season.team_count == b.season.team_count
+  require rules.have_same_victories(a.season, b.season)
+  claim seed(a) == seed(b)
+
+  spec (first, second) = (seed(a), seed(b))
+  has_same_standings(a.season, b.season, first, second)
+  has_same_standings(b.season, a.season, second, first)
+  same_members_sorted(first, second, (upper, lower) => goes_before(upper, lower))
+}
+
 spec fn is_accurate(league: Season, standing: Standing) -> Bool {
   teams = range_list(0, league.team_count)
   standing.team < league.team_count

@@ -47,3 +47,53 @@ pub proof fn best_chains_join(league: Season, from: Int, via: Int, to: Int) {
     }
   }
 }
+
+proof fn win_is_a_chain_in_both(a: Season, b: Season, game: Game) {
+  require have_same_victories(a, b), a.games.has(game), counted(game, a.cap) > 0
+  claim counted(game, a.cap) <= best_chain(b, victor(game), beaten(game))
+
+  prove victories(a.games, a.cap).has(victory(game, a.cap))
+  prove victories(b.games, b.cap).has(victory(game, a.cap))
+  prove any twin in b.games { victory(twin, b.cap) == victory(game, a.cap) }
+  prove every twin in b.games {
+    counted(twin, b.cap) <= best_chain(b, victor(twin), beaten(twin))
+  } by {
+    win_is_a_chain(b, twin)
+  }
+}
+
+proof fn chain_is_in_both(a: Season, b: Season, wins: [Game], from: Int, to: Int, runs: Int) {
+  require have_same_victories(a, b), is_chain(a, wins, from, to, runs)
+  decreases wins.size
+  claim runs <= best_chain(b, from, to)
+
+  spec last = wins[wins.size - 1]
+  win_is_a_chain_in_both(a, b, last)
+  if wins.size > 1 {
+    chain_is_in_both(a, b, wins[..wins.size - 1], from, victor(last), runs)
+    best_chains_join(b, from, victor(last), to)
+  }
+}
+
+proof fn best_chain_is_in_both(a: Season, b: Season, from: Int, to: Int) {
+  require have_same_victories(a, b)
+  claim best_chain(a, from, to) <= best_chain(b, from, to)
+
+  spec best = best_chain(a, from, to)
+  if best > 0 {
+    best_chain_exists(a, from, to)
+    prove every wins: AnyGames {
+      if is_chain(a, wins.games, from, to, best) { best <= best_chain(b, from, to) }
+    } by {
+      chain_is_in_both(a, b, wins.games, from, to, best)
+    }
+  }
+}
+
+pub proof fn same_best_chains(a: Season, b: Season, from: Int, to: Int) {
+  require have_same_victories(a, b)
+  claim best_chain(a, from, to) == best_chain(b, from, to)
+
+  best_chain_is_in_both(a, b, from, to)
+  best_chain_is_in_both(b, a, from, to)
+}

@@ -37,3 +37,38 @@ proof fn only_victories_gain(games: [Game], cap: Cap, team: Int) {
   claim games.sum(game => gain(rules.victory(game, cap), team))
     == victories(games, cap).sum(won => gain(won, team))
 }
+
+proof fn is_accurate_in_both(a: Season, b: Season, standing: Standing) {
+  require a.team_count == b.team_count, rules.have_same_victories(a, b), is_accurate(a, standing)
+  claim is_accurate(b, standing)
+
+  spec teams = range_list(0, a.team_count)
+  spec team = standing.team
+  prove every other in teams {
+    is_stronger(a, team, other) == is_stronger(b, team, other)
+      and is_stronger(a, other, team) == is_stronger(b, other, team)
+  } by {
+    rules.same_best_chains(a, b, team, other)
+    rules.same_best_chains(a, b, other, team)
+  }
+
+  count_same(teams, other => is_stronger(a, team, other), other => is_stronger(b, team, other))
+  count_same(teams, other => is_stronger(a, other, team), other => is_stronger(b, other, team))
+  permutation_sum(victories(a.games, a.cap), victories(b.games, b.cap), won => gain(won, team))
+}
+
+proof fn has_same_standings(a: Season, b: Season, first: [Standing], second: [Standing]) {
+  require a.team_count == b.team_count, rules.have_same_victories(a, b)
+  require every standing in first { is_accurate(a, standing) }
+  require every standing in second { is_accurate(b, standing) }
+  require every team in 0..b.team_count {
+    any standing in second { standing.team == team }
+  }
+
+  claim every standing in first { second.has(standing) }
+
+  prove every standing in first { second.has(standing) } by {
+    is_accurate_in_both(a, b, standing)
+    prove any twin in second { twin.team == standing.team }
+  }
+}
