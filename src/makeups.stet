@@ -1,13 +1,41 @@
 // Makeup games, for teams that the chains can't compare.
 import ./chains { Chains }
+import ./rules { beaten, best_chain, counted, is_stronger, victor }
+import ./season { Game, Season }
 import ./seeding { Standing }
+
+part proofs/makeups
 
 // Returns the margin by which either team has to win a makeup game to outrank the other. It's none
 // if one outranks the other already, or both chains are at the cap, which no win can exceed.
 pub fn margin_to_settle(found: Chains, team: Size, other: Size) -> Int? {
+  claim (result is not none) == can_be_settled(found.season, team, other)
+  claim if result is some(runs) { runs == best_chain(found.season, team, other) + 1 }
+
   strength = found.strength(team, other)
   if strength != found.strength(other, team) or strength == found.season.cap { return none }
   strength + 1
+}
+
+spec fn can_be_settled(league: Season, team: Int, other: Int) -> Bool {
+  best_chain(league, team, other) == best_chain(league, other, team)
+    and best_chain(league, team, other) < league.cap
+}
+
+// Nobody plays a makeup game for nothing: whichever team wins by the margin outranks the other.
+pub proof fn winning_settles_it(found: Chains, team: Size, other: Size, game: Game, after: Season) {
+  require team < found.season.team_count, other < found.season.team_count
+  require team != other, game.is_confirmed
+  require (victor(game), beaten(game)) == (team, other)
+    or (victor(game), beaten(game)) == (other, team)
+  require after.cap == found.season.cap, after.games == found.season.games + [game]
+  claim if margin_to_settle(found, team, other) is some(runs)
+      and max(rules.lead(game), -rules.lead(game)) >= runs {
+    is_stronger(after, victor(game), beaten(game))
+  }
+
+  rules.win_is_a_chain(after, game)
+  win_adds_no_chain_back(found.season, after, game)
 }
 
 // The teams are given as positions in the standings.
@@ -15,9 +43,26 @@ pub data Makeup { upper: Size, lower: Size, win_by: Int }
 
 // Neighbors in the standings come first, since only a tiebreak separates them.
 pub fn suggest(found: Chains, standings: [Standing]) -> List<Makeup> {
+  claim every game in result { is_worth_playing(found.season, standings, game) }
+  claim every upper in 0..standings.size, lower in upper + 1..standings.size {
+    is_covered(found.season, standings, result, upper, lower)
+  }
+
   var games = List<Makeup>()
   for upper in 0..standings.size {
+    invariant every game in games { is_worth_playing(found.season, standings, game) }
+    invariant every a in 0..upper, b in a + 1..standings.size {
+      is_covered(found.season, standings, games, a, b)
+    }
+
     for lower in upper + 1..standings.size {
+      invariant every game in games { is_worth_playing(found.season, standings, game) }
+      invariant every a in 0..upper, b in a + 1..standings.size {
+        is_covered(found.season, standings, games, a, b)
+      }
+
+      invariant every b in upper + 1..lower { is_covered(found.season, standings, games, upper, b) }
+
       if margin_to_settle(found, standings[upper].team, standings[lower].team) is some(win_by) {
         games.push(Makeup { upper, lower, win_by })
       }
@@ -25,4 +70,25 @@ pub fn suggest(found: Chains, standings: [Standing]) -> List<Makeup> {
   }
 
   games.sorted_by(game => game.lower - game.upper)
+}
+
+spec fn is_worth_playing(league: Season, standings: [Standing], game: Makeup) -> Bool {
+  if not (game.upper < game.lower < standings.size) { return false }
+  (team, other) = (standings[game.upper].team, standings[game.lower].team)
+  can_be_settled(league, team, other) and game.win_by == best_chain(league, team, other) + 1
+}
+
+spec fn is_covered(
+  league: Season,
+  standings: [Standing],
+  games: [Makeup],
+  upper: Int,
+  lower: Int,
+) -> Bool {
+  if 0 <= upper < lower < standings.size
+      and can_be_settled(league, standings[upper].team, standings[lower].team) {
+    any game in games { game.upper == upper and game.lower == lower }
+  } else {
+    true
+  }
 }
