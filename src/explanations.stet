@@ -1,7 +1,8 @@
 // Says why one team is seeded above another, in data and in words.
 import json { Json }
 import ./chains { Chains }
-import ./season { Runs }
+import ./rules
+import ./season { Game, Runs }
 import ./seeding { Reason, Standing }
 import ./teams { Team }
 
@@ -26,6 +27,11 @@ pub data Comparison is Json {
 }
 
 pub fn compare(roster: [Team], found: Chains, upper: Standing, lower: Standing) -> Comparison {
+  claim result.upper == roster[upper.team] and result.lower == roster[lower.team]
+  claim result.chain == best_chain(roster, found, upper.team, lower.team)
+  claim result.chain_back == best_chain(roster, found, lower.team, upper.team)
+  claim (result.reason is :stronger_chain) == (result.chain.strength > result.chain_back.strength)
+
   reason = seeding.reason(found, upper, lower)
   chain = best_chain(roster, found, upper.team, lower.team)
   chain_back = best_chain(roster, found, lower.team, upper.team)
@@ -41,6 +47,12 @@ pub fn compare(roster: [Team], found: Chains, upper: Standing, lower: Standing) 
 }
 
 fn best_chain(roster: [Team], found: Chains, from: Size, to: Size) -> Chain {
+  claim result.strength == rules.best_chain(found.season, from, to)
+  claim result.wins.size == found.best(from, to).size
+  claim every at, game in found.best(from, to) {
+    shows(result.wins[at], game, roster, found.season.cap)
+  }
+
   wins = found.best(from, to).map(game => Win {
     game_id: game.id,
     winner: roster[game.winner().team].name,
@@ -51,6 +63,15 @@ fn best_chain(roster: [Team], found: Chains, from: Size, to: Size) -> Chain {
   })
 
   Chain { strength: found.strength(from, to), wins }
+}
+
+spec fn shows(win: Win, game: Game, roster: [Team], cap: Int) -> Bool {
+  win.game_id == game.id
+    and roster.get(rules.victor(game))?.name == win.winner
+    and roster.get(rules.beaten(game))?.name == win.loser
+    and win.winner_runs == max(game.reporter.runs, game.opponent.runs)
+    and win.loser_runs == min(game.reporter.runs, game.opponent.runs)
+    and win.counts_as == rules.counted(game, cap)
 }
 
 fn in_words(reason: Reason, upper: Standing, lower: Standing, chain: Chain, back: Chain) -> Text {

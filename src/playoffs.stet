@@ -55,6 +55,15 @@ fn show_seeds(_: Anyone, request: http.Request) -> Seeds {
 }
 
 fn seeds_of(roster: [Team], found: Chains) -> Seeds {
+  claim result.seeds.size == found.season.team_count
+  claim every at, placing in result.seeds {
+    placing.seed == at + 1 and placing.team == roster[seeding.seed(found)[at].team]
+  }
+
+  claim result.seeds.size == 1 or every placing in result.seeds {
+    placing.why is some(why) and (why.upper == placing.team or why.lower == placing.team)
+  }
+
   standings = seeding.seed(found)
   Seeds {
     cap: found.season.cap,
