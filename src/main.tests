@@ -1,0 +1,56 @@
+// These tests find each route by themselves, including any that's added later.
+import keys
+import server/access_test { Customer }
+import server/request_search
+import server/scenarios { anonymous }
+import server/test_db
+import ./scenes { add_club, commissioner, with_server }
+
+with scenarios
+with keys.Keys, keys.KeyChecks = scenes.fake_keys()
+
+fn set_up_captain(name: Str) -> Customer {
+  (club, rival, idle) = (add_club(name), add_club("{name} rival"), add_club("{name} idle"))
+  _ = rival.play(7, club, 3)
+  _ = club.play(2, idle, 1)
+  _ = club.report(5, rival, 4, number: 2)
+  _ = rival.report(6, club, 1, number: 3)
+  _ = scenes.set_cap(5)
+  _ = commissioner().delete("/teams/{add_club("{name} mistake").id}")
+  _ = anonymous().get("/teams/{club.id}/versus/{rival.id}")
+  captain = [club.captain]
+  Customer {
+    people: captain,
+    staff: [commissioner()],
+    staff_only: ["PUT /league", "POST /teams", "DELETE /teams/:id", "POST /teams/:id/token"],
+    never_changes: [
+      (captain, "select * from league"),
+      (captain, "select id, name, token_hash::text from team"),
+      (captain, "select * from game where is_confirmed and opponent_id <> {club.id}"),
+      (captain, "select * from game where number = 1 and reporter_id = {rival.id}"),
+      (captain, "select * from game where {club.id} not in (reporter_id, opponent_id)"),
+    ],
+  }
+}
+
+// The league is published for anyone to read, so this is about what a captain can change.
+test "no route lets a captain confirm their own score, erase a loss or act as commissioner" {
+  set_time_limit(5m)
+  access_test.run(
+    with_server,
+    set_up_captain,
+    [
+      :shared("/*"),
+      :shared_reply("GET /teams"),
+      :shared_reply("GET /teams/:id/versus/:other_id"),
+      :shared_reply("GET /seeds"),
+      :shared_reply("GET /makeups"),
+    ],
+    read_rows: test_db.rows,
+  )
+}
+
+test "no request breaks a rule of the database, or gets a 500" (seed: request_search.Seed) {
+  set_time_limit(5m)
+  request_search.run(with_server, seed, set_up_captain)
+}
