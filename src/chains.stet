@@ -19,7 +19,10 @@ pub fn Chains.new(take season: Season) -> Chains {
   var strengths = wins.map(row => row.map(win => margin_of(win, season.cap)))
   proof single_wins_are_chains(season, wins, strengths)
   for via in 0..season.team_count {
+    // Each strength lies between the widest single win and the best chain.
     invariant covers_wins(season, strengths) and is_never_too_strong(season, strengths)
+
+    // Once chains join at every team, none can be stronger than the table says.
     invariant joins_below(strengths, via)
 
     next = also_through(strengths, via)
@@ -57,12 +60,9 @@ pub fn Chains.best(self, from: Size, to: Size) -> List<Game> {
     invariant every waiting in queue { leads_from(@season, from, waiting, strength) }
 
     for next, win in @wins[route.end] {
-      invariant every waiting in queue { leads_from(@season, from, waiting, strength) }
-
       game = win else continue
       if is_reached[next] or game.margin(@season.cap) < strength { continue }
       longer = Route { end: next, wins: route.wins + [game] }
-      prove is_chain(@season, longer.wins, from, next, strength)
       if next == to { return longer.wins }
       is_reached[next] = true
       queue.push_back(longer)
@@ -81,9 +81,7 @@ fn widest_wins(season: Season) -> Grid<Game?> {
 
   no_wins: List<Game?> = List.filled(season.team_count, none)
   var wins = List.filled(season.team_count, no_wins)
-  for at, game in season.games {
-    invariant are_real_wins(season, wins) and are_as_wide_as(season.games[..at], season.cap, wins)
-
+  for game in season.games {
     (winner, loser) = (game.winner().team, game.loser().team)
     if game.margin(season.cap) > margin_of(wins[winner][loser], season.cap) {
       wins[winner][loser] = game

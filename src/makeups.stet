@@ -50,18 +50,11 @@ pub fn suggest(found: Chains, standings: [Standing]) -> List<Makeup> {
 
   var games = List<Makeup>()
   for upper in 0..standings.size {
-    invariant every game in games { is_worth_playing(found.season, standings, game) }
-    invariant every a in 0..upper, b in a + 1..standings.size {
-      is_covered(found.season, standings, games, a, b)
-    }
-
     for lower in upper + 1..standings.size {
       invariant every game in games { is_worth_playing(found.season, standings, game) }
       invariant every a in 0..upper, b in a + 1..standings.size {
         is_covered(found.season, standings, games, a, b)
       }
-
-      invariant every b in upper + 1..lower { is_covered(found.season, standings, games, upper, b) }
 
       if margin_to_settle(found, standings[upper].team, standings[lower].team) is some(win_by) {
         games.push(Makeup { upper, lower, win_by })

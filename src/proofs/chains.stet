@@ -98,23 +98,6 @@ proof fn round_keeps_bounds(league: Season, before: [List<Runs>], after: [List<R
   } by {
     rules.best_chains_join(league, from, via, to)
   }
-
-  round_joins(before, after, via)
-}
-
-proof fn round_joins(before: [List<Runs>], after: [List<Runs>], via: Size) {
-  require is_round(before, after, via), joins_below(before, via)
-  claim joins_below(after, via + 1)
-
-  prove every from in 0..after.size, mid in 0..via + 1, to in 0..after.size {
-    after[from][to] >= min(after[from][mid], after[mid][to])
-  } by {
-    if mid < via {
-      prove before[from][to] >= min(before[from][mid], before[mid][to])
-      prove before[from][via] >= min(before[from][mid], before[mid][via])
-      prove before[via][to] >= min(before[via][mid], before[mid][to])
-    }
-  }
 }
 
 proof fn covers_chain(
@@ -131,7 +114,6 @@ proof fn covers_chain(
   claim 0 <= from < strengths.size and 0 <= to < strengths.size and runs <= strengths[from][to]
 
   spec last = wins[wins.size - 1]
-  prove league.games.has(last) and runs <= strengths[victor(last)][to]
   if wins.size > 1 {
     covers_chain(league, strengths, wins[..wins.size - 1], from, victor(last), runs)
   }
@@ -147,7 +129,6 @@ proof fn joined_strengths_are_best(league: Season, strengths: [List<Runs>]) {
   } by {
     spec best = best_chain(league, from, to)
     if best > 0 {
-      rules.best_chain_exists(league, from, to)
       prove every wins: rules.AnyGames {
         if is_chain(league, wins.games, from, to, best) { best <= strengths[from][to] }
       } by {

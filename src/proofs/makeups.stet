@@ -17,7 +17,6 @@ proof fn chain_from_loser_is_old(
 
   spec last = wins[wins.size - 1]
   if to != beaten(game) {
-    prove after.games.has(last)
     rules.win_is_a_chain(before, last)
     if wins.size > 1 {
       chain_from_loser_is_old(before, after, game, wins[..wins.size - 1], victor(last), runs)
@@ -35,7 +34,6 @@ proof fn win_adds_no_chain_back(before: Season, after: Season, game: Game) {
 
   spec back = best_chain(after, beaten(game), victor(game))
   if back > 0 {
-    rules.best_chain_exists(after, beaten(game), victor(game))
     prove every wins: rules.AnyGames {
       if rules.is_chain(after, wins.games, beaten(game), victor(game), back) {
         back <= best_chain(before, beaten(game), victor(game))

@@ -4,11 +4,6 @@ part of rules
 pub proof fn chain_is_at_most_best(league: Season, wins: [Game], from: Int, to: Int, runs: Int) {
   require is_chain(league, wins, from, to, runs)
   claim runs <= best_chain(league, from, to)
-
-  spec witness = AnyGames { games: wins }
-  prove is_chain(league, witness.games, from, to, runs)
-  prove has_chain(league, from, to, runs)
-  prove counted(wins[0], league.cap) >= runs
 }
 
 pub proof fn best_chain_exists(league: Season, from: Int, to: Int) {
@@ -16,8 +11,6 @@ pub proof fn best_chain_exists(league: Season, from: Int, to: Int) {
   claim any wins: AnyGames {
     is_chain(league, wins.games, from, to, best_chain(league, from, to))
   }
-
-  prove has_chain(league, from, to, best_chain(league, from, to))
 }
 
 pub proof fn win_is_a_chain(league: Season, game: Game) {
@@ -35,8 +28,6 @@ pub proof fn best_chains_join(league: Season, from: Int, via: Int, to: Int) {
 
   spec (first, second) = (best_chain(league, from, via), best_chain(league, via, to))
   if first > 0 and second > 0 {
-    best_chain_exists(league, from, via)
-    best_chain_exists(league, via, to)
     prove every a: AnyGames, b: AnyGames {
       if is_chain(league, a.games, from, via, first)
           and is_chain(league, b.games, via, to, second) {
@@ -52,9 +43,6 @@ proof fn win_is_a_chain_in_both(a: Season, b: Season, game: Game) {
   require have_same_victories(a, b), a.games.has(game), counted(game, a.cap) > 0
   claim counted(game, a.cap) <= best_chain(b, victor(game), beaten(game))
 
-  prove victories(a.games, a.cap).has(victory(game, a.cap))
-  prove victories(b.games, b.cap).has(victory(game, a.cap))
-  prove any twin in b.games { victory(twin, b.cap) == victory(game, a.cap) }
   prove every twin in b.games {
     counted(twin, b.cap) <= best_chain(b, victor(twin), beaten(twin))
   } by {
@@ -81,7 +69,6 @@ proof fn best_chain_is_in_both(a: Season, b: Season, from: Int, to: Int) {
 
   spec best = best_chain(a, from, to)
   if best > 0 {
-    best_chain_exists(a, from, to)
     prove every wins: AnyGames {
       if is_chain(a, wins.games, from, to, best) { best <= best_chain(b, from, to) }
     } by {
@@ -94,6 +81,7 @@ pub proof fn same_best_chains(a: Season, b: Season, from: Int, to: Int) {
   require have_same_victories(a, b)
   claim best_chain(a, from, to) == best_chain(b, from, to)
 
+  // Neither can be stronger than the other.
   best_chain_is_in_both(a, b, from, to)
   best_chain_is_in_both(b, a, from, to)
 }

@@ -19,7 +19,11 @@ proof fn stronger_outranks_more(league: Season, team: Int, other: Int, teams: In
 
   if teams > 0 {
     stronger_outranks_more(league, team, other, teams - 1)
+
+    // Whoever is below `other` is below `team`.
     stronger_is_transitive(league, team, other, teams - 1)
+
+    // Whoever is above `team` is above `other`.
     stronger_is_transitive(league, teams - 1, team, other)
   }
 }
@@ -49,11 +53,18 @@ proof fn is_accurate_in_both(a: Season, b: Season, standing: Standing) {
       and is_stronger(a, other, team) == is_stronger(b, other, team)
   } by {
     rules.same_best_chains(a, b, team, other)
+
+    // The chain back is the same too.
     rules.same_best_chains(a, b, other, team)
   }
 
+  // So the team outranks the same number of teams.
   count_same(teams, other => is_stronger(a, team, other), other => is_stronger(b, team, other))
+
+  // It's outranked by the same number too.
   count_same(teams, other => is_stronger(a, other, team), other => is_stronger(b, other, team))
+
+  // Run difference is a sum, so its order doesn't matter.
   permutation_sum(victories(a.games, a.cap), victories(b.games, b.cap), won => gain(won, team))
 }
 
@@ -67,8 +78,5 @@ proof fn has_same_standings(a: Season, b: Season, first: [Standing], second: [St
 
   claim every standing in first { second.has(standing) }
 
-  prove every standing in first { second.has(standing) } by {
-    is_accurate_in_both(a, b, standing)
-    prove any twin in second { twin.team == standing.team }
-  }
+  prove every standing in first { second.has(standing) } by { is_accurate_in_both(a, b, standing) }
 }
