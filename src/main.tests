@@ -15,6 +15,7 @@ fn set_up_captain(name: Str) -> Customer {
   _ = club.play(2, idle, 1)
   _ = club.report(5, rival, 4, number: 2)
   _ = rival.report(6, club, 1, number: 3)
+  _ = rival.report(8, idle, 2)
   _ = scenes.set_cap(5)
   _ = commissioner().delete("/teams/{add_club("{name} mistake").id}")
   _ = anonymous().get("/teams/{club.id}/versus/{rival.id}")
