@@ -17,3 +17,18 @@
 5. No game counts twice, and no captain can change or take back a confirmed score.
 6. Every placing is explained, and each chain that's shown is made of real, confirmed wins.
 7. A makeup game is offered only to teams that can't be compared, and winning it would compare them.
+
+## Other rules
+- The cap starts at 10 runs and can be 1 to 999. A new cap applies to games already played.
+- A tied game can be recorded, but it's no victory, so it links no teams.
+- Seeds are never frozen: they follow the scores and the cap as they are at each request.
+- Names are compared without regard to case, and by code point, so Émus comes after Zebras.
+- A game is identified by its two teams, its day and its number (1 to 99). Any day is accepted, and
+  the day has no effect on the seeds. A second, different report of a game gets 409.
+- Unconfirmed scores are public too, marked as such, and `/seeds` says how many there are.
+- The commissioner can't report or confirm a score, but does issue the captains' tokens, so is trusted.
+- Of equally strong chains, the one with the fewest games is shown.
+- Makeup games between neighboring seeds are listed first. Two teams whose chains are both at the cap
+  get none, since no single win could separate them.
+- A league holds up to 128 teams, a team up to 250 reports of its own, a name up to 60 characters, and
+  a side's score up to 999 runs.
