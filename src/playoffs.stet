@@ -64,6 +64,14 @@ fn seeds_of(roster: [Team], found: Chains) -> Seeds {
     placing.why is some(why) and (why.upper == placing.team or why.lower == placing.team)
   }
 
+  spec order = seeding.seed(found)
+  claim every upper in 0..result.seeds.size - 1 {
+    result.seeds[upper].why == explanations.compare(roster, found, order[upper], order[upper + 1])
+  }
+
+  claim result.seeds.size < 2
+    or result.seeds[order.size - 1].why == result.seeds[order.size - 2].why
+
   standings = seeding.seed(found)
   Seeds {
     cap: found.season.cap,
