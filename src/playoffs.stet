@@ -34,6 +34,7 @@ fn load(edit tx: Tx) -> Snapshot {
 
   Snapshot {
     roster,
+    // allow(slow-guard): this checks the games once, as they come from the database.
     season: Season { team_count: roster.size, cap: league.cap(edit tx), games: played },
   }
 }
