@@ -51,7 +51,10 @@ pub fn suggest(found: Chains, standings: [Standing]) -> List<Makeup> {
   var games = List<Makeup>()
   for upper in 0..standings.size {
     for lower in upper + 1..standings.size {
+      // No needless game has been listed.
       invariant every game in games { is_worth_playing(found.season, standings, game) }
+
+      // No game that a higher seed needs has been missed.
       invariant every a in 0..upper, b in a + 1..standings.size {
         is_covered(found.season, standings, games, a, b)
       }
