@@ -27,10 +27,16 @@ pub data Comparison is Json {
 }
 
 pub fn compare(roster: [Team], found: Chains, upper: Standing, lower: Standing) -> Comparison {
+  proved require seeding.is_seeded_above(found.season, upper, lower)
   claim result.upper == roster[upper.team] and result.lower == roster[lower.team]
   claim result.chain == best_chain(roster, found, upper.team, lower.team)
   claim result.chain_back == best_chain(roster, found, lower.team, upper.team)
   claim (result.reason is :stronger_chain) == (result.chain.strength > result.chain_back.strength)
+  claim seeding.decides(found.season, result.reason, upper, lower)
+
+  // The words put the same team on top, and name the same tiebreak.
+  claim result.explanation.starts_with("{result.upper.name} over {result.lower.name}: ")
+  claim ends_with_tiebreak(result.explanation, result.reason, upper, lower)
 
   reason = seeding.reason(found, upper, lower)
   chain = best_chain(roster, found, upper.team, lower.team)
@@ -43,6 +49,18 @@ pub fn compare(roster: [Team], found: Chains, upper: Standing, lower: Standing) 
     explanation: "{roster[upper.team].name} over {roster[lower.team].name}: {because}.",
     chain,
     chain_back,
+  }
+}
+
+spec fn ends_with_tiebreak(words: Str, reason: Reason, upper: Standing, lower: Standing) -> Bool {
+  match reason {
+    :stronger_chain => true
+    :chain_record => words.ends_with(
+      "by chain record, {upper.outranks}-{upper.outranked_by} to {lower.outranks}-{lower.outranked_by}."
+    )
+    :run_difference =>
+      words.ends_with("by capped run difference, {upper.run_difference} to {lower.run_difference}.")
+    :name => words.ends_with("by name.")
   }
 }
 

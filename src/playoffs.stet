@@ -90,6 +90,10 @@ fn seeds_of(roster: [Team], found: Chains) -> Seeds {
 
 // Compares a team with the next seed down. The last seed is compared with the one above it.
 fn explain_placing(roster: [Team], found: Chains, standings: [Standing], at: Size) -> Comparison? {
+  proved require every lower in 1..standings.size {
+    seeding.is_seeded_above(found.season, standings[lower - 1], standings[lower])
+  }
+
   if standings.size == 1 { return none }
   upper = if at + 1 < standings.size { at } else { at - 1 }
   explanations.compare(roster, found, standings[upper], standings[upper + 1])

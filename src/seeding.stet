@@ -74,6 +74,11 @@ spec fn goes_before(upper: Standing, lower: Standing) -> Bool {
   upper.team < lower.team
 }
 
+// Both standings are right, and `upper` is the one that `seed` puts first.
+pub spec fn is_seeded_above(league: Season, upper: Standing, lower: Standing) -> Bool {
+  is_accurate(league, upper) and is_accurate(league, lower) and goes_before(upper, lower)
+}
+
 fn Standing.chain_record(self) -> Int { @outranks - @outranked_by }
 
 fn standing_of(chains: Chains, team: Size) -> Standing {
@@ -103,9 +108,26 @@ pub type Reason = stronger_chain | chain_record | run_difference | name
 pub Reason is Json
 
 pub fn reason(chains: Chains, upper: Standing, lower: Standing) -> Reason {
+  proved require is_seeded_above(chains.season, upper, lower)
   claim (result is :stronger_chain) == is_stronger(chains.season, upper.team, lower.team)
+  claim decides(chains.season, result, upper, lower)
 
+  proof stronger_has_better_record(chains.season, lower, upper)
   if chains.outranks(upper.team, lower.team) { return :stronger_chain }
   if upper.chain_record() != lower.chain_record() { return :chain_record }
   if upper.run_difference != lower.run_difference { :run_difference } else { :name }
+}
+
+// The upper team is ahead on this count, and the two are level on all those before it.
+pub spec fn decides(league: Season, given: Reason, upper: Standing, lower: Standing) -> Bool {
+  chain_lead = rules.best_chain(league, upper.team, lower.team)
+    - rules.best_chain(league, lower.team, upper.team)
+  record_lead = (upper.outranks - upper.outranked_by) - (lower.outranks - lower.outranked_by)
+  run_lead = upper.run_difference - lower.run_difference
+  match given {
+    :stronger_chain => chain_lead > 0
+    :chain_record => chain_lead == 0 and record_lead > 0
+    :run_difference => chain_lead == 0 and record_lead == 0 and run_lead > 0
+    :name => chain_lead == 0 and record_lead == 0 and run_lead == 0 and upper.team < lower.team
+  }
 }

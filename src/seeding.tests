@@ -40,6 +40,12 @@ test "run difference breaks a tie, and counts runs only up to the cap" {
   expect order(season_of(4, 5, scores)) == [0, 2, 1, 3]
 }
 
+test "chain record is the reason even where run difference points the other way" {
+  league = season_of(5, 10, [(0, 9, 1, 0), (2, 1, 3, 0), (2, 1, 4, 0)])
+  expect order(league) == [2, 0, 3, 4, 1]
+  expect reasons(league) == [:chain_record, :chain_record, :name, :run_difference]
+}
+
 test "the stronger chain is seeded higher, and is given as the reason" (sample: Sample) {
   found = Chains(sample.season())
   seeds = seed(found)
