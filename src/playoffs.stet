@@ -1,16 +1,15 @@
 // Publishes the seeds, the reasons for them and the makeup games, all worked out for each request.
 import error
 import json { Json }
-import server/db { Tx }
+import server/db
 import server/http { Anyone }
 import server/verbs { Verbs }
 import ./chains { Chains }
 import ./explanations { Comparison }
-import ./games
-import ./league
 import ./makeups
-import ./season { Cap, Game, Season, Side }
+import ./season { Cap }
 import ./seeding { Standing }
+import ./snapshots { Snapshot }
 import ./teams { Team }
 
 pub fn add_routes(edit router: http.Router<Text>) {
@@ -19,25 +18,7 @@ pub fn add_routes(edit router: http.Router<Text>) {
   router.read("GET /makeups", list_makeups)
 }
 
-// The league at one moment. The season knows each team by its position in `roster`.
-data Snapshot { roster: List<Team>, season: Season }
-
-fn load(edit tx: Tx) -> Snapshot {
-  roster = teams.in_name_order(edit tx)
-  positions = Map.of_pairs(List.filled_by(roster.size, at => (roster[at].id.value, at)))
-  played = games.in_order_played(edit tx).map(report => Game {
-    id: report.id,
-    reporter: Side { team: positions[report.reporter_id], runs: report.reporter_runs },
-    opponent: Side { team: positions[report.opponent_id], runs: report.opponent_runs },
-    is_confirmed: report.is_confirmed,
-  })
-
-  Snapshot {
-    roster,
-    // allow(slow-guard): this checks the games once, as they come from the database.
-    season: Season { team_count: roster.size, cap: league.cap(edit tx), games: played },
-  }
-}
+fn load() -> Snapshot { Snapshot(db.snapshot(tx => snapshots.read_rows(edit tx))) }
 
 data Placing {
   seed: Int,
@@ -51,7 +32,7 @@ data Placing {
 data Seeds is Json { cap: Cap, unconfirmed_games: Int, seeds: List<Placing> }
 
 fn show_seeds(_: Anyone, request: http.Request) -> Seeds {
-  snapshot = db.snapshot(tx => load(edit tx))
+  snapshot = load()
   request.compute(() => seeds_of(snapshot.roster, Chains(snapshot.season)))
 }
 
@@ -104,7 +85,7 @@ fn show_comparison(_: Anyone, request: http.Request, id: Int, other_id: Int) -> 
     fail error.bad_request("Name two different teams.", code: "same_team")
   }
 
-  snapshot = db.snapshot(tx => load(edit tx))
+  snapshot = load()
   request.compute(() => {
     found = Chains(snapshot.season)
     pair = seeding.seed(found)
@@ -118,7 +99,7 @@ data MakeupGame { teams: [Team; 2], seeds: [Int; 2], win_by: Int }
 data MakeupList is Json { items: List<MakeupGame> }
 
 fn list_makeups(_: Anyone, request: http.Request) -> MakeupList {
-  snapshot = db.snapshot(tx => load(edit tx))
+  snapshot = load()
   request.compute(() => {
     found = Chains(snapshot.season)
     standings = seeding.seed(found)

@@ -25,14 +25,29 @@ const max_teams = 128
 
 pub data Team is Json, Row { id: Id<Teams>, name: Text }
 
-// The order doesn't depend on when each team was added, or on the database's locale.
-pub fn in_name_order(edit tx: Tx) -> List<Team> {
-  tx.all<Team>("select id, name from {access.teams()} order by name_key collate \"C\"")
+// A team as it's stored, with the key that names are compared by.
+pub data Entry is Row { team: Team, name_key: Text }
+
+pub fn entries(edit tx: Tx) -> List<Entry> {
+  tx.all<Entry>("select id, name, name_key from {access.teams()}")
+}
+
+// The order doesn't depend on when each team was added. The database could sort them, but then
+// nothing could be proved of it.
+pub fn in_name_order(listed: [Entry]) -> List<Entry> {
+  claim is_permutation(result, listed)
+  claim every second in 0..result.size, first in 0..second {
+    result[first].name_key <= result[second].name_key
+  }
+
+  listed.sorted_by(entry => entry.name_key[..])
 }
 
 data TeamList is Json { items: List<Team> }
 
-fn list_teams(_: Anyone, edit tx: Tx) -> TeamList { TeamList { items: in_name_order(edit tx) } }
+fn list_teams(_: Anyone, edit tx: Tx) -> TeamList {
+  TeamList { items: in_name_order(entries(edit tx)).map(entry => entry.team) }
+}
 
 type Name = Text where is_name(it), "must be 1 to 60 printable characters"
 

@@ -1,0 +1,48 @@
+import time
+import server/row_ids { Id }
+import ./season { Runs }
+
+fn entry(id: Int, name: Str) -> Entry {
+  Entry { team: Team { id: Id(id), name }, name_key: name.lower_ascii() }
+}
+
+fn score(id: Int, reporter: (Int, Runs), opponent: (Int, Runs), is_confirmed: Bool) -> Report {
+  Report {
+    id,
+    played_on: time.Date { year: 2027, month: 2, day: 6 },
+    number: 1,
+    reporter_id: reporter.0,
+    reporter_runs: reporter.1,
+    opponent_id: opponent.0,
+    opponent_runs: opponent.1,
+    is_confirmed,
+  }
+}
+
+test "a score follows its teams to their places in the roster, whatever their ids" {
+  snapshot = Snapshot(Stored {
+    entries: [entry(40, "Owls"), entry(1, "Crows"), entry(7, "bats")],
+    reports: [score(9, (40, 30), (7, 3), true), score(2, (7, 1), (1, 5), false)],
+    cap: 6,
+  })
+
+  expect snapshot.roster.map(team => team.id.value) == [7, 1, 40]
+  expect snapshot.season == Season {
+    team_count: 3,
+    cap: 6,
+    games: [
+      Game {
+        id: 9,
+        reporter: Side { team: 2, runs: 30 },
+        opponent: Side { team: 0, runs: 3 },
+        is_confirmed: true,
+      },
+      Game {
+        id: 2,
+        reporter: Side { team: 0, runs: 1 },
+        opponent: Side { team: 1, runs: 5 },
+        is_confirmed: false,
+      },
+    ],
+  }
+}
