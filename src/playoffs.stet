@@ -9,7 +9,7 @@ import ./explanations { Comparison }
 import ./makeups
 import ./season { Cap }
 import ./seeding { Standing }
-import ./snapshots { Snapshot }
+import ./snapshots { Snapshot, Stored }
 import ./teams { Team }
 
 pub fn add_routes(edit router: http.Router<Text>) {
@@ -18,7 +18,7 @@ pub fn add_routes(edit router: http.Router<Text>) {
   router.read("GET /makeups", list_makeups)
 }
 
-fn load() -> Snapshot { Snapshot(db.snapshot(tx => snapshots.read_rows(edit tx))) }
+fn load() -> Stored { db.snapshot(tx => snapshots.read_rows(edit tx)) }
 
 data Placing {
   seed: Int,
@@ -32,40 +32,59 @@ data Placing {
 data Seeds is Json { cap: Cap, unconfirmed_games: Int, seeds: List<Placing> }
 
 fn show_seeds(_: Anyone, request: http.Request) -> Seeds {
-  snapshot = load()
-  request.compute(() => seeds_of(snapshot.roster, Chains(snapshot.season)))
+  stored = load()
+  request.compute(() => seeds_of(Snapshot(stored)))
 }
 
-fn seeds_of(roster: [Team], found: Chains) -> Seeds {
-  claim result.seeds.size == found.season.team_count
+fn seeds_of(league: Snapshot) -> Seeds {
+  claim result.seeds.size == league.chains.season.team_count
   claim every at, placing in result.seeds {
-    placing.seed == at + 1 and placing.team == roster[seeding.seed(found)[at].team]
+    placing.seed == at + 1 and placing.team == league.roster[seeding.seed(league.chains)[at].team]
   }
 
   claim result.seeds.size == 1 or every placing in result.seeds {
     placing.why is some(why) and (why.upper == placing.team or why.lower == placing.team)
   }
 
-  spec order = seeding.seed(found)
+  spec order = seeding.seed(league.chains)
   claim every upper in 0..result.seeds.size - 1 {
-    result.seeds[upper].why == explanations.compare(roster, found, order[upper], order[upper + 1])
+    result.seeds[upper].why
+      == explanations.compare(league.roster, league.chains, order[upper], order[upper + 1])
   }
 
   claim result.seeds.size < 2
     or result.seeds[order.size - 1].why == result.seeds[order.size - 2].why
 
-  standings = seeding.seed(found)
+  standings = seeding.seed(league.chains)
   Seeds {
-    cap: found.season.cap,
-    unconfirmed_games: found.season.games.count(game => not game.is_confirmed),
+    cap: league.chains.season.cap,
+    unconfirmed_games: league.chains.season.games.count(game => not game.is_confirmed),
     seeds: List.filled_by(standings.size, at => Placing {
       seed: at + 1,
-      team: roster[standings[at].team],
+      team: league.roster[standings[at].team],
       outranks: standings[at].outranks,
       outranked_by: standings[at].outranked_by,
       run_difference: standings[at].run_difference,
-      why: explain_placing(roster, found, standings, at),
+      why: explain_placing(league.roster, league.chains, standings, at),
     }),
+  }
+}
+
+// The order in which teams and scores were entered never changes which name has which seed.
+pub proof fn order_of_entry_is_ignored(a: Stored, b: Stored) {
+  require snapshots.is_same_league(a, b)
+
+  claim if Snapshot(a) returns first
+      and Snapshot(b) returns second
+      and seeds_of(first) returns ours
+      and seeds_of(second) returns theirs {
+    ours.seeds.size == theirs.seeds.size
+      and every at, placing in ours.seeds { placing.team.name == theirs.seeds[at].team.name }
+  }
+
+  if Snapshot(a) returns first and Snapshot(b) returns second {
+    snapshots.same_league_makes_same_season(a, b, first, second)
+    seeding.only_victories_matter(first.chains, second.chains)
   }
 }
 
@@ -85,9 +104,10 @@ fn show_comparison(_: Anyone, request: http.Request, id: Int, other_id: Int) -> 
     fail error.bad_request("Name two different teams.", code: "same_team")
   }
 
-  snapshot = load()
+  stored = load()
   request.compute(() => {
-    found = Chains(snapshot.season)
+    snapshot = Snapshot(stored)
+    found = snapshot.chains
     pair = seeding.seed(found)
       .filter(standing => [id, other_id].has(snapshot.roster[standing.team].id.value))
     [upper, lower] = pair else fail error.not_found()
@@ -99,9 +119,10 @@ data MakeupGame { teams: [Team; 2], seeds: [Int; 2], win_by: Int }
 data MakeupList is Json { items: List<MakeupGame> }
 
 fn list_makeups(_: Anyone, request: http.Request) -> MakeupList {
-  snapshot = load()
+  stored = load()
   request.compute(() => {
-    found = Chains(snapshot.season)
+    snapshot = Snapshot(stored)
+    found = snapshot.chains
     standings = seeding.seed(found)
     seeded = standings.map(standing => snapshot.roster[standing.team])
     items = makeups.suggest(found, standings).map(game => MakeupGame {

@@ -1,9 +1,13 @@
 // Turns the stored teams and scores into the season that's seeded.
 import server/db { Tx }
+import ./chains { Chains }
 import ./games { Report }
 import ./league
+import ./rules
 import ./season { Cap, Game, Season, Side }
 import ./teams { Entry, Team }
+
+part proofs/snapshots
 
 // The database's rows, with the teams in any order. Its unique keys keep this condition true.
 pub data Stored { entries: List<Entry>, reports: List<Report>, cap: Cap }
@@ -21,18 +25,14 @@ pub fn read_rows(edit tx: Tx) -> Stored {
 }
 
 // The league at one moment. The season knows each team by its position in `roster`.
-pub type Snapshot { pub readonly roster: List<Team>, pub readonly season: Season }
-  claim @roster.size == @season.team_count
+pub type Snapshot { pub readonly roster: List<Team>, pub readonly chains: Chains }
+  claim @roster.size == @chains.season.team_count
   claim every second in 0..@roster.size, first in 0..second {
     @roster[first].id != @roster[second].id
   }
 
 pub fn Snapshot.new(stored: Stored) -> Snapshot {
-  claim result.roster == teams.in_name_order(stored.entries).map(entry => entry.team)
-  claim result.season.cap == stored.cap
-
-  // Each stored score is one game, and there are no others.
-  claim are_games_of(result.season.games, stored.reports, result.roster)
+  claim is_snapshot_of(result, stored)
 
   roster = teams.in_name_order(stored.entries).map(entry => entry.team)
   positions = positions_by_id(roster)
@@ -46,10 +46,17 @@ pub fn Snapshot.new(stored: Stored) -> Snapshot {
   Snapshot {
     roster,
     // allow(slow-guard): this checks the games once, as they come from the database.
-    season: Season { team_count: roster.size, cap: stored.cap, games: played },
+    chains: Chains(Season { team_count: roster.size, cap: stored.cap, games: played }),
   }
 }
 
+pub spec fn is_snapshot_of(snapshot: Snapshot, stored: Stored) -> Bool {
+  snapshot.roster == teams.in_name_order(stored.entries).map(entry => entry.team)
+    and snapshot.chains.season.cap == stored.cap
+    and are_games_of(snapshot.chains.season.games, stored.reports, snapshot.roster)
+}
+
+// Each stored score is one game, and there are no others.
 spec fn are_games_of(played: [Game], reports: [Report], roster: [Team]) -> Bool {
   played.size == reports.size
     and every at, report in reports { is_game_of(played[at], report, roster) }
@@ -73,4 +80,66 @@ fn positions_by_id(roster: [Team]) -> Map<Int, Size> {
   var positions = Map<Int, Size>()
   for at, team in roster { positions[team.id.value] = at }
   positions
+}
+
+// ## The order of entry
+
+// The teams have the same names, and the same names beat each other by the same counted runs. The
+// ids, which the database hands out in order of entry, may all differ.
+pub spec fn is_same_league(a: Stored, b: Stored) -> Bool {
+  is_permutation(names(a.entries), names(b.entries))
+    and is_permutation(named_victories(a, a.reports), named_victories(b, b.reports))
+}
+
+data Name { text: Text, key: Text }
+
+spec fn name_in(entry: Entry) -> Name { Name { text: entry.team.name, key: entry.name_key } }
+
+spec fn names(entries: [Entry]) -> [Name] { entries.map(entry => name_in(entry)) }
+
+spec fn name_of(stored: Stored, id: Int) -> Name? {
+  at = try stored.entries.find_where(entry => entry.team.id.value == id)
+  name_in(stored.entries[at])
+}
+
+spec data NamedVictory { winner: Name?, loser: Name?, runs: Int }
+
+spec fn named_victory(stored: Stored, report: Report) -> NamedVictory {
+  lead = report.reporter_runs - report.opponent_runs
+  NamedVictory {
+    winner: name_of(stored, if lead > 0 { report.reporter_id } else { report.opponent_id }),
+    loser: name_of(stored, if lead > 0 { report.opponent_id } else { report.reporter_id }),
+    runs: min(max(lead, -lead), stored.cap),
+  }
+}
+
+spec fn named_victories(stored: Stored, reports: [Report]) -> [NamedVictory] {
+  reports
+    .filter(report => report.is_confirmed and report.reporter_runs != report.opponent_runs)
+    .map(report => named_victory(stored, report))
+}
+
+pub proof fn same_league_makes_same_season(
+  a: Stored,
+  b: Stored,
+  first: Snapshot,
+  second: Snapshot,
+) {
+  require is_same_league(a, b), is_snapshot_of(first, a), is_snapshot_of(second, b)
+  claim first.roster.size == second.roster.size
+  claim every at, team in first.roster { team.name == second.roster[at].name }
+  claim rules.have_same_victories(first.chains.season, second.chains.season)
+
+  names_sort_alike(a, b)
+  prove every at, team in first.roster {
+    sorted_names(a)[at] == sorted_names(b)[at] and team.name == second.roster[at].name
+  }
+
+  snapshot_has_named_victories(a, first)
+  snapshot_has_named_victories(b, second)
+  positions_keep_permutation(
+    named_victories(a, a.reports),
+    named_victories(b, b.reports),
+    sorted_names(a),
+  )
 }

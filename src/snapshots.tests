@@ -27,7 +27,7 @@ test "a score follows its teams to their places in the roster, whatever their id
   })
 
   expect snapshot.roster.map(team => team.id.value) == [7, 1, 40]
-  expect snapshot.season == Season {
+  expect snapshot.chains.season == Season {
     team_count: 3,
     cap: 6,
     games: [
