@@ -17,7 +17,7 @@ pub fn margin_to_settle(found: Chains, team: Size, other: Size) -> Int? {
   strength + 1
 }
 
-spec fn can_be_settled(league: Season, team: Int, other: Int) -> Bool {
+pub spec fn can_be_settled(league: Season, team: Int, other: Int) -> Bool {
   best_chain(league, team, other) == best_chain(league, other, team)
     and best_chain(league, team, other) < league.cap
 }
@@ -48,6 +48,11 @@ pub fn suggest(found: Chains, standings: [Standing]) -> List<Makeup> {
     is_covered(found.season, standings, result, upper, lower)
   }
 
+  // The order is strict, so no game is listed twice.
+  claim every second in 0..result.size, first in 0..second {
+    is_listed_before(result[first], result[second])
+  }
+
   var games = List<Makeup>()
   for upper in 0..standings.size {
     for lower in upper + 1..standings.size {
@@ -59,13 +64,27 @@ pub fn suggest(found: Chains, standings: [Standing]) -> List<Makeup> {
         is_covered(found.season, standings, games, a, b)
       }
 
+      // The pairs are found in order, so none is found twice.
+      invariant every game in games {
+        game.upper < upper or (game.upper == upper and game.lower < lower)
+      }
+
+      invariant every second in 0..games.size, first in 0..second {
+        games[first].upper != games[second].upper or games[first].lower != games[second].lower
+      }
+
       if margin_to_settle(found, standings[upper].team, standings[lower].team) is some(win_by) {
         games.push(Makeup { upper, lower, win_by })
       }
     }
   }
 
-  games.sorted_by(game => game.lower - game.upper)
+  games.sorted_by(game => (game.lower - game.upper, game.upper))
+}
+
+spec fn is_listed_before(first: Makeup, second: Makeup) -> Bool {
+  (gap, next_gap) = (first.lower - first.upper, second.lower - second.upper)
+  gap < next_gap or (gap == next_gap and first.upper < second.upper)
 }
 
 spec fn is_worth_playing(league: Season, standings: [Standing], game: Makeup) -> Bool {

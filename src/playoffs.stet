@@ -7,6 +7,7 @@ import server/verbs { Verbs }
 import ./chains { Chains }
 import ./explanations { Comparison }
 import ./makeups
+import ./rules
 import ./season { Cap }
 import ./seeding { Standing }
 import ./snapshots { Snapshot, Stored }
@@ -120,17 +121,48 @@ data MakeupList is Json { items: List<MakeupGame> }
 
 fn list_makeups(_: Anyone, request: http.Request) -> MakeupList {
   stored = load()
-  request.compute(() => {
-    snapshot = Snapshot(stored)
-    found = snapshot.chains
-    standings = seeding.seed(found)
-    seeded = standings.map(standing => snapshot.roster[standing.team])
-    items = makeups.suggest(found, standings).map(game => MakeupGame {
-      teams: [seeded[game.upper], seeded[game.lower]],
-      seeds: [game.upper + 1, game.lower + 1],
-      win_by: game.win_by,
-    })
+  request.compute(() => makeups_of(Snapshot(stored)))
+}
 
-    MakeupList { items }
+fn makeups_of(league: Snapshot) -> MakeupList {
+  spec order = seeding.seed(league.chains)
+  claim every game in result.items { is_worth_announcing(league, order, game) }
+
+  // Every pair that a game could settle is listed.
+  claim every lower in 0..order.size, upper in 0..lower {
+    if makeups.can_be_settled(league.chains.season, order[upper].team, order[lower].team) {
+      any game in result.items { game.seeds[0] == upper + 1 and game.seeds[1] == lower + 1 }
+    }
+  }
+
+  // The order is strict, so no pair is listed twice.
+  claim every second in 0..result.items.size, first in 0..second {
+    is_announced_before(result.items[first], result.items[second])
+  }
+
+  standings = seeding.seed(league.chains)
+  seeded = standings.map(standing => league.roster[standing.team])
+  items = makeups.suggest(league.chains, standings).map(game => MakeupGame {
+    teams: [seeded[game.upper], seeded[game.lower]],
+    seeds: [game.upper + 1, game.lower + 1],
+    win_by: game.win_by,
   })
+
+  MakeupList { items }
+}
+
+// The teams that are named hold the seeds that are named, and a win by that margin settles them.
+spec fn is_worth_announcing(league: Snapshot, order: [Standing], game: MakeupGame) -> Bool {
+  if not (1 <= game.seeds[0] < game.seeds[1] <= order.size) { return false }
+  (upper, lower) = (order[game.seeds[0] - 1].team, order[game.seeds[1] - 1].team)
+  league.roster.get(upper) == game.teams[0]
+    and league.roster.get(lower) == game.teams[1]
+    and makeups.can_be_settled(league.chains.season, upper, lower)
+    and game.win_by == rules.best_chain(league.chains.season, upper, lower) + 1
+}
+
+// The closest seeds come first, and then the highest.
+spec fn is_announced_before(first: MakeupGame, second: MakeupGame) -> Bool {
+  (gap, next_gap) = (first.seeds[1] - first.seeds[0], second.seeds[1] - second.seeds[0])
+  gap < next_gap or (gap == next_gap and first.seeds[0] < second.seeds[0])
 }
