@@ -38,6 +38,8 @@ fn show_seeds(_: Anyone, request: http.Request) -> Seeds {
 }
 
 fn seeds_of(league: Snapshot) -> Seeds {
+  claim result.cap == league.chains.season.cap
+  claim result.unconfirmed_games == league.chains.season.games.count(game => not game.is_confirmed)
   claim result.seeds.size == league.chains.season.team_count
   claim every at, placing in result.seeds {
     placing.seed == at + 1 and placing.team == league.roster[seeding.seed(league.chains)[at].team]
@@ -48,6 +50,12 @@ fn seeds_of(league: Snapshot) -> Seeds {
   }
 
   spec order = seeding.seed(league.chains)
+  claim every at, placing in result.seeds {
+    placing.outranks == order[at].outranks
+      and placing.outranked_by == order[at].outranked_by
+      and placing.run_difference == order[at].run_difference
+  }
+
   claim every upper in 0..result.seeds.size - 1 {
     result.seeds[upper].why
       == explanations.compare(league.roster, league.chains, order[upper], order[upper + 1])
@@ -106,14 +114,41 @@ fn show_comparison(_: Anyone, request: http.Request, id: Int, other_id: Int) -> 
   }
 
   stored = load()
-  request.compute(() => {
-    snapshot = Snapshot(stored)
-    found = snapshot.chains
-    pair = seeding.seed(found)
-      .filter(standing => [id, other_id].has(snapshot.roster[standing.team].id.value))
-    [upper, lower] = pair else fail error.not_found()
-    explanations.compare(snapshot.roster, found, upper, lower)
-  })
+  error.found(request.compute(() => comparison_of(Snapshot(stored), id, other_id)))
+}
+
+fn comparison_of(league: Snapshot, id: Int, other_id: Int) -> Comparison? {
+  proved require id != other_id
+  claim (result is not none) == (has_team(league, id) and has_team(league, other_id))
+
+  // It's about just those two teams, and the upper one is whichever has the better seed.
+  spec order = seeding.seed(league.chains)
+  claim every lower in 0..order.size, upper in 0..lower {
+    if is_either(league, order[upper], id, other_id)
+        and is_either(league, order[lower], id, other_id) {
+      result == explanations.compare(league.roster, league.chains, order[upper], order[lower])
+    }
+  }
+
+  claim if result is some(shown) {
+    (shown.upper.id.value == id and shown.lower.id.value == other_id)
+      or (shown.upper.id.value == other_id and shown.lower.id.value == id)
+  }
+
+  standings = seeding.seed(league.chains)
+  one = try standings.find_where(standing => league.roster[standing.team].id.value == id)
+  other = try standings.find_where(standing => league.roster[standing.team].id.value == other_id)
+  (upper, lower) = (standings[min(one, other)], standings[max(one, other)])
+  explanations.compare(league.roster, league.chains, upper, lower)
+}
+
+spec fn has_team(league: Snapshot, id: Int) -> Bool {
+  any team in league.roster { team.id.value == id }
+}
+
+spec fn is_either(league: Snapshot, standing: Standing, id: Int, other_id: Int) -> Bool {
+  league.roster.get(standing.team) is some(team)
+    and (team.id.value == id or team.id.value == other_id)
 }
 
 data MakeupGame { teams: [Team; 2], seeds: [Int; 2], win_by: Int }
