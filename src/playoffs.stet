@@ -33,6 +33,10 @@ data Placing {
 data Seeds is Json { cap: Cap, unconfirmed_games: Int, seeds: List<Placing> }
 
 fn show_seeds(_: Anyone, request: http.Request) -> Seeds {
+  claim if succeeds {
+    last load returned rows and result == seeds_of(Snapshot(rows))
+  }
+
   stored = load()
   request.compute(() => seeds_of(Snapshot(stored)))
 }
@@ -109,6 +113,11 @@ fn explain_placing(roster: [Team], found: Chains, standings: [Standing], at: Siz
 }
 
 fn show_comparison(_: Anyone, request: http.Request, id: Int, other_id: Int) -> Comparison {
+  claim if succeeds and id != other_id {
+    last load returned rows
+      and if comparison_of(Snapshot(rows), id, other_id) returns shown { shown == result }
+  }
+
   if id == other_id {
     fail error.bad_request("Name two different teams.", code: "same_team")
   }
@@ -130,16 +139,18 @@ fn comparison_of(league: Snapshot, id: Int, other_id: Int) -> Comparison? {
     }
   }
 
-  claim if result is some(shown) {
-    (shown.upper.id.value == id and shown.lower.id.value == other_id)
-      or (shown.upper.id.value == other_id and shown.lower.id.value == id)
-  }
+  claim if result is some(shown) { is_between(shown, id, other_id) }
 
   standings = seeding.seed(league.chains)
   one = try standings.find_where(standing => league.roster[standing.team].id.value == id)
   other = try standings.find_where(standing => league.roster[standing.team].id.value == other_id)
   (upper, lower) = (standings[min(one, other)], standings[max(one, other)])
   explanations.compare(league.roster, league.chains, upper, lower)
+}
+
+spec fn is_between(shown: Comparison, id: Int, other_id: Int) -> Bool {
+  named = (shown.upper.id.value, shown.lower.id.value)
+  named == (id, other_id) or named == (other_id, id)
 }
 
 spec fn has_team(league: Snapshot, id: Int) -> Bool {
@@ -155,6 +166,10 @@ data MakeupGame { teams: [Team; 2], seeds: [Int; 2], win_by: Int }
 data MakeupList is Json { items: List<MakeupGame> }
 
 fn list_makeups(_: Anyone, request: http.Request) -> MakeupList {
+  claim if succeeds {
+    last load returned rows and result == makeups_of(Snapshot(rows))
+  }
+
   stored = load()
   request.compute(() => makeups_of(Snapshot(stored)))
 }
