@@ -2,7 +2,7 @@
 import ./rules { beaten, best_chain, counted, is_chain, victor }
 import ./season { Cap, Game, Runs, Season }
 
-part proofs/chains
+part proofs/chains, proofs/search
 
 // Has a row for each team that a chain starts from, and a column for each that it ends at.
 type Grid<T> = List<List<T>>
@@ -10,6 +10,7 @@ type Grid<T> = List<List<T>>
 // The strongest chain between every two teams of a season.
 pub type Chains { pub readonly season: Season, wins: Grid<Game?>, strengths: Grid<Runs> }
   claim are_real_wins(@season, @wins)
+  claim are_as_wide_as(@season.games, @season.cap, @wins)
   claim are_best(@season, @strengths)
 
 pub fn Chains.new(take season: Season) -> Chains {
@@ -48,31 +49,85 @@ pub fn Chains.outranks(self, team: Size, other: Size) -> Bool {
 // Returns the wins of the best chain, or nothing if there's no chain. The search is breadth first,
 // so of the chains that are equally strong it finds the shortest, and then the first by name.
 pub fn Chains.best(self, from: Size, to: Size) -> List<Game> {
+  require from < @season.team_count, to < @season.team_count
+  claim never panics
+  claim terminates
   claim result.is_empty() == (best_chain(@season, from, to) == 0)
   claim result.is_empty() or is_chain(@season, result, from, to, best_chain(@season, from, to))
-
-  strength = @strength(from, to)
-  if strength == 0 { return [] }
-
-  var queue = Deque<Route>(), is_reached = List.filled(@season.team_count, false)
-  queue.push_back(Route { end: from, wins: [] })
-  while queue.pop_front() is some(route) {
-    invariant every waiting in queue { leads_from(@season, from, waiting, strength) }
-
-    for next, win in @wins[route.end] {
-      game = win else continue
-      if is_reached[next] or game.margin(@season.cap) < strength { continue }
-      longer = Route { end: next, wins: route.wins + [game] }
-      if next == to { return longer.wins }
-      is_reached[next] = true
-      queue.push_back(longer)
+  claim every other: rules.AnyGames {
+    if is_chain(@season, other.games, from, to, best_chain(@season, from, to)) {
+      result.size <= other.games.size
     }
   }
 
+  strength = @strengths[from][to]
+  if strength == 0 { return [] }
+
+  var routes: List<Route> = [Route { end: from, wins: [] }]
+  var is_reached = List.filled(@season.team_count, false)
+  spec var length = 0
+  while not routes.is_empty() {
+    decreases count_unreached(is_reached) + routes.size
+    invariant is_reached.size == @season.team_count and not is_reached[to]
+
+    // Each route is a real chain of this length, and no team within that length is missed.
+    invariant length >= 0 and are_routes(@season, routes, from, strength, length)
+    invariant reaches_all_within(@season, is_reached, from, strength, length)
+
+    // The search has gone on from every team that it has come to, or is about to.
+    invariant leaves_no_team_behind(self, routes, is_reached, from, strength)
+
+    spec (shorter, was_reached) = (routes, is_reached)
+    routes = @one_game_longer(routes, edit is_reached, strength)
+    proof longer_routes_are_chains(@season, shorter, routes, from, strength, length)
+    if routes.first_where(route => route.end == to) is some(route) { return route.wins }
+    proof reaches_one_game_further(self, was_reached, is_reached, from, strength, length)
+    spec length += 1
+  }
+
+  proof finished_search_reaches(self, is_reached, from, to)
   panic("a strength above 0 is that of some chain")
 }
 
 data Route { end: Size, wins: List<Game> }
+
+// Extends the routes by each win of at least `runs` over a team that hasn't been reached yet.
+fn Chains.one_game_longer(
+  self,
+  routes: [Route],
+  edit is_reached: List<Bool>,
+  runs: Runs,
+) -> List<Route> {
+  proved require runs >= 1 and is_reached.size == @season.team_count
+  proved require every route in routes { route.end < @season.team_count }
+  claim never panics
+  claim marks_ends(old is_reached, is_reached, result)
+  claim every route in result { extends_one_of(@season, routes, route, runs) }
+  claim every route in routes { has_gone_on_from(self, is_reached, route.end, runs) }
+
+  var longer = List<Route>()
+  for at, route in routes {
+    invariant marks_ends(old is_reached, is_reached, longer)
+    invariant every found in longer { extends_one_of(@season, routes, found, runs) }
+    invariant every done in routes[..at] { has_gone_on_from(self, is_reached, done.end, runs) }
+
+    for next, win in @wins[route.end] {
+      invariant marks_ends(old is_reached, is_reached, longer)
+      invariant every found in longer { extends_one_of(@season, routes, found, runs) }
+      invariant every done in routes[..at] { has_gone_on_from(self, is_reached, done.end, runs) }
+      invariant every team in 0..next {
+        is_reached[team] or counted_if_any(@wins[route.end][team], @season.cap) < runs
+      }
+
+      game = win else continue
+      if is_reached[next] or game.margin(@season.cap) < runs { continue }
+      is_reached[next] = true
+      longer.push(Route { end: next, wins: route.wins + [game] })
+    }
+  }
+
+  longer
+}
 
 // Finds each team's widest win over each other team. Of equal wins, it keeps the first.
 fn widest_wins(season: Season) -> Grid<Game?> {

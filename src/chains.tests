@@ -39,7 +39,7 @@ test "the best chain is the strongest, and then the shortest" {
   expect Chains(season_of(3, 5, scores)).best(2, 0).is_empty()
 }
 
-test "the best chain is made of real wins that join up" (sample: Sample) {
+test "the best chain is made of real wins that join up, and as few as can be" (sample: Sample) {
   chains = Chains(sample.season())
   for from in 0..samples.team_count {
     for to in 0..samples.team_count {
@@ -54,6 +54,27 @@ test "the best chain is made of real wins that join up" (sample: Sample) {
 
       expect (margins.min() else 0) == sample.best_chain(from, to)
       expect margins.is_empty() or at == to
+      if margins.min() is some(strength) {
+        expect sample.fewest_games(from, to, strength) == margins.size
+      }
     }
   }
+}
+
+test "a short way is shown even if a longer one starts with a wider win, or an earlier name" {
+  long_way: List<(Size, Runs, Size, Runs)> = [
+    (0, 9, 1, 0),
+    (1, 9, 2, 0),
+    (2, 9, 4, 0),
+    (2, 9, 0, 0),
+  ]
+  chains =
+    Chains(season_of(6, 10, long_way + [(0, 3, 3, 0), (3, 3, 4, 0), (4, 3, 5, 0), (0, 2, 5, 0)]))
+  expect chains.best(0, 5).map(game => game.id) == [4, 5, 6]
+  expect chains.best(0, 4).map(game => game.id) == [0, 1, 2]
+}
+
+test "of chains as strong and as short, the first by name is shown" {
+  chains = Chains(season_of(4, 10, [(0, 9, 2, 0), (2, 3, 3, 0), (0, 3, 1, 0), (1, 3, 3, 0)]))
+  expect chains.best(0, 3).map(game => game.id) == [2, 3]
 }

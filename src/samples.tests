@@ -62,3 +62,15 @@ pub fn Sample.best_chain(self, from: Int, to: Int, visited: List<Int> = []) -> I
 
   best
 }
+
+// Tries every chain whose wins are all by `runs` or more, and returns the length of the shortest.
+pub fn Sample.fewest_games(self, from: Int, to: Int, runs: Int, visited: List<Int> = []) -> Int? {
+  if from == to { return 0 }
+  var lengths = List<Int>()
+  for next in 0..team_count {
+    if visited.has(next) or not @played.any(played => played.lead(from, next) >= runs) { continue }
+    if @fewest_games(next, to, runs, visited + [from]) is some(rest) { lengths.push(rest + 1) }
+  }
+
+  lengths.min()
+}

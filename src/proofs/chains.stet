@@ -63,14 +63,6 @@ spec fn is_round(before: [List<Runs>], after: [List<Runs>], via: Size) -> Bool {
     }
 }
 
-spec fn leads_from(league: Season, from: Int, route: Route, runs: Int) -> Bool {
-  if route.wins.size == 0 {
-    route.end == from
-  } else {
-    is_chain(league, route.wins, from, route.end, runs)
-  }
-}
-
 proof fn single_wins_are_chains(league: Season, wins: [List<Game?>], strengths: [List<Runs>]) {
   require are_real_wins(league, wins), are_as_wide_as(league.games, league.cap, wins)
   require is_square(strengths, league.team_count)
