@@ -62,5 +62,18 @@ pub Migrations is db.Schema {
         insert into league (id, cap) values (1, 10)
         """,
     ),
+
+    // A confirmation says whose it is, so the database can refuse any but the opponent's. An older
+    // build doesn't say, and so could confirm nothing.
+    db.step(
+      "add_confirmed_by",
+      """
+        alter table game add column confirmed_by bigint;
+        alter table game add constraint confirmed_by_opponent check (
+          confirmed_by is not distinct from (case when is_confirmed then opponent_id end)) not valid
+        """,
+    ).block_rollback(),
+    db.step("fill_confirmed_by", "update game set confirmed_by = opponent_id where is_confirmed"),
+    db.step("validate_confirmed_by", "alter table game validate constraint confirmed_by_opponent"),
   ]
 }

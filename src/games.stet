@@ -98,7 +98,7 @@ fn report(captain: Captain, edit tx: Tx, new: NewReport) -> Created<Report> {
 // If the other captain has reported the same score, then both sides have vouched for it.
 fn confirm_matching(captain: Captain, edit tx: Tx, new: NewReport) -> Report? {
   tx.execute_one<Report>("""
-    update {access.games_to_confirm(captain)} set is_confirmed = true
+    update {access.games_to_confirm(captain)} set {confirmation(captain)}
     where reporter_id = {new.opponent_id} and played_on = {new.played_on} and number = {new.number}
       and reporter_runs = {new.their_runs} and opponent_runs = {new.our_runs}
     returning *
@@ -107,9 +107,16 @@ fn confirm_matching(captain: Captain, edit tx: Tx, new: NewReport) -> Report? {
 
 fn confirm(captain: Captain, edit tx: Tx, id: Int) -> Report {
   _ = error.found(tx.find<Report>(access.games(), id))
-  tx.execute_one<Report>(
-    "update {access.games_to_confirm(captain)} set is_confirmed = true where id = {id} returning *"
-  ) else fail error.forbidden("Only the opponent's captain can confirm a score.")
+  tx.execute_one<Report>("""
+    update {access.games_to_confirm(captain)} set {confirmation(captain)}
+    where id = {id} returning *
+    """)
+    else fail error.forbidden("Only the opponent's captain can confirm a score.")
+}
+
+// It names the caller, and not the game's opponent, so that the database can compare the two.
+fn confirmation(captain: Captain) -> sql.Assign<access.Games, sql.Everyone> {
+  "is_confirmed = true, confirmed_by = {captain.team_id}"
 }
 
 fn remove(user: MaybeStaff<Text>, edit tx: Tx, id: Int) {

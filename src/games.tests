@@ -1,7 +1,10 @@
 import keys
 import tasks
+import server/db { Schema }
 import server/scenarios { anonymous }
 import server/test_db
+import ./database
+import ./main
 import ./scenes { Club, add_club, commissioner, with_server }
 
 with scenarios
@@ -154,12 +157,49 @@ test "the database itself refuses to change a score, or to start it confirmed" {
     with db.Pool = db.new_pool(), db.Db = test_db.of_scene() {
       expect db.execute("update game set is_confirmed = true") == 1
       expect db.execute("update game set opponent_runs = 8") fails error.Error { .. }
-      expect db.execute("update game set is_confirmed = false") fails error.Error { .. }
+      expect db.execute(
+        "update game set is_confirmed = false, confirmed_by = null"
+      ) fails error.Error { .. }
       expect db.execute("""
         insert into game
-          (played_on, number, reporter_id, reporter_runs, opponent_id, opponent_runs, is_confirmed)
-        values ('2027-02-07', 1, 1, 5, 2, 0, true)
+          (played_on, number, reporter_id, reporter_runs, opponent_id, opponent_runs,
+           is_confirmed, confirmed_by)
+        values ('2027-02-07', 1, 1, 5, 2, 0, true, 2)
         """) fails error.Error { .. }
     }
+  })
+}
+
+test "the database itself takes a confirmation only from the opponent" {
+  with_server(() => {
+    (owls, bats, crows) = (add_club("Owls"), add_club("Bats"), add_club("Crows"))
+    _ = owls.report(7, bats, 3)
+    with db.Pool = db.new_pool(), db.Db = test_db.of_scene() {
+      expect db.execute("update game set is_confirmed = true") fails error.Error { .. }
+      for id in [owls.id, crows.id] {
+        expect db.execute(
+          "update game set is_confirmed = true, confirmed_by = {id}"
+        ) fails error.Error { .. }
+      }
+
+      expect db.execute("update game set is_confirmed = true, confirmed_by = {bats.id}") == 1
+    }
+  })
+}
+
+const first_release_rows: [Sql] = [
+  "insert into team (name, name_key) values ('Owls', 'owls'), ('Bats', 'bats')",
+  """
+    insert into game (played_on, number, reporter_id, reporter_runs, opponent_id, opponent_runs)
+    values ('2027-02-06', 1, 1, 7, 2, 3), ('2027-02-06', 2, 2, 9, 1, 0)
+    """,
+  "update game set is_confirmed = true where number = 1",
+]
+
+test "scores that the first release stored count just as they did" {
+  test_db.run(main.main, database.Migrations.steps[..7], inserts: first_release_rows, () => {
+    expect count_games() == 2 and count_games("is_confirmed=true") == 1
+    expect test_db.rows("select id from game where confirmed_by = opponent_id").size == 1
+    expect anonymous().get("/seeds").text_at("seeds.0.team.name") == "Owls"
   })
 }

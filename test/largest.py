@@ -59,7 +59,7 @@ def check():
         from generate_series(1, {TEAMS}) team, generate_series(0, {REPORTS_EACH - 1}) n""")
     assert len(timed_get("/makeups")["items"]) == TEAMS * (TEAMS - 1) // 2
 
-    run_sql("update game set is_confirmed = true")
+    run_sql("update game set is_confirmed = true, confirmed_by = opponent_id")
     seeds = timed_get("/seeds")["seeds"]
     assert [placing["team"]["id"] for placing in seeds] == ids
     for placing in seeds:
