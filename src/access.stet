@@ -92,6 +92,12 @@ pub fn games_to_remove(user: MaybeStaff<Text>) -> sql.Writable<Games, sql.Everyo
   Games.rows().where("not is_confirmed and (reporter_id = {team_id} or opponent_id = {team_id})")
 }
 
+pub type Annulments {}
+Annulments is tables.Shared { name = "annulment" }
+
+// The database refuses to delete a confirmed score unless it has a row here.
+pub fn annulments(_: Commissioner) -> sql.Writable<Annulments, sql.Everyone> { Annulments.rows() }
+
 // This table has just one row.
 pub type League {}
 League is tables.Shared { name = "league" }

@@ -75,5 +75,21 @@ pub Migrations is db.Schema {
     ).block_rollback(),
     db.step("fill_confirmed_by", "update game set confirmed_by = opponent_id where is_confirmed"),
     db.step("validate_confirmed_by", "alter table game validate constraint confirmed_by_opponent"),
+
+    // A confirmed score can only go along with an annulment, which is the commissioner's to write.
+    db.step("create_annulment", "create table annulment (game_id bigint primary key)"),
+    db_rules.on_delete(
+      "confirmed_score_stays_unless_annulled",
+      "game",
+      "not old.is_confirmed or exists (select 1 from annulment where game_id = old.id)",
+    ),
+
+    // So that no annulment can be used by someone else later, or for another game.
+    db_rules.on_insert(
+      "annulled_game_is_gone",
+      "annulment",
+      "not exists (select 1 from game where id = new.game_id)",
+    ),
+    db_rules.on_update("game_keeps_its_id", "game", "new.id = old.id"),
   ]
 }

@@ -121,6 +121,12 @@ fn confirmation(captain: Captain) -> sql.Assign<access.Games, sql.Everyone> {
 
 fn remove(user: MaybeStaff<Text>, edit tx: Tx, id: Int) {
   _ = error.found(tx.find<Report>(access.games(), id))
+  if user.staff is some(commissioner) {
+    tx.execute("""
+      insert into {access.annulments(commissioner)} (game_id) values ({id}) on conflict do nothing
+      """)
+  }
+
   if tx.execute_and_count("delete from {access.games_to_remove(user)} where id = {id}") == 0 {
     fail error.forbidden("A captain can only remove their team's unconfirmed scores.")
   }

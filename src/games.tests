@@ -141,6 +141,23 @@ test "of a confirmation and a withdrawal at once, only one succeeds" {
   })
 }
 
+test "a score that's annulled twice while it's being confirmed goes just once" {
+  with_server(() => {
+    (owls, bats) = (add_club("Owls"), add_club("Bats"))
+    id = owls.report(3, bats, 7).int_at("id")
+    statuses = simulate(only: [], () => tasks.map_index(3, at => {
+      if at == 0 {
+        bats.confirm(id).status()
+      } else {
+        commissioner().delete("/games/{id}").status()
+      }
+    }))
+
+    expect statuses[0] is 200 | 404
+    expect statuses[1..].sorted() == [204, 404] and count_games() == 0
+  })
+}
+
 test "a report whose reply is lost can be sent again" {
   with_server(() => {
     (owls, bats) = (add_club("Owls"), add_club("Bats"))
@@ -184,6 +201,26 @@ test "the database itself takes a confirmation only from the opponent" {
 
       expect db.execute("update game set is_confirmed = true, confirmed_by = {bats.id}") == 1
     }
+  })
+}
+
+test "the database itself keeps a confirmed score, unless it's annulled" {
+  with_server(() => {
+    (owls, bats) = (add_club("Owls"), add_club("Bats"))
+    (kept, annulled) = (owls.play(7, bats, 3), owls.play(2, bats, 1, number: 2))
+    _ = owls.report(5, bats, 4, number: 3)
+    expect commissioner().delete("/games/{annulled}").status() == 204
+    with db.Pool = db.new_pool(), db.Db = test_db.of_scene() {
+      expect db.execute("delete from game where id = {kept}") fails error.Error { .. }
+      expect db.execute("insert into annulment (game_id) values ({kept})") fails error.Error { .. }
+      expect db.execute("update game set id = {annulled} where id = {kept}") fails error.Error {
+        ..,
+      }
+
+      expect db.execute("delete from game where not is_confirmed") == 1
+    }
+
+    expect anonymous().get("/games/{kept}").json_at("is_confirmed") == "true"
   })
 }
 

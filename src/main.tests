@@ -17,6 +17,7 @@ fn set_up_captain(name: Str) -> Customer {
   _ = rival.report(6, club, 1, number: 3)
   _ = rival.report(8, idle, 2)
   _ = scenes.set_cap(5)
+  _ = commissioner().delete("/games/{idle.play(4, club, 0, number: 2)}")
   _ = commissioner().delete("/teams/{add_club("{name} mistake").id}")
   _ = anonymous().get("/teams/{club.id}/versus/{rival.id}")
   captain = [club.captain]
@@ -26,6 +27,7 @@ fn set_up_captain(name: Str) -> Customer {
     staff_only: ["PUT /league", "POST /teams", "DELETE /teams/:id", "POST /teams/:id/token"],
     never_changes: [
       (captain, "select * from league"),
+      (captain, "select * from annulment"),
       (captain, "select id, name, token_hash::text from team"),
       (captain, "select * from game where is_confirmed and opponent_id <> {club.id}"),
       (captain, "select * from game where number = 1 and reporter_id = {rival.id}"),

@@ -49,8 +49,8 @@ pub fn Club.report(
 pub fn Club.confirm(self, game_id: Int) -> Reply { @captain.post("/games/{game_id}/confirm", "") }
 
 // Reports a score and confirms it, and returns the game's id.
-pub fn Club.play(self, ours: Int, opponent: Club, theirs: Int) -> Int {
-  id = @report(ours, opponent, theirs).int_at("id")
+pub fn Club.play(self, ours: Int, opponent: Club, theirs: Int, number: Int = 1) -> Int {
+  id = @report(ours, opponent, theirs, number: number).int_at("id")
   expect opponent.confirm(id).status() == 200
   id
 }
