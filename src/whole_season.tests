@@ -1,0 +1,163 @@
+// Plays generated seasons on the real server and on a plain list, and compares what they publish.
+// This covers what no proof sees: the SQL, the routes and the JSON.
+import keys
+import random
+import server/scenarios { TestClient, anonymous }
+import ./samples { Played, Sample, SmallCap, Team, team_count }
+import ./scenes { Club, add_club, commissioner, set_cap, with_server }
+
+with scenarios
+with keys.Keys, keys.KeyChecks = scenes.fake_keys()
+
+// In the order of the last tiebreak.
+const names: List<Text> = ["Aces", "bats", "Bats II", "Crows", "Zebras", "Émus"]
+
+type Who = reporter | opponent | bystander | commissioner
+
+// A game is reported, and then some people try to confirm or remove it.
+type Attempt = confirm(Who) | remove(Who)
+type Attempts = List<Attempt> where it.size <= 2
+data Story { played: Played, attempts: Attempts }
+
+fn add_clubs_in_any_order(shuffle_seed: u32) -> List<Club> {
+  var order = List.filled_by(team_count, team => team), rng = random.new(shuffle_seed)
+  rng.shuffle(edit order)
+
+  // This leaves a gap in the ids.
+  _ = commissioner().delete("/teams/{add_club("Mistake").id}")
+  order.map(team => (team, add_club(names[team]))).sorted_by(added => added.0).map(added => added.1)
+}
+
+fn client_of(who: Who, clubs: [Club], played: Played) -> TestClient {
+  match who {
+    :reporter => clubs[played.team].captain
+    :opponent => clubs[played.other].captain
+    :bystander =>
+      clubs[[0, 1, 2].filter(team => team != played.team and team != played.other)[0]].captain
+    :commissioner => commissioner()
+  }
+}
+
+// Returns the game as it should then stand, or none if it should be gone.
+fn Story.act_out(self, clubs: [Club], number: Int) -> Played? {
+  var played = @played
+  (reporter, opponent) = (clubs[played.team], clubs[played.other])
+  id = reporter.report(played.runs, opponent, played.other_runs, number: number).int_at("id")
+  if played.is_confirmed {
+    expect opponent.report(played.other_runs, reporter, played.runs, number: number).int_at("id")
+      == id
+  }
+
+  for attempt in @attempts {
+    match attempt {
+      :confirm(who) => {
+        status = client_of(who, clubs, played).post("/games/{id}/confirm", "").status()
+        expect status == if who is :opponent { 200 } else { 403 }
+        if who is :opponent { played.is_confirmed = true }
+      }
+      :remove(who) => {
+        may_remove = who is :commissioner or (who is not :bystander and not played.is_confirmed)
+        status = client_of(who, clubs, played).delete("/games/{id}").status()
+        expect status == if may_remove { 204 } else { 403 }
+        if may_remove { return none }
+      }
+    }
+  }
+
+  played
+}
+
+data Figures { team: Team, outranks: Int, outranked_by: Int, run_difference: Int }
+
+fn Figures.record(self) -> Int { @outranks - @outranked_by }
+
+fn model_seeds(sample: Sample) -> List<Figures> {
+  teams = List.filled_by(team_count, team => team)
+  figures = teams.map(team => {
+    leads = teams.map(other => sample.best_chain(team, other) - sample.best_chain(other, team))
+    margins = teams.flat_map(other => sample.played.map(played => played.lead(team, other)))
+    Figures {
+      team,
+      outranks: leads.count(lead => lead > 0),
+      outranked_by: leads.count(lead => lead < 0),
+      run_difference: margins.sum(margin => margin.clamp(-sample.cap, sample.cap)),
+    }
+  })
+
+  figures.sorted_by(row => (-row.record(), -row.run_difference, row.team))
+}
+
+fn check_seeds(sample: Sample, seeds: [Figures]) {
+  reply = anonymous().get("/seeds")
+  expect reply.int_at("cap") == sample.cap and reply.int_at("seeds.size") == team_count
+  expect reply.int_at("unconfirmed_games") == sample.played.count(played => not played.is_confirmed)
+  for at, row in seeds {
+    expect reply.int_at("seeds.{at}.seed") == at + 1
+    expect reply.text_at("seeds.{at}.team.name") == names[row.team]
+    expect reply.int_at("seeds.{at}.outranks") == row.outranks
+    expect reply.int_at("seeds.{at}.outranked_by") == row.outranked_by
+    expect reply.int_at("seeds.{at}.run_difference") == row.run_difference
+  }
+}
+
+fn model_reason(sample: Sample, upper: Figures, lower: Figures) -> Text {
+  if sample.best_chain(upper.team, lower.team) > sample.best_chain(lower.team, upper.team) {
+    return "stronger_chain"
+  }
+
+  if upper.record() > lower.record() { return "chain_record" }
+  if upper.run_difference > lower.run_difference { "run_difference" } else { "name" }
+}
+
+fn check_comparison(sample: Sample, clubs: [Club], upper: Figures, lower: Figures) {
+  (upper_id, lower_id) = (clubs[upper.team].id, clubs[lower.team].id)
+  reply = anonymous().get("/teams/{lower_id}/versus/{upper_id}")
+  expect reply.body == anonymous().get("/teams/{upper_id}/versus/{lower_id}").body
+  expect reply.int_at("upper.id") == upper_id and reply.int_at("lower.id") == lower_id
+  expect reply.int_at("chain.strength") == sample.best_chain(upper.team, lower.team)
+  expect reply.int_at("chain_back.strength") == sample.best_chain(lower.team, upper.team)
+  expect reply.text_at("reason") == model_reason(sample, upper, lower)
+}
+
+fn check_makeups(sample: Sample, seeds: [Figures]) {
+  reply = anonymous().get("/makeups")
+  var listed = 0
+  for gap in 1..team_count {
+    for upper in 0..team_count - gap {
+      (team, other) = (seeds[upper].team, seeds[upper + gap].team)
+      strength = sample.best_chain(team, other)
+      if strength != sample.best_chain(other, team) or strength == sample.cap { continue }
+      expect reply.text_at("items.{listed}.teams.0.name") == names[team]
+      expect reply.text_at("items.{listed}.teams.1.name") == names[other]
+      expect reply.json_at("items.{listed}.seeds") == "[{upper + 1},{upper + gap + 1}]"
+      expect reply.int_at("items.{listed}.win_by") == strength + 1
+      listed += 1
+    }
+  }
+
+  expect reply.int_at("items.size") == listed
+}
+
+test "the server agrees with a slow model, in whatever order the teams are added" (
+  stories: [Story?; 24],
+  cap: SmallCap,
+  shuffle_seed: u32,
+) {
+  set_time_limit(5m)
+  with_server(() => {
+    clubs = add_clubs_in_any_order(shuffle_seed)
+    var sample = Sample { cap, played: [] }
+    for at, slot in stories {
+      story = slot else continue
+      if story.act_out(clubs, at + 1) is some(played) { sample.played.push(played) }
+    }
+
+    _ = set_cap(cap)
+    seeds = model_seeds(sample)
+    check_seeds(sample, seeds)
+    check_makeups(sample, seeds)
+    for at, upper in seeds {
+      for lower in seeds[at + 1..] { check_comparison(sample, clubs, upper, lower) }
+    }
+  })
+}
