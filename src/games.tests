@@ -90,6 +90,24 @@ test "only the other captain confirms a score" {
   })
 }
 
+test "a report confirms a score only if every detail agrees" {
+  with_server(() => {
+    (owls, bats, crows) = (add_club("Owls"), add_club("Bats"), add_club("Crows"))
+    id = owls.report(7, bats, 3).int_at("id")
+    for (ours, theirs) in [(4, 7), (3, 6), (7, 3)] {
+      expect bats.report(ours, owls, theirs).status() == 409
+    }
+
+    expect bats.report(3, owls, 7, on: "2027-02-07").int_at("id") != id
+    expect bats.report(3, owls, 7, number: 2).int_at("id") != id
+    expect bats.report(3, crows, 7).int_at("id") != id
+    expect count_games("is_confirmed=true") == 0
+
+    expect bats.report(3, owls, 7).int_at("id") == id
+    expect count_games("is_confirmed=true") == 1
+  })
+}
+
 test "when both captains report the same score at once, it's one confirmed game" {
   with_server(() => {
     (clubs, runs) = ([add_club("Owls"), add_club("Bats")], [7, 3])

@@ -89,6 +89,18 @@ test "each placing comes with the chains behind it" {
   })
 }
 
+test "of equal wins over a team, the earliest is shown, whichever was entered first" {
+  with_server(() => {
+    (owls, bats) = (add_club("Owls"), add_club("Bats"))
+    wins = [("2027-02-06", 1, 11), ("2027-02-06", 2, 12), ("2027-02-07", 1, 13)]
+    for (day, number, runs) in if each(false, true) { wins.reversed() } else { copy wins[..] } {
+      _ = [owls.report(runs, bats, 0, day, number), bats.report(0, owls, runs, day, number)]
+    }
+
+    expect explanations_given()[0].contains("Owls beat Bats 11-0")
+  })
+}
+
 test "a placing that the chains don't settle names its tiebreak" {
   with_server(() => {
     clubs = ["Aces", "Bats", "Crows", "Ducks", "Eels"].map(name => add_club(name))
