@@ -37,6 +37,8 @@ pub fn Chains.new(take season: Season) -> Chains {
 
 // Returns the strength of the best chain, or 0 if there's no chain.
 pub fn Chains.strength(self, from: Size, to: Size) -> Runs {
+  require from < @season.team_count, to < @season.team_count
+  claim never panics
   claim result == best_chain(@season, from, to)
 
   @strengths[from][to]
@@ -60,7 +62,7 @@ pub fn Chains.best(self, from: Size, to: Size) -> List<Game> {
     }
   }
 
-  strength = @strengths[from][to]
+  strength = @strength(from, to)
   if strength == 0 { return [] }
 
   var routes: List<Route> = [Route { end: from, wins: [] }]

@@ -13,6 +13,8 @@ pub data Standing { team: Size, outranks: Int, outranked_by: Int, run_difference
 // A team that outranks another also outranks all that the other does, and is outranked by fewer.
 // So sorting by chain record never goes against a chain, and also places teams that have none.
 pub fn seed(chains: Chains) -> List<Standing> {
+  claim never panics
+
   // Each team has one seed, and none is below a team that it has the stronger chain to.
   claim result.size == chains.season.team_count
   claim every team in 0..result.size {
