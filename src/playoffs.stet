@@ -42,6 +42,7 @@ fn show_seeds(_: Anyone, request: http.Request) -> Seeds {
 }
 
 fn seeds_of(league: Snapshot) -> Seeds {
+  claim never panics
   claim result.cap == league.chains.season.cap
   claim result.unconfirmed_games == league.chains.season.games.count(game => not game.is_confirmed)
   claim result.seeds.size == league.chains.season.team_count
@@ -128,6 +129,7 @@ fn show_comparison(_: Anyone, request: http.Request, id: Int, other_id: Int) -> 
 
 fn comparison_of(league: Snapshot, id: Int, other_id: Int) -> Comparison? {
   proved require id != other_id
+  claim never panics
   claim (result is not none) == (has_team(league, id) and has_team(league, other_id))
 
   // It's about just those two teams, and the upper one is whichever has the better seed.
@@ -175,6 +177,8 @@ fn list_makeups(_: Anyone, request: http.Request) -> MakeupList {
 }
 
 fn makeups_of(league: Snapshot) -> MakeupList {
+  claim never panics
+
   spec order = seeding.seed(league.chains)
   claim every game in result.items { is_worth_announcing(league, order, game) }
 
