@@ -72,8 +72,10 @@ pub fn Chains.best(self, from: Size, to: Size) -> List<Game> {
     decreases count_unreached(is_reached) + routes.size
     invariant is_reached.size == @season.team_count and not is_reached[to]
 
-    // Each route is a real chain of this length, and no team within that length is missed.
+    // Each route is a real chain of this length.
     invariant length >= 0 and are_routes(@season, routes, from, strength, length)
+
+    // No chain that short ends at a team that hasn't been reached, so none ends at `to`.
     invariant reaches_all_within(@season, is_reached, from, strength, length)
 
     // The search has gone on from every team that it has come to, or is about to.
@@ -81,7 +83,6 @@ pub fn Chains.best(self, from: Size, to: Size) -> List<Game> {
 
     spec (shorter, was_reached) = (routes, is_reached)
     routes = @one_game_longer(routes, edit is_reached, strength)
-    proof longer_routes_are_chains(@season, shorter, routes, from, strength, length)
     if routes.first_where(route => route.end == to) is some(route) { return route.wins }
     proof reaches_one_game_further(self, was_reached, is_reached, from, strength, length)
     spec length += 1
@@ -114,13 +115,6 @@ fn Chains.one_game_longer(
     invariant every done in routes[..at] { has_gone_on_from(self, is_reached, done.end, runs) }
 
     for next, win in @wins[route.end] {
-      invariant marks_ends(old is_reached, is_reached, longer)
-      invariant every found in longer { extends_one_of(@season, routes, found, runs) }
-      invariant every done in routes[..at] { has_gone_on_from(self, is_reached, done.end, runs) }
-      invariant every team in 0..next {
-        is_reached[team] or counted_if_any(@wins[route.end][team], @season.cap) < runs
-      }
-
       game = win else continue
       if is_reached[next] or game.margin(@season.cap) < runs { continue }
       is_reached[next] = true

@@ -136,6 +136,8 @@ pub proof fn same_league_makes_same_season(
   }
 
   snapshot_has_named_victories(a, first)
+
+  // The second has its own, and the same names turn both into positions.
   snapshot_has_named_victories(b, second)
   positions_keep_permutation(
     named_victories(a, a.reports),

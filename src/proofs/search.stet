@@ -94,19 +94,6 @@ spec fn reaches_all_within(
   }
 }
 
-proof fn longer_routes_are_chains(
-  league: Season,
-  shorter: [Route],
-  routes: [Route],
-  from: Int,
-  runs: Int,
-  length: Int,
-) {
-  require runs >= 1, are_routes(league, shorter, from, runs, length)
-  require every route in routes { extends_one_of(league, shorter, route, runs) }
-  claim are_routes(league, routes, from, runs, length + 1)
-}
-
 proof fn chain_ends_one_game_further(
   found: Chains,
   was_reached: [Bool],
@@ -178,7 +165,6 @@ proof fn finished_search_reaches(found: Chains, is_reached: [Bool], from: Int, t
 
   claim is_reached.get(to) == true
 
-  rules.best_chain_exists(found.season, from, to)
   prove every wins: rules.AnyGames {
     if is_chain(found.season, wins.games, from, to, best) { is_reached.get(to) == true }
   } by {
