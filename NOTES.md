@@ -27,8 +27,9 @@
   the day has no effect on the seeds. A second, different report of a game gets 409.
 - Unconfirmed scores are public too, marked as such, and `/seeds` says how many there are.
 - The commissioner can't report or confirm a score, but does issue the captains' tokens, so is trusted.
-- Of equally strong chains, the one with the fewest games is shown.
-- Makeup games between neighboring seeds are listed first. Two teams whose chains are both at the cap
-  get none, since no single win could separate them.
+- Of equally strong chains, the one with the fewest games is shown, and then the first by its teams'
+  names. Of equal wins over one team, the earliest played is shown.
+- Makeup games are listed once each, with the closest seeds first, and then the highest. Two teams
+  whose chains are both at the cap get none, since no single win could separate them.
 - A league holds up to 128 teams, a team up to 250 reports of its own, a name up to 60 characters, and
   a side's score up to 999 runs.

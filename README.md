@@ -21,6 +21,7 @@ chain back, and it's then always seeded higher. Otherwise these decide, in order
 
 That starts a development database. For a real one, set `DATABASE_URL` and run the program by itself.
 It listens on `HOST` and `PORT` (127.0.0.1 and 8080), and `HOSTS` lists the names that it answers to.
+To upgrade from the first release, stop that one first, since it can't confirm scores in the new tables.
 
     api() { curl -s -H "Authorization: Bearer $1" -H 'Content-Type: application/json' "127.0.0.1:8080$2" -d "$3"; }
     for name in Owls Bats Crows; do api "$COMMISSIONER_TOKEN" /teams "{\"name\": \"$name\"}"; done
@@ -49,21 +50,44 @@ The comparison says "Owls over Bats: Owls beat Bats 7-3, a chain worth 4 runs, a
 | `POST /teams/:id/token` | the commissioner | Issues the captain's token, and ends the last one |
 
 ## What's proved
-These hold for any season that the seeding is given. src/rules.stet defines their terms.
+The proofs begin at the teams, scores and cap as they're read from the database. They end at the
+replies of `/seeds`, `/makeups` and `/teams/:id/versus/:other_id`, just before those are written as
+JSON. src/rules.stet defines their terms.
+- The season that's seeded has just the teams, scores and cap that were read, and each score stays
+  with its own two teams.
 - Each team gets one seed, and is above any team to which its best chain is stronger than the best
   chain back. The tiebreaks' figures are right, and they're applied in the order above.
-- The seeds depend only on who beat whom in confirmed games, and by how many runs up to the cap. The
-  order of the scores, who reported them, and unconfirmed scores make no difference.
-- With two teams or more, every seed comes with a comparison. A chain that's shown is made of real,
-  confirmed wins that join up, and no chain is stronger.
-- A makeup game is suggested for just those pairs whose chains are level and under the cap. Whichever
+- Which name gets which seed depends only on the names, on who beat whom in confirmed games, and by
+  how many runs up to the cap. The order of adding teams and scores, their ids, who reported a score,
+  and unconfirmed scores make no difference.
+- With two teams or more, every seed is compared with its neighbor. A comparison that you ask for is
+  of just those two teams, and the upper one is whichever has the better seed.
+- A comparison's `reason` is the first count on which the two differ, and the upper team is ahead on
+  it. Its sentence begins with that team, and if a tiebreak decided, ends with that one and its figures.
+- A chain is shown wherever there is one. It's made of real, confirmed wins that join up. No chain
+  is stronger, and none that's as strong has fewer games.
+- A makeup game is listed for just those pairs whose chains are level and under the cap, with their
+  own seeds. Each pair is listed once, with the closest seeds first, and then the highest. Whichever
   team wins it by `win_by` then outranks the other, if nothing else has changed.
+- The search for a chain's games always ends. Once the season's strengths are worked out, nothing
+  panics in making the seeds, a comparison or the makeup games.
 
-## What's only tested, or checked at run time
-- Loading the season from the database is tested. That includes putting the teams in order of name,
-  so that the order in which *teams* were added doesn't matter.
-- Who may report, confirm and remove a score is tested, with captains acting at the same time too.
-- The database refuses a second report of a game, a changed score, and one that starts out confirmed.
-- That the search for a chain's games always finds them is tested against a slow model. The wording
-  of explanations, which tiebreak they name, and the JSON of the replies are tested by examples.
+## What's checked at run time
+No proof sees what a SQL statement does. So the database checks these at each commit, whichever
+route made the change:
+- A game is reported once, starts out unconfirmed, and never has its score changed.
+- A confirmation has to name the opponent as its author, and can't be undone.
+- A confirmed score is only deleted along with a record that annuls it. Only code that holds the
+  commissioner's sign-in can get that table from src/access.stet.
+
+The database takes the program's word for who is calling. Each load also checks that no two teams
+share an id or a name, and that each score's teams exist.
+
+## What's only tested
+- That the SQL reads every row, that a valid request is answered, and the JSON of the replies.
+  src/whole_season.tests plays generated seasons on the server, and compares them with a slow model.
+- Signing in, and who may report, confirm and remove a score, with callers acting at the same time too.
+- That names are compared without regard to case. The proofs go by the key that's stored with each name.
+- The rest of an explanation's wording, and which chain is shown of several that are as strong and as short.
+- That scores which the first release stored still count after an upgrade.
 - test/largest.py runs the built program on the largest league allowed, of 128 teams and 32,000 games.
