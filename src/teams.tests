@@ -61,3 +61,21 @@ test "a token ends when it's replaced, or its team is removed" {
     expect commissioner().post("/teams/{bats.id}/token", "").status() == 404
   })
 }
+
+test "a token that's replaced while its request is arriving confirms nothing" {
+  with_server(() => {
+    (owls, bats) = (add_club("Owls"), add_club("Bats"))
+    id = owls.report(99, bats, 0).int_at("id")
+    statuses = tasks.map_index(2, at => {
+      if at == 0 {
+        return bats.captain.with_slow_body(1s).post("/games/{id}/confirm", `{   }`).status()
+      }
+
+      scenarios.wait(500ms)
+      commissioner().post("/teams/{bats.id}/token", "").status()
+    })
+
+    expect statuses == [401, 201]
+    expect anonymous().get("/games/{id}").json_at("is_confirmed") == "false"
+  })
+}
