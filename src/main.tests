@@ -1,5 +1,6 @@
 // These tests find each route by themselves, including any that's added later.
 import keys
+import tasks
 import server/access_test { Customer }
 import server/request_search
 import server/scenarios { anonymous }
@@ -8,6 +9,13 @@ import ./scenes { add_club, commissioner, with_server }
 
 with scenarios
 with keys.Keys, keys.KeyChecks = scenes.fake_keys()
+
+const staff_routes: List<Text> = [
+  "PUT /league",
+  "POST /teams",
+  "DELETE /teams/:id",
+  "POST /teams/:id/token",
+]
 
 fn set_up_captain(name: Str) -> Customer {
   (club, rival, idle) = (add_club(name), add_club("{name} rival"), add_club("{name} idle"))
@@ -24,7 +32,7 @@ fn set_up_captain(name: Str) -> Customer {
   Customer {
     people: captain,
     staff: [commissioner()],
-    staff_only: ["PUT /league", "POST /teams", "DELETE /teams/:id", "POST /teams/:id/token"],
+    staff_only: staff_routes,
     never_changes: [
       (captain, "select * from league"),
       (captain, "select * from annulment"),
@@ -56,4 +64,37 @@ test "no route lets a captain confirm their own score, erase a loss or act as co
 test "no request breaks a rule of the database, or gets a 500" (seed: request_search.Seed) {
   set_time_limit(5m)
   request_search.run(with_server, seed, set_up_captain)
+}
+
+type Ending = token_replaced | team_removed
+
+test "no route acts for a captain whose token ends while the request is arriving" {
+  set_time_limit(5m)
+  ending = each(Ending.all)
+  with_server(() => {
+    owls = add_club("Owls")
+    for at, (method, pattern) in scenarios.served_routes() {
+      if method == "GET" or staff_routes.has("{method} {pattern}") { continue }
+      leaver = add_club("Leaver {at}")
+      opponent = if ending is :team_removed { add_club("Stayer {at}") } else { copy leaver }
+      game_id = owls.report(7, opponent, 3).int_at("id")
+      path = scenarios.fill_in_path(pattern, ["{game_id}"])[0]
+      same_score = `{"opponent_id":1,"played_on":"2027-02-06","our_runs":3,"their_runs":7}`
+      games_before = test_db.rows("select * from game order by id")
+
+      (late, _) = tasks.all(
+        () => leaver.captain.with_slow_body(1s).call(method, path, same_score),
+        () => {
+          scenarios.wait(500ms)
+          match ending {
+            :token_replaced => commissioner().post("/teams/{leaver.id}/token", "")
+            :team_removed => commissioner().delete("/teams/{leaver.id}")
+          }
+        },
+      )
+
+      expect late.status() == 401
+      expect test_db.rows("select * from game order by id") == games_before
+    }
+  })
 }
