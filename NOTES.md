@@ -17,6 +17,7 @@
 5. No game counts twice, and no captain can change or take back a confirmed score.
 6. Every placing is explained, and each chain that's shown is made of real, confirmed wins.
 7. A makeup game is offered only to teams that can't be compared, and winning it would compare them.
+8. Once a token has been replaced, nothing more is saved under it, even by a request that had begun.
 
 ## Other rules
 - The cap starts at 10 runs and can be 1 to 999. A new cap applies to games already played.

@@ -8,3 +8,6 @@ limits src/main.stet
   // One file says which rows a statement can reach. Plain SQL can reach any (stet doc POSTGRES).
   only src/access may use server/tables
   nobody may use db.unchecked
+
+  // A handler that took one of these would skip the check that a captain's token still stands.
+  nobody may use http.SignedIn.admit, http.MaybeStaff.admit, http.IfSignedIn.admit

@@ -5,6 +5,7 @@ import error
 import keys
 import sql
 import server/auth
+import server/db { Tx }
 import server/http { MaybeStaff, SignedIn, Staff }
 import server/row_ids
 import server/tables
@@ -15,40 +16,73 @@ import server/verbs
 // In order of rank, since the library knows a role by its number.
 pub type Role = captain | commissioner
 
-pub type Commissioner = Staff<Text>
+pub type Login = commissioner | captain(CaptainToken)
+pub type CaptainToken { team_id: Int, hash: [u8; 32] }
+
+fn Login.account_id(self) -> Text {
+  match self {
+    :commissioner => "commissioner"
+    :captain(token) => "{token.team_id}"
+  }
+}
+
+pub type Commissioner = Staff<Login>
 
 pub check Captain { pub readonly team_id: Int }
 
 // The commissioner is refused, since only the two sides can vouch for a score.
-pub Captain is verbs.Caller<Text> {
+pub Captain is verbs.Caller<Login> {
   checks = ["captain"]
-  fn admit(take by: SignedIn<Text>, _given: (), edit _tx: verbs.NoDatabase) -> Captain {
-    as_captain(by)
+  fn admit(take by: SignedIn<Login>, _given: (), edit tx: Tx) -> Captain {
+    admit_captain(edit tx, by.id)
   }
 }
 
-fn as_captain(caller: SignedIn<Text>) -> Captain {
-  if caller.role != Int(Role.captain) { fail error.forbidden("Only a captain can do that.") }
-  Captain { team_id: caller.id.to_int() else panic("a captain signs in under their team's id") }
+pub type Official = captain(Captain) | commissioner(Commissioner)
+pub check CaptainOrCommissioner { pub readonly official: Official }
+
+pub CaptainOrCommissioner is verbs.Caller<Login> {
+  checks = ["captain or commissioner"]
+  fn admit(take by: MaybeStaff<Login>, _given: (), edit tx: Tx) -> CaptainOrCommissioner {
+    if by.staff is some(staff) {
+      return CaptainOrCommissioner { official: :commissioner(staff) }
+    }
+
+    CaptainOrCommissioner { official: :captain(admit_captain(edit tx, by.caller.id)) }
+  }
+}
+
+// The token may have ended since it signed the request in. The lock makes a replacement wait for
+// this transaction, so nothing is saved under a token once its replacement has been answered.
+fn admit_captain(edit tx: Tx, login: Login) -> Captain {
+  :captain(token) = login else fail error.forbidden("Only a captain can do that.")
+  team_id = tx.one<Int>("select id from {Teams.rows()} where token_hash = {token.hash} for share")
+    else fail error.new(401, code: "token_ended")
+  Captain { team_id }
 }
 
 data TokenOwner is sql.Row { id: Int }
 
-// The commissioner's token is a setting. A captain's is stored with their team, as its hash, and
-// signs them in under the team's id.
-pub fn sign_in(request: http.SignInRequest, commissioner_token: keys.Key) -> auth.SignIn<Text> {
+// The commissioner's token is a setting. A captain's is stored with their team, as its hash.
+pub fn sign_in(request: http.SignInRequest, commissioner_token: keys.Key) -> auth.SignIn<Login> {
   proof = auth.verify_key("COMMISSIONER_TOKEN", request.bearer(), commissioner_token) catch e {
     return auth.key_unavailable(e)
   }
 
   if proof is not none {
-    return auth.by_proof_lookup(proof, _ => :found("commissioner", Int(Role.commissioner)))
+    return auth.by_proof_lookup_with_id(
+      proof,
+      _ => :found(Login.commissioner, Int(Role.commissioner)),
+      login => login.account_id(),
+    )
   }
 
-  auth.by_hash(request.bearer(), hash => {
-    team = Teams.whole().find_by_token<TokenOwner>("token_hash", hash) else return :unknown
-    :found("{team.id}", Int(Role.captain))
-  })
+  auth.by_hash_with_id(request.bearer(), find_captain, login => login.account_id())
+}
+
+fn find_captain(hash: [u8; 32]) -> auth.LookupResult<Login> {
+  team = Teams.whole().find_by_token<TokenOwner>("token_hash", hash) else return :unknown
+  :found(:captain(CaptainToken { team_id: team.id, hash }), Int(Role.captain))
 }
 
 // ## Tables
@@ -86,10 +120,12 @@ pub fn games_to_confirm(captain: Captain) -> sql.Writable<Games, sql.Everyone> {
 
 // Either captain can drop a score until it's confirmed. After that only the commissioner can, or a
 // team could erase its losses.
-pub fn games_to_remove(user: MaybeStaff<Text>) -> sql.Writable<Games, sql.Everyone> {
-  if user.staff is not none { return Games.rows() }
-  team_id = as_captain(user.caller).team_id
-  Games.rows().where("not is_confirmed and (reporter_id = {team_id} or opponent_id = {team_id})")
+pub fn games_to_remove(official: Official) -> sql.Writable<Games, sql.Everyone> {
+  match official {
+    :commissioner(_) => Games.rows()
+    :captain(captain) =>
+      Games.rows().where("not is_confirmed and {captain.team_id} in (reporter_id, opponent_id)")
+  }
 }
 
 pub type Annulments {}

@@ -4,14 +4,14 @@ import json { Json }
 import sql { Row }
 import time { Date }
 import server/db { Page, Tx }
-import server/http { Anyone, Created, MaybeStaff }
+import server/http { Anyone, Created }
 import server/owned
 import server/row
 import server/verbs { Verbs }
-import ./access { Captain }
+import ./access { Captain, CaptainOrCommissioner }
 import ./season { Runs }
 
-pub fn add_routes(edit router: http.Router<Text>) {
+pub fn add_routes(edit router: http.Router<access.Login>) {
   router.read("GET /games", list_games)
   router.query("GET /games/:id", show_game)
   router.change("POST /games", report)
@@ -119,15 +119,16 @@ fn confirmation(captain: Captain) -> sql.Assign<access.Games, sql.Everyone> {
   "is_confirmed = true, confirmed_by = {captain.team_id}"
 }
 
-fn remove(user: MaybeStaff<Text>, edit tx: Tx, id: Int) {
+fn remove(caller: CaptainOrCommissioner, edit tx: Tx, id: Int) {
   _ = error.found(tx.find<Report>(access.games(), id))
-  if user.staff is some(commissioner) {
+  if caller.official is :commissioner(commissioner) {
     tx.execute("""
       insert into {access.annulments(commissioner)} (game_id) values ({id}) on conflict do nothing
       """)
   }
 
-  if tx.execute_and_count("delete from {access.games_to_remove(user)} where id = {id}") == 0 {
+  removable = access.games_to_remove(caller.official)
+  if tx.execute_and_count("delete from {removable} where id = {id}") == 0 {
     fail error.forbidden("A captain can only remove their team's unconfirmed scores.")
   }
 }

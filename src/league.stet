@@ -7,7 +7,7 @@ import server/verbs { Verbs }
 import ./access { Commissioner }
 import ./season { Cap }
 
-pub fn add_routes(edit router: http.Router<Text>) {
+pub fn add_routes(edit router: http.Router<access.Login>) {
   router.query("GET /league", show_rules)
   router.change("PUT /league", set_rules)
 }

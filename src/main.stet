@@ -15,7 +15,7 @@ import ./league
 import ./playoffs
 import ./teams
 
-fn add_routes(edit router: http.Router<Text>) {
+fn add_routes(edit router: http.Router<access.Login>) {
   teams.add_routes(edit router)
   games.add_routes(edit router)
   league.add_routes(edit router)

@@ -4,6 +4,7 @@ import json { Json }
 import server/db
 import server/http { Anyone }
 import server/verbs { Verbs }
+import ./access
 import ./chains { Chains }
 import ./explanations { Comparison }
 import ./makeups
@@ -13,7 +14,7 @@ import ./seeding { Standing }
 import ./snapshots { Snapshot, Stored }
 import ./teams { Team }
 
-pub fn add_routes(edit router: http.Router<Text>) {
+pub fn add_routes(edit router: http.Router<access.Login>) {
   router.read("GET /seeds", show_seeds)
   router.read("GET /teams/:id/versus/:other_id", show_comparison)
   router.read("GET /makeups", list_makeups)

@@ -11,7 +11,7 @@ import server/row_ids { Id }
 import server/verbs { Verbs }
 import ./access { Commissioner, Teams }
 
-pub fn add_routes(edit router: http.Router<Text>) {
+pub fn add_routes(edit router: http.Router<access.Login>) {
   router.query("GET /teams", list_teams)
   router.change("POST /teams", add_team)
   router.change("DELETE /teams/:id", remove_team)

@@ -1,6 +1,7 @@
 import keys
 import tasks
 import server/scenarios { anonymous }
+import server/test_db
 import ./scenes { add_club, commissioner, post_team, with_server, with_token }
 
 with scenarios
@@ -77,5 +78,24 @@ test "a token that's replaced while its request is arriving confirms nothing" {
 
     expect statuses == [401, 201]
     expect anonymous().get("/games/{id}").json_at("is_confirmed") == "false"
+  })
+}
+
+test "nothing is saved under a token once its replacement has been answered" {
+  with_server(() => {
+    (owls, bats) = (add_club("Owls"), add_club("Bats"))
+    id = owls.report(99, bats, 0).int_at("id")
+    (status, once_replaced) = simulate(
+      only: [],
+      () => tasks.all(
+        () => bats.confirm(id).status(),
+        () => {
+          expect commissioner().post("/teams/{bats.id}/token", "").status() == 201
+          test_db.rows("select id from game where is_confirmed")
+        },
+      ),
+    )
+
+    expect (status, once_replaced.size) is (200, 1) | (401, 0)
   })
 }
