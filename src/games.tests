@@ -258,3 +258,16 @@ test "scores that the first release stored count just as they did" {
     expect anonymous().get("/seeds").text_at("seeds.0.team.name") == "Owls"
   })
 }
+
+test "a captain can't fill the database by confirming one score over and over" {
+  set_time_limit(5m)
+  with_server(() => {
+    (owls, bats) = (add_club("Owls"), add_club("Bats"))
+    id = owls.report(7, bats, 3).int_at("id")
+    for n in 0..1100 {
+      _ = bats.captain.with_header("idempotency-key", "key-{n}").post("/games/{id}/confirm", "")
+    }
+
+    expect test_db.rows("select 1 from acted_once").size == 1000
+  })
+}
