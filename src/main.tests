@@ -66,6 +66,11 @@ test "no request breaks a rule of the database, or gets a 500" (seed: request_se
   request_search.run(with_server, seed, set_up_captain)
 }
 
+fn captains_routes() -> List<(Text, Text)> {
+  scenarios.served_routes()
+    .filter(((method, pattern)) => method != "GET" and not staff_routes.has("{method} {pattern}"))
+}
+
 type Ending = token_replaced | team_removed
 
 test "no route acts for a captain whose token ends while the request is arriving" {
@@ -73,8 +78,7 @@ test "no route acts for a captain whose token ends while the request is arriving
   ending = each(Ending.all)
   with_server(() => {
     owls = add_club("Owls")
-    for at, (method, pattern) in scenarios.served_routes() {
-      if method == "GET" or staff_routes.has("{method} {pattern}") { continue }
+    for at, (method, pattern) in captains_routes() {
       leaver = add_club("Leaver {at}")
       opponent = if ending is :team_removed { add_club("Stayer {at}") } else { copy leaver }
       game_id = owls.report(7, opponent, 3).int_at("id")
@@ -96,5 +100,28 @@ test "no route acts for a captain whose token ends while the request is arriving
       expect late.status() == 401
       expect test_db.rows("select * from game order by id") == games_before
     }
+  })
+}
+
+test "a captain's routes share 1,000 writes an hour, which nobody else can use up" {
+  set_time_limit(5m)
+  with_server(() => {
+    (owls, bats) = (add_club("Owls"), add_club("Bats"))
+    writes = captains_routes().map(
+      ((method, pattern)) => owls.captain.new_request(
+        method,
+        scenarios.fill_in_path(pattern, ["99"])[0],
+        "\{}",
+      )
+    )
+    for n in 0..1000 { expect writes[n % writes.size].send().status() != 429 }
+    for write in writes { expect write.send().status() == 429 }
+
+    expect owls.captain.get("/seeds").status() == 200
+    id = bats.report(7, owls, 3).int_at("id")
+    scenarios.wait(50m)
+    expect owls.confirm(id).status() == 429
+    scenarios.wait(20m)
+    expect owls.confirm(id).status() == 200
   })
 }
