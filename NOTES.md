@@ -34,3 +34,5 @@
   whose chains are both at the cap get none, since no single win could separate them.
 - A league holds up to 128 teams, a team up to 250 reports of its own, a name up to 60 characters, and
   a side's score up to 999 runs.
+- A captain's token may try 1,000 writes in an hour, counting refused ones, and then gets 429. Each
+  copy of the server keeps its own count, until it restarts. The commissioner has no limit.

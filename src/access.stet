@@ -1,12 +1,14 @@
 // Who is calling, and which rows they may reach. A statement takes each table from one of these
 // functions, so a handler can't forget the rule.
 
+import codec
 import error
 import keys
 import sql
 import server/auth
 import server/db { Tx }
 import server/http { MaybeStaff, SignedIn, Staff }
+import server/rate
 import server/row_ids
 import server/tables
 import server/verbs
@@ -33,6 +35,7 @@ pub check Captain { pub readonly team_id: Int }
 // The commissioner is refused, since only the two sides can vouch for a score.
 pub Captain is verbs.Caller<Login> {
   checks = ["captain"]
+  fn enter(by: SignedIn<Login>, _request: http.Request) { limit_writes(by.id) }
   fn admit(take by: SignedIn<Login>, _given: (), edit tx: Tx) -> Captain {
     admit_captain(edit tx, by.id)
   }
@@ -43,6 +46,7 @@ pub check CaptainOrCommissioner { pub readonly official: Official }
 
 pub CaptainOrCommissioner is verbs.Caller<Login> {
   checks = ["captain or commissioner"]
+  fn enter(by: MaybeStaff<Login>, _request: http.Request) { limit_writes(by.caller.id) }
   fn admit(take by: MaybeStaff<Login>, _given: (), edit tx: Tx) -> CaptainOrCommissioner {
     if by.staff is some(staff) {
       return CaptainOrCommissioner { official: :commissioner(staff) }
@@ -50,6 +54,15 @@ pub CaptainOrCommissioner is verbs.Caller<Login> {
 
     CaptainOrCommissioner { official: :captain(admit_captain(edit tx, by.caller.id)) }
   }
+}
+
+// A write with an idempotency key stores its reply for a day, so the quota of reports isn't enough
+// to limit what a captain stores.
+const captain_writes = rate.Rate { name: "captain_writes", n: 1000, per: 1h }
+
+// The count is the token's and not the team's, so a thief can't use up its replacement's.
+fn limit_writes(login: Login) {
+  if login is :captain(token) { rate.enforce(captain_writes, codec.hex(token.hash)) }
 }
 
 // The token may have ended since it signed the request in. The lock makes a replacement wait for

@@ -269,5 +269,20 @@ test "a captain can't fill the database by confirming one score over and over" {
     }
 
     expect test_db.rows("select 1 from acted_once").size == 1000
+
+    token = commissioner().post("/teams/{bats.id}/token", "").text_at("token")
+    expect scenes.with_token("new captain", token).post("/games/{id}/confirm", "").status() == 200
+  })
+}
+
+test "two captains can enter and confirm the longest season at one sitting" {
+  set_time_limit(5m)
+  with_server(() => {
+    (owls, bats) = (add_club("Owls"), add_club("Bats"))
+    for n in 0..max_reports {
+      day = "{1700 + n}-06-01"
+      expect bats.confirm(owls.report(1, bats, 0, day).int_at("id")).status() == 200
+      expect owls.confirm(bats.report(1, owls, 0, day, number: 2).int_at("id")).status() == 200
+    }
   })
 }
