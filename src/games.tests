@@ -242,6 +242,41 @@ test "the database itself keeps a confirmed score, unless it's annulled" {
   })
 }
 
+test "the database itself lets no annulment lie in wait for a later game" {
+  with_server(() => {
+    _ = [add_club("Owls"), add_club("Bats")]
+    with db.Pool = db.new_pool(), db.Db = test_db.of_scene() {
+      expect db.execute("insert into annulment (game_id) values (1)") == 1
+      expect db.transaction(tx => insert_rout(edit tx, 1)) fails error.Error { .. }
+      db.transaction(tx => insert_rout(edit tx, 2))
+    }
+  })
+}
+
+test "the database itself refuses to swap a score for another under the same id" {
+  with_server(() => {
+    id = add_club("Owls").report(7, add_club("Bats"), 3).int_at("id")
+    with db.Pool = db.new_pool(), db.Db = test_db.of_scene() {
+      expect swap_for_rout(id, new_id: id) fails error.Error { .. }
+      swap_for_rout(id, new_id: id + 1)
+    }
+  })
+}
+
+fn swap_for_rout(id: Int, new_id: Int) {
+  db.transaction(tx => {
+    tx.execute("delete from game where id = {id}")
+    insert_rout(edit tx, new_id)
+  })
+}
+
+fn insert_rout(edit tx: Tx, id: Int) {
+  tx.execute("""
+    insert into game (id, played_on, number, reporter_id, reporter_runs, opponent_id, opponent_runs)
+    values ({id}, '2027-02-06', 1, 1, 99, 2, 0)
+    """)
+}
+
 const first_release_rows: [Sql] = [
   "insert into team (name, name_key) values ('Owls', 'owls'), ('Bats', 'bats')",
   """
