@@ -91,5 +91,17 @@ pub Migrations is db.Schema {
       "not exists (select 1 from game where id = new.game_id)",
     ),
     db_rules.on_update("game_keeps_its_id", "game", "new.id = old.id"),
+    db_rules.on_insert(
+      "game_starts_unannulled",
+      "game",
+      "not exists (select 1 from annulment where game_id = new.id)",
+    ),
+
+    // Or a score could be changed by deleting it, and adding another under its id.
+    db_rules.on_delete(
+      "removed_game_is_gone",
+      "game",
+      "not exists (select 1 from game where id = old.id)",
+    ),
   ]
 }
