@@ -70,7 +70,7 @@ fn limit_writes(login: Login) {
 fn admit_captain(edit tx: Tx, login: Login) -> Captain {
   :captain(token) = login else fail error.forbidden("Only a captain can do that.")
   team_id = tx.one<Int>("select id from {Teams.rows()} where token_hash = {token.hash} for share")
-    else fail error.new(401, code: "token_ended")
+    else fail error.new(401, "That token no longer works.", code: "token_ended")
   Captain { team_id }
 }
 
