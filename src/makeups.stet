@@ -23,19 +23,32 @@ pub spec fn can_be_settled(league: Season, team: Int, other: Int) -> Bool {
 }
 
 // Nobody plays a makeup game for nothing: whichever team wins by the margin outranks the other.
+// The win may be anywhere among the games, as it is if it's given the date of the rainout, and
+// scores that don't count may come and go.
 pub proof fn winning_settles_it(found: Chains, team: Size, other: Size, game: Game, after: Season) {
   require team < found.season.team_count, other < found.season.team_count
-  require team != other, game.is_confirmed
+  require team != other, game.is_confirmed, found.season.games.size < Size.max_items()
   require (victor(game), beaten(game)) == (team, other)
     or (victor(game), beaten(game)) == (other, team)
-  require after.cap == found.season.cap, after.games == found.season.games + [game]
+  require is_permutation(
+    rules.victories(after.games, after.cap),
+    rules.victories(found.season.games + [game], found.season.cap),
+  )
   claim if margin_to_settle(found, team, other) is some(runs)
       and max(rules.lead(game), -rules.lead(game)) >= runs {
     is_stronger(after, victor(game), beaten(game))
   }
 
-  rules.win_is_a_chain(after, game)
-  win_adds_no_chain_back(found.season, after, game)
+  spec played_last = Season {
+    team_count: found.season.team_count,
+    cap: found.season.cap,
+    games: found.season.games + [game],
+  }
+
+  rules.win_is_a_chain(played_last, game)
+  win_adds_no_chain_back(found.season, played_last, game)
+  rules.same_best_chains(after, played_last, team, other)
+  rules.same_best_chains(after, played_last, other, team)
 }
 
 // The teams are given as positions in the standings.

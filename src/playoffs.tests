@@ -138,3 +138,15 @@ test "a makeup game is listed until it's played" {
     expect seeded_names() == ["Crows", "Owls", "Bats"]
   })
 }
+
+test "a makeup game settles a split even if it's given the date of the rainout" {
+  with_server(() => {
+    (owls, bats) = (add_club("Owls"), add_club("Bats"))
+    _ = [owls.play(3, bats, 0), bats.play(3, owls, 0, number: 2)]
+    expect anonymous().get("/makeups").int_at("items.0.win_by") == 4
+
+    _ = bats.confirm(owls.report(4, bats, 0, on: "2027-01-30").int_at("id"))
+    expect seeded_names() == ["Owls", "Bats"]
+    expect anonymous().get("/seeds").text_at("seeds.0.why.reason") == "stronger_chain"
+  })
+}
