@@ -112,6 +112,8 @@ fn Chains.one_game_longer(
   for at, route in routes {
     invariant marks_ends(old is_reached, is_reached, longer)
     invariant every found in longer { extends_one_of(@season, routes, found, runs) }
+
+    // No win from the end of an earlier route has been missed.
     invariant every done in routes[..at] { has_gone_on_from(self, is_reached, done.end, runs) }
 
     for next, win in @wins[route.end] {

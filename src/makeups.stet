@@ -47,6 +47,8 @@ pub proof fn winning_settles_it(found: Chains, team: Size, other: Size, game: Ga
 
   rules.win_is_a_chain(played_last, game)
   win_adds_no_chain_back(found.season, played_last, game)
+
+  // The real season has the same victories, and so the same strength each way.
   rules.same_best_chains(after, played_last, team, other)
   rules.same_best_chains(after, played_last, other, team)
 }

@@ -130,6 +130,7 @@ pub proof fn same_league_makes_same_season(
   claim every at, team in first.roster { team.name == second.roster[at].name }
   claim rules.have_same_victories(first.chains.season, second.chains.season)
 
+  // Both rosters have the same name in each place.
   names_sort_alike(a, b)
   prove every at, team in first.roster {
     sorted_names(a)[at] == sorted_names(b)[at] and team.name == second.roster[at].name
