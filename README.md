@@ -68,25 +68,29 @@ JSON. src/rules.stet defines their terms.
   is stronger, and none that's as strong has fewer games.
 - A makeup game is listed for just those pairs whose chains are level and under the cap, with their
   own seeds. Each pair is listed once, with the closest seeds first, and then the highest. Whichever
-  team wins it by `win_by` then outranks the other, if nothing else has changed.
+  team wins it by `win_by` then outranks the other, whatever its date, if the other wins count just
+  as they did.
 - The search for a chain's games always ends. Once the season's strengths are worked out, nothing
   panics in making the seeds, a comparison or the makeup games.
 
 ## What's checked at run time
 No proof sees what a SQL statement does. So the database checks these at each commit, whichever
 route made the change:
-- A game is reported once, starts out unconfirmed, and never has its score changed.
+- A game is reported once, starts out unconfirmed, and never has its score changed. Nor can one
+  change remove it and put another under its id.
 - A confirmation has to name the opponent as its author, and can't be undone.
 - A confirmed score is only deleted along with a record that annuls it. Only code that holds the
   commissioner's sign-in can get that table from src/access.stet.
 
-The database takes the program's word for who is calling. Each load also checks that no two teams
-share an id or a name, and that each score's teams exist.
+The database takes the program's word for who is calling. The program checks a captain's token again
+inside each of their writes, and a replacement waits for those that have passed. Each load also checks
+that no two teams share an id or a name, and that each score's teams exist.
 
 ## What's only tested
 - That the SQL reads every row, that a valid request is answered, and the JSON of the replies.
   src/whole_season.tests plays generated seasons on the server, and compares them with a slow model.
 - Signing in, and who may report, confirm and remove a score, with callers acting at the same time too.
+- That a token which has been replaced saves nothing more, and that a captain's writes are limited.
 - That names are compared without regard to case. The proofs go by the key that's stored with each name.
 - The rest of an explanation's wording, and which chain is shown of several that are as strong and as short.
 - That scores which the first release stored still count after an upgrade.
