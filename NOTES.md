@@ -1,23 +1,7 @@
 # Notes
 
 ## Open questions about the spec
-- **What if two teams met more than once?** The spec speaks of chains of victories, so each victory
-  is a link of its own, and results aren't added up. One win by 5 therefore outweighs three losses
-  by 4 to the same team. Netting each pair's games would change that, and is the owner's call.
-- **Who goes first when the chains don't say?** A bracket needs distinct seeds, so tiebreaks decide,
-  and the last of them is the teams' names. A coin toss would be fairer to the Zebras, but couldn't
-  be checked by anyone.
-- **Is there more than one league or season?** The spec names one, so a database holds one.
-- **Should a season have a first and a last day?** It has neither, so a score dated next year counts
-  once it's confirmed, and a late confirmation moves seeds that have been announced. The commissioner
-  could instead set the dates, and close the season.
-- **What if a captain won't confirm a loss?** It never counts, and they can remove the report, which
-  leaves no sign of it in the API. Disputed scores could instead be kept for the commissioner to see.
-- **Should teams that are level at the cap play again?** They get no makeup game, since no win could
-  make either chain stronger. One could still move the tiebreaks.
-- **May two names look alike?** Only case, the way an accent is typed and spaces at the ends are
-  ignored. So names can differ by a doubled space or an invisible character, and one can look blank.
-  Refusing every invisible character would also refuse some emoji and Persian names.
+None.
 
 ## Rules that must always hold
 1. My team is seeded above yours whenever our best chain to you is stronger than your best chain back.
@@ -29,17 +13,42 @@
 6. Every placing is explained, and each chain that's shown is made of real, confirmed wins.
 7. A makeup game is offered only to teams that can't be compared, and winning it would compare them.
 8. Once a token has been replaced, nothing more is saved under it, even by a request that had begun.
+9. No captain can remove or alter a score that the other side reported.
+10. A dispute never changes the seeds, and no score is ever both confirmed and disputed, even when the
+    two requests come at once.
 
 ## Other rules
+- A database holds one league and one season.
+- A season has no first or last day, so a score dated next year counts once it's confirmed.
+- Rematches aren't netted: each win is its own link. So one win by 5 outweighs three losses by 4 to
+  the same team.
+- The name is the last tiebreak, since anyone can check it.
+- Teams that are level at the cap get no makeup game.
+- Names may look alike, as by a doubled space or an invisible character, since only the commissioner
+  enters them.
 - The cap starts at 10 runs and can be 1 to 999. A new cap applies to games already played.
 - A tied game can be recorded, but it's no victory, so it links no teams.
 - Seeds are never frozen: they follow the scores and the cap as they are at each request.
 - Names are compared without regard to case, and by code point, so Émus comes after Zebras.
 - A game is identified by its two teams, its day and its number (1 to 99). Any day is accepted, and
-  the day has no effect on the seeds. A second, different report of a game gets 409. If the captains
-  give one game two dates, and each confirms the other's, it counts twice in run difference.
-- Unconfirmed scores are public too, marked as such, and `/seeds` says how many there are.
-- The commissioner can't report or confirm a score, but does issue the captains' tokens, so is trusted.
+  the day has no effect on the seeds. If the captains give one game two dates, and each confirms the
+  other's, it counts twice in run difference.
+- A second report of a game that doesn't confirm the first gets 409 `already_reported`, and changes
+  nothing. Its message has the standing report's id and score, with the reporter's team first. A team
+  that has used up its reports gets `too_many_games` instead.
+- An unconfirmed score can be removed by the captain who reported it, or by the commissioner. The
+  opponent's captain gets 403, and is told to dispute it.
+- Only the opponent's captain can dispute a score, and gets 409 `already_confirmed` once it's confirmed.
+  Anyone else who's signed in gets 403, confirmed or not. Disputing again replaces the reason.
+- A reason is 1 to 200 printable characters, after spaces at the ends are dropped. As in a name, they're
+  counted by code point, and a tab or a line break is refused even at an end. A captain's bad reason
+  gets 400 before the game is looked for, but any request whose body is over 4,096 bytes gets 413.
+- A dispute ends only when the opponent confirms the score, or the report is removed. No record of it
+  is kept, and a game that's reported afresh starts undisputed.
+- Unconfirmed scores are public too, marked as such, and so are the reasons for disputes. `/seeds`
+  counts a disputed score in both `unconfirmed_games` and `disputed_games`.
+- The commissioner can't report, confirm or dispute a score, but does issue the captains' tokens, so
+  is trusted.
 - Of equally strong chains, the one with the fewest games is shown, and then the first by its teams'
   names. Of equal wins over one team, the earliest played is shown.
 - Makeup games are listed once each, with the closest seeds first, and then the highest.
@@ -47,6 +56,6 @@
   a side's score up to 999 runs.
 - A captain's token may try 1,000 writes in an hour, counting refused ones, and then gets 429. Each
   copy of the server keeps its own count, until it restarts. The commissioner has no limit.
-- A report or a confirmation that's repeated under its `idempotency-key` within a day gets its first
-  reply, even if the score has since been removed.
+- A report, a confirmation or a dispute that's repeated under its `idempotency-key` within a day gets
+  its first reply, even if the score has since been removed.
 - `GET /healthz` says that the program is up. It doesn't ask the database.
