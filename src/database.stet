@@ -103,5 +103,36 @@ pub Migrations is db.Schema {
       "game",
       "not exists (select 1 from game where id = old.id)",
     ),
+
+    // An older build would hide disputes, and let a captain remove the other side's report.
+    db.step(
+      "add_dispute",
+      """
+        alter table game add column dispute text;
+        alter table game add constraint disputed_is_unconfirmed check (
+          dispute is null or not is_confirmed) not valid
+        """,
+    ).block_rollback(),
+    db.step("validate_dispute", "alter table game validate constraint disputed_is_unconfirmed"),
+    db_rules.on_insert("score_starts_undisputed", "game", "new.dispute is null"),
+    db_rules.on_update(
+      "dispute_stays_until_confirmed",
+      "game",
+      "old.dispute is null or new.dispute is not null or new.is_confirmed",
+    ),
+
+    // A dispute is an update that doesn't confirm, which score_is_only_confirmed refused. These two
+    // say the rest of that rule, and come before it's dropped so that no score is left unguarded.
+    db_rules.on_update(
+      "score_never_changes",
+      "game",
+      """
+        (new.played_on, new.number) = (old.played_on, old.number)
+          and (new.reporter_id, new.reporter_runs) = (old.reporter_id, old.reporter_runs)
+          and (new.opponent_id, new.opponent_runs) = (old.opponent_id, old.opponent_runs)
+        """,
+    ),
+    db_rules.on_update("confirmation_is_final", "game", "new.is_confirmed or not old.is_confirmed"),
+    db_rules.drop("score_is_only_confirmed"),
   ]
 }
