@@ -23,7 +23,7 @@ pub fn add_routes(edit router: http.Router<access.Login>) {
 const max_reports = 250
 
 // A game is told from others by its two teams, its day, and its number in a doubleheader.
-pub data Report is Json, Row {
+data Report is Json, Row {
   id: Int,
   played_on: Date,
   number: Int,
@@ -34,8 +34,22 @@ pub data Report is Json, Row {
   is_confirmed: Bool,
 }
 
-pub fn in_order_played(edit tx: Tx) -> List<Report> {
-  tx.all<Report>("select * from {access.games()} order by played_on, number")
+// What the playoffs need of a report. They read every game for each request, so this leaves out a
+// dispute's reason, which can be many times the size of the rest.
+pub data Score is Row {
+  id: Int,
+  reporter_id: Int,
+  reporter_runs: Runs,
+  opponent_id: Int,
+  opponent_runs: Runs,
+  is_confirmed: Bool,
+}
+
+pub fn in_order_played(edit tx: Tx) -> List<Score> {
+  tx.all<Score>("""
+    select id, reporter_id, reporter_runs, opponent_id, opponent_runs, is_confirmed
+    from {access.games()} order by played_on, number
+    """)
 }
 
 data Filter is http.Query { team_id: Int? = none, is_confirmed: Bool? = none }

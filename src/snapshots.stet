@@ -1,7 +1,7 @@
 // Turns the stored teams and scores into the season that's seeded.
 import server/db { Tx }
 import ./chains { Chains }
-import ./games { Report }
+import ./games { Score }
 import ./league
 import ./rules
 import ./season { Cap, Game, Season, Side }
@@ -10,7 +10,7 @@ import ./teams { Entry, Team }
 part proofs/snapshots
 
 // The database's rows, with the teams in any order. Its unique keys keep this condition true.
-pub data Stored { entries: List<Entry>, reports: List<Report>, cap: Cap }
+pub data Stored { entries: List<Entry>, reports: List<Score>, cap: Cap }
   where every second in 0..entries.size, first in 0..second {
     entries[first].team.id != entries[second].team.id
       and entries[first].name_key != entries[second].name_key
@@ -57,12 +57,12 @@ pub spec fn is_snapshot_of(snapshot: Snapshot, stored: Stored) -> Bool {
 }
 
 // Each stored score is one game, and there are no others.
-spec fn are_games_of(played: [Game], reports: [Report], roster: [Team]) -> Bool {
+spec fn are_games_of(played: [Game], reports: [Score], roster: [Team]) -> Bool {
   played.size == reports.size
     and every at, report in reports { is_game_of(played[at], report, roster) }
 }
 
-spec fn is_game_of(game: Game, report: Report, roster: [Team]) -> Bool {
+spec fn is_game_of(game: Game, report: Score, roster: [Team]) -> Bool {
   game.id == report.id
     and game.is_confirmed == report.is_confirmed
     and is_side_of(game.reporter, report.reporter_id, report.reporter_runs, roster)
@@ -104,7 +104,7 @@ spec fn name_of(stored: Stored, id: Int) -> Name? {
 
 spec data NamedVictory { winner: Name?, loser: Name?, runs: Int }
 
-spec fn named_victory(stored: Stored, report: Report) -> NamedVictory {
+spec fn named_victory(stored: Stored, report: Score) -> NamedVictory {
   lead = report.reporter_runs - report.opponent_runs
   NamedVictory {
     winner: name_of(stored, if lead > 0 { report.reporter_id } else { report.opponent_id }),
@@ -113,7 +113,7 @@ spec fn named_victory(stored: Stored, report: Report) -> NamedVictory {
   }
 }
 
-spec fn named_victories(stored: Stored, reports: [Report]) -> [NamedVictory] {
+spec fn named_victories(stored: Stored, reports: [Score]) -> [NamedVictory] {
   reports
     .filter(report => report.is_confirmed and report.reporter_runs != report.opponent_runs)
     .map(report => named_victory(stored, report))

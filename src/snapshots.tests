@@ -1,4 +1,3 @@
-import time
 import server/row_ids { Id }
 import ./season { Runs }
 
@@ -6,11 +5,9 @@ fn entry(id: Int, name: Str) -> Entry {
   Entry { team: Team { id: Id(id), name }, name_key: name.lower_ascii() }
 }
 
-fn score(id: Int, reporter: (Int, Runs), opponent: (Int, Runs), is_confirmed: Bool) -> Report {
-  Report {
+fn score(id: Int, reporter: (Int, Runs), opponent: (Int, Runs), is_confirmed: Bool) -> Score {
+  Score {
     id,
-    played_on: time.Date { year: 2027, month: 2, day: 6 },
-    number: 1,
     reporter_id: reporter.0,
     reporter_runs: reporter.1,
     opponent_id: opponent.0,

@@ -38,7 +38,7 @@ proof fn victories_are_the_named_ones(
   stored: Stored,
   sorted: [Entry],
   played: [Game],
-  reports: [Report],
+  reports: [Score],
 ) {
   require is_permutation(sorted, stored.entries)
   require are_games_of(played, reports, sorted.map(entry => entry.team))
