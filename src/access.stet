@@ -126,8 +126,8 @@ pub fn own_reports(captain: Captain) -> sql.Writable<Games, sql.Everyone> {
   Games.rows().restrict_to("reporter_id = {captain.team_id} and not is_confirmed")
 }
 
-// Reporting a score vouches for it, so the one who has to confirm it is the other captain.
-pub fn games_to_confirm(captain: Captain) -> sql.Writable<Games, sql.Everyone> {
+// Reporting a score vouches for it, so the one who may confirm or dispute it is the other captain.
+pub fn games_to_answer(captain: Captain) -> sql.Writable<Games, sql.Everyone> {
   Games.rows().where("opponent_id = {captain.team_id}")
 }
 

@@ -1,13 +1,138 @@
 // A captain may object to the other side's score, but only in the open.
 import error
 import keys
+import tasks
 import server/db
-import server/scenarios
+import server/scenarios { Reply, anonymous }
 import server/test_db
-import ./scenes { add_club, with_server }
+import ./scenes { Club, add_club, commissioner, with_server }
 
 with scenarios
 with keys.Keys, keys.KeyChecks = scenes.fake_keys()
+
+fn game(id: Int) -> Reply { anonymous().get("/games/{id}") }
+
+test "only the other captain disputes a score, and only until it's confirmed" {
+  with_server(() => {
+    (owls, bats, crows) = (add_club("Owls"), add_club("Bats"), add_club("Crows"))
+    (waiting, confirmed) = (owls.report(7, bats, 3).int_at("id"), owls.play(2, bats, 1, number: 2))
+    for id in [waiting, confirmed] {
+      for captain in [owls.captain, crows.captain, commissioner()] {
+        expect Club { id: bats.id, captain }.dispute(id).status() == 403
+      }
+    }
+
+    late = bats.dispute(confirmed)
+    expect late.status() == 409 and late.text_at("code") == "already_confirmed"
+    for id in [waiting, confirmed] { expect game(id).json_at("dispute") == "null" }
+
+    disputed = bats.dispute(waiting, "We won")
+    expect disputed.status() == 200 and disputed.body == game(waiting).body
+    expect disputed.body
+      == `{"id":1,"played_on":"2027-02-06","number":1,"reporter_id":1,"reporter_runs":7,"opponent_id":2,"opponent_runs":3,"is_confirmed":false,"dispute":"We won"}`
+  })
+}
+
+test "a reason is 1 to 200 printable characters, without the spaces at its ends" {
+  with_server(() => {
+    (owls, bats) = (add_club("Owls"), add_club("Bats"))
+    id = owls.report(7, bats, 3).int_at("id")
+    for reason in ["x".repeat(200), "🥎".repeat(200), `It's "5",  not 3`, "x"] {
+      expect bats.dispute(id, "  {reason} ").text_at("dispute") == reason
+    }
+
+    for reason in ["", "   ", "\u{a0}", "x".repeat(201), "a\nb", "a\t", "a\u{0}b", "a\u{202e}b"] {
+      expect bats.dispute(id, reason).status() == 400
+    }
+
+    for body in [`{}`, `{"reason":null}`, `{"reason":5}`, `{"reason":"No","their_runs":5}`] {
+      expect bats.captain.post("/games/{id}/dispute", body).status() == 400
+    }
+
+    expect game(id).text_at("dispute") == "x"
+  })
+}
+
+test "either way of confirming ends a dispute, and a refused request doesn't" {
+  with_server(() => {
+    (owls, bats) = (add_club("Owls"), add_club("Bats"))
+    id = owls.report(7, bats, 3).int_at("id")
+    disputed = bats.dispute(id)
+    for client in [owls.captain, commissioner()] {
+      expect client.post("/games/{id}/confirm", "").status() == 403
+    }
+
+    expect owls.report(7, bats, 3).status() == 409 and bats.report(5, owls, 7).status() == 409
+    expect game(id).body == disputed.body
+
+    agreed = if each(false, true) { bats.confirm(id) } else { bats.report(3, owls, 7) }
+    expect agreed.json_at("is_confirmed") == "true" and agreed.json_at("dispute") == "null"
+    expect game(id).body == agreed.body
+  })
+}
+
+test "a score that's confirmed and disputed at once ends up just confirmed" {
+  is_by_report = each(false, true)
+  with_server(() => {
+    (owls, bats) = (add_club("Owls"), add_club("Bats"))
+    id = owls.report(7, bats, 3).int_at("id")
+    (agreed, disputed) = simulate(
+      only: [],
+      () => tasks.all(
+        () => if is_by_report { bats.report(3, owls, 7) } else { bats.confirm(id) },
+        () => bats.dispute(id),
+      ),
+    )
+
+    if disputed.status() == 200 {
+      expect disputed.json_at("is_confirmed") == "false"
+    } else {
+      expect disputed.text_at("code") == "already_confirmed"
+    }
+
+    expect agreed.json_at("is_confirmed") == "true" and agreed.json_at("dispute") == "null"
+    expect game(id).body == agreed.body
+  })
+}
+
+test "a dispute that races a correction never lands on the new report" {
+  with_server(() => {
+    (owls, bats) = (add_club("Owls"), add_club("Bats"))
+    id = owls.report(7, bats, 3).int_at("id")
+    (status, new_id) = simulate(
+      only: [],
+      () => tasks.all(
+        () => bats.dispute(id).status(),
+        () => {
+          expect owls.captain.delete("/games/{id}").status() == 204
+          owls.report(7, bats, 5).int_at("id")
+        },
+      ),
+    )
+
+    expect status is 200 | 404
+    expect game(id).status() == 404 and game(new_id).json_at("dispute") == "null"
+  })
+}
+
+test "a repeated write gets its first reply and changes nothing, even once the score is gone" {
+  with_server(() => {
+    (owls, bats) = (add_club("Owls"), add_club("Bats"))
+    reporter = Club { id: owls.id, captain: owls.captain.with_header("idempotency-key", "k") }
+    objector = Club { id: bats.id, captain: bats.captain.with_header("idempotency-key", "k") }
+    reported = reporter.report(7, bats, 3)
+    id = reported.int_at("id")
+    first = objector.dispute(id, "First")
+    _ = bats.dispute(id, "Second")
+    expect objector.dispute(id, "First").body == first.body
+    expect game(id).text_at("dispute") == "Second"
+
+    expect owls.captain.delete("/games/{id}").status() == 204
+    expect reporter.report(7, bats, 3).body == reported.body
+    expect objector.dispute(id, "First").body == first.body
+    expect anonymous().get("/games").int_at("items.size") == 0
+  })
+}
 
 test "the database itself lets no score be both confirmed and disputed" {
   with_server(() => {

@@ -1,21 +1,25 @@
-// Captains report the scores of their games, and confirm each other's.
+// Captains report the scores of their games, and confirm or dispute each other's.
 import error
 import json { Json }
 import sql { Row }
 import time { Date }
+import unicode
 import server/db { Page, Tx }
 import server/http { Anyone, Created }
 import server/owned
 import server/row
+import server/row_ids
 import server/verbs { Verbs }
 import ./access { Captain, CaptainOrCommissioner }
 import ./season { Runs }
+import ./teams
 
 pub fn add_routes(edit router: http.Router<access.Login>) {
   router.read("GET /games", list_games)
   router.query("GET /games/:id", show_game)
   router.change("POST /games", report)
   router.change("POST /games/:id/confirm", confirm)
+  router.change("POST /games/:id/dispute", dispute)
   router.change("DELETE /games/:id", remove)
 }
 
@@ -23,7 +27,7 @@ pub fn add_routes(edit router: http.Router<access.Login>) {
 const max_reports = 250
 
 // A game is told from others by its two teams, its day, and its number in a doubleheader.
-data Report is Json, Row {
+data Report is Row {
   id: Int,
   played_on: Date,
   number: Int,
@@ -32,7 +36,14 @@ data Report is Json, Row {
   opponent_id: Int,
   opponent_runs: Runs,
   is_confirmed: Bool,
+  dispute: Text?,
 }
+
+Report is Json { writes_null = true }
+
+// A repeated write gets its first reply, even once the score has been removed. The only reason that
+// such a reply can hold is the one that the repeat itself sends.
+Report is row_ids.Searchable { skip dispute }
 
 // What the playoffs need of a report. They read every game for each request, so this leaves out a
 // dispute's reason, which can be many times the size of the rest.
@@ -112,7 +123,7 @@ fn report(captain: Captain, edit tx: Tx, new: NewReport) -> Created<Report> {
 // If the other captain has reported the same score, then both sides have vouched for it.
 fn confirm_matching(captain: Captain, edit tx: Tx, new: NewReport) -> Report? {
   tx.execute_one<Report>("""
-    update {access.games_to_confirm(captain)} set {confirmation(captain)}
+    update {access.games_to_answer(captain)} set {confirmation(captain)}
     where reporter_id = {new.opponent_id} and played_on = {new.played_on} and number = {new.number}
       and reporter_runs = {new.their_runs} and opponent_runs = {new.our_runs}
     returning *
@@ -122,7 +133,7 @@ fn confirm_matching(captain: Captain, edit tx: Tx, new: NewReport) -> Report? {
 fn confirm(captain: Captain, edit tx: Tx, id: Int) -> Report {
   _ = error.found(tx.find<Report>(access.games(), id))
   tx.execute_one<Report>("""
-    update {access.games_to_confirm(captain)} set {confirmation(captain)}
+    update {access.games_to_answer(captain)} set {confirmation(captain)}
     where id = {id} returning *
     """)
     else fail error.forbidden("Only the opponent's captain can confirm a score.")
@@ -130,7 +141,26 @@ fn confirm(captain: Captain, edit tx: Tx, id: Int) -> Report {
 
 // It names the caller, and not the game's opponent, so that the database can compare the two.
 fn confirmation(captain: Captain) -> sql.Assign<access.Games, sql.Everyone> {
-  "is_confirmed = true, confirmed_by = {captain.team_id}"
+  "is_confirmed = true, confirmed_by = {captain.team_id}, dispute = null"
+}
+
+type Reason = Text where teams.is_printable(it, 200), "must be 1 to 200 printable characters"
+
+data Objection is Json { reason: Reason }
+
+fn dispute(captain: Captain, edit tx: Tx, id: Int, objection: Objection) -> Report {
+  _ = error.found(tx.find<Report>(access.games(), id))
+  answerable = access.games_to_answer(captain)
+  game = tx.find<Report>(answerable, id)
+    else fail error.forbidden("Only the opponent's captain can dispute a score.")
+  if game.is_confirmed {
+    fail error.conflict("That score has already been confirmed.", code: "already_confirmed")
+  }
+
+  row.required(tx.execute_one<Report>("""
+    update {answerable} set dispute = {unicode.trim(objection.reason)}
+    where id = {id} returning *
+    """))
 }
 
 fn remove(caller: CaptainOrCommissioner, edit tx: Tx, id: Int) {

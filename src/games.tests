@@ -291,6 +291,9 @@ test "scores that the first release stored count just as they did" {
     expect count_games() == 2 and count_games("is_confirmed=true") == 1
     expect test_db.rows("select id from game where confirmed_by = opponent_id").size == 1
     expect anonymous().get("/seeds").text_at("seeds.0.team.name") == "Owls"
+    for id in [1, 2] {
+      expect anonymous().get("/games/{id}").json_at("dispute") == "null"
+    }
   })
 }
 

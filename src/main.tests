@@ -23,6 +23,8 @@ fn set_up_captain(name: Str) -> Customer {
   _ = club.play(2, idle, 1)
   _ = club.report(5, rival, 4, number: 2)
   _ = rival.report(6, club, 1, number: 3)
+  _ = club.dispute(rival.report(9, club, 2, number: 4).int_at("id"))
+  _ = rival.dispute(club.report(3, rival, 0, number: 5).int_at("id"))
   _ = rival.report(8, idle, 2)
   _ = scenes.set_cap(5)
   _ = commissioner().delete("/games/{idle.play(4, club, 0, number: 2)}")

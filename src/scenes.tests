@@ -48,6 +48,10 @@ pub fn Club.report(
 
 pub fn Club.confirm(self, game_id: Int) -> Reply { @captain.post("/games/{game_id}/confirm", "") }
 
+pub fn Club.dispute(self, game_id: Int, reason: Str = "Wrong score") -> Reply {
+  @captain.post("/games/{game_id}/dispute", json.object().put("reason", reason).finish())
+}
+
 // Reports a score and confirms it, and returns the game's id.
 pub fn Club.play(self, ours: Int, opponent: Club, theirs: Int, number: Int = 1) -> Int {
   id = @report(ours, opponent, theirs, number: number).int_at("id")

@@ -49,10 +49,11 @@ fn list_teams(_: Anyone, edit tx: Tx) -> TeamList {
   TeamList { items: in_name_order(entries(edit tx)).map(entry => entry.team) }
 }
 
-type Name = Text where is_name(it), "must be 1 to 60 printable characters"
+type Name = Text where is_printable(it, 60), "must be 1 to 60 printable characters"
 
-fn is_name(text: Str) -> Bool {
-  1 <= unicode.trim(text).char_count() <= 60
+// Spaces at the ends don't count, since they aren't stored.
+pub fn is_printable(text: Str, max_chars: Int) -> Bool {
+  1 <= unicode.trim(text).char_count() <= max_chars
     and not text.char_list().any(c => c.is_unsafe_to_print())
 }
 
