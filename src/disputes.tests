@@ -1,5 +1,6 @@
 // A captain may object to the other side's score, but only in the open.
 import error
+import json
 import keys
 import tasks
 import server/db
@@ -68,6 +69,49 @@ test "either way of confirming ends a dispute, and a refused request doesn't" {
     agreed = if each(false, true) { bats.confirm(id) } else { bats.report(3, owls, 7) }
     expect agreed.json_at("is_confirmed") == "true" and agreed.json_at("dispute") == "null"
     expect game(id).body == agreed.body
+  })
+}
+
+// Follows the pages, which have one game each.
+fn listed_ids(filter: Str) -> List<Int> {
+  var ids = List<Int>(), after = ""
+  loop {
+    page = json.parse(anonymous().get("/games?{filter}&limit=1&after={after}").body)
+    for item in page.at("items").items() { ids.push(item.at("id").int()) }
+    after = page.at("next").opt_text() else return ids
+  }
+}
+
+test "disputes can be listed along with the other filters, a page at a time" {
+  with_server(() => {
+    (owls, bats, crows) = (add_club("Owls"), add_club("Bats"), add_club("Crows"))
+    _ = [owls.report(7, bats, 3), owls.report(2, crows, 1), bats.report(4, crows, 0)]
+    _ = [owls.play(1, bats, 0, number: 2), bats.report(6, owls, 5, number: 3).int_at("id")]
+    _ = [owls.dispute(5), crows.dispute(3), bats.dispute(1)]
+    expect listed_ids("") == [1, 2, 3, 4, 5]
+    expect listed_ids("is_disputed=true") == [1, 3, 5]
+    expect listed_ids("is_disputed=false") == [2, 4]
+    expect listed_ids("is_disputed=true&team_id={owls.id}") == [1, 5]
+    expect listed_ids("is_disputed=false&is_confirmed=false") == [2]
+    expect listed_ids("is_disputed=true&is_confirmed=true").is_empty()
+    expect anonymous().get("/games?is_disputed=maybe").status() == 400
+
+    listed = anonymous().get("/games")
+    expect listed.text_at("items.0.dispute") == "Wrong score"
+    expect listed.json_at("items.1.dispute") == "null"
+  })
+}
+
+test "a dispute changes nothing in the seeds but their count of disputes" {
+  with_server(() => {
+    (owls, bats, crows) = (add_club("Owls"), add_club("Bats"), add_club("Crows"))
+    _ = crows.play(2, owls, 1)
+    id = owls.report(7, bats, 3).int_at("id")
+    undisputed = anonymous().get("/seeds").body
+    _ = bats.dispute(id)
+    disputed = anonymous().get("/seeds")
+    expect disputed.int_at("disputed_games") == 1
+    expect disputed.body == undisputed.replace(`"disputed_games":0`, `"disputed_games":1`)
   })
 }
 

@@ -54,16 +54,22 @@ pub data Score is Row {
   opponent_id: Int,
   opponent_runs: Runs,
   is_confirmed: Bool,
+  is_disputed: Bool,
 }
 
 pub fn in_order_played(edit tx: Tx) -> List<Score> {
   tx.all<Score>("""
-    select id, reporter_id, reporter_runs, opponent_id, opponent_runs, is_confirmed
+    select id, reporter_id, reporter_runs, opponent_id, opponent_runs, is_confirmed,
+      dispute is not null as is_disputed
     from {access.games()} order by played_on, number
     """)
 }
 
-data Filter is http.Query { team_id: Int? = none, is_confirmed: Bool? = none }
+data Filter is http.Query {
+  team_id: Int? = none,
+  is_confirmed: Bool? = none,
+  is_disputed: Bool? = none,
+}
 
 fn list_games(_: Anyone, filter: Filter, paging: owned.Wanted<200>) -> Page<Report> {
   var rows = access.games()
@@ -72,6 +78,7 @@ fn list_games(_: Anyone, filter: Filter, paging: owned.Wanted<200>) -> Page<Repo
   }
 
   if filter.is_confirmed is some(wanted) { rows = rows.where("is_confirmed = {wanted}") }
+  if filter.is_disputed is some(wanted) { rows = rows.where("(dispute is not null) = {wanted}") }
   db.page<Report>(rows, "id", paging.page())
 }
 

@@ -31,7 +31,7 @@ data Placing {
   why: Comparison?,
 }
 
-data Seeds is Json { cap: Cap, unconfirmed_games: Int, seeds: List<Placing> }
+data Seeds is Json { cap: Cap, unconfirmed_games: Int, disputed_games: Int, seeds: List<Placing> }
 
 fn show_seeds(_: Anyone, request: http.Request) -> Seeds {
   claim if succeeds {
@@ -46,6 +46,7 @@ fn seeds_of(league: Snapshot) -> Seeds {
   claim never panics
   claim result.cap == league.chains.season.cap
   claim result.unconfirmed_games == league.chains.season.games.count(game => not game.is_confirmed)
+  claim result.disputed_games == league.disputed_games
   claim result.seeds.size == league.chains.season.team_count
   claim every at, placing in result.seeds {
     placing.seed == at + 1 and placing.team == league.roster[seeding.seed(league.chains)[at].team]
@@ -74,6 +75,7 @@ fn seeds_of(league: Snapshot) -> Seeds {
   Seeds {
     cap: league.chains.season.cap,
     unconfirmed_games: league.chains.season.games.count(game => not game.is_confirmed),
+    disputed_games: league.disputed_games,
     seeds: List.filled_by(standings.size, at => Placing {
       seed: at + 1,
       team: league.roster[standings[at].team],

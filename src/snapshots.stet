@@ -24,8 +24,13 @@ pub fn read_rows(edit tx: Tx) -> Stored {
   }
 }
 
-// The league at one moment. The season knows each team by its position in `roster`.
-pub type Snapshot { pub readonly roster: List<Team>, pub readonly chains: Chains }
+// The league at one moment. The season knows each team by its position in `roster`. Disputes are
+// kept out of it, so that the seeding can't depend on them.
+pub type Snapshot {
+  pub readonly roster: List<Team>,
+  pub readonly chains: Chains,
+  pub readonly disputed_games: Int,
+}
   claim @roster.size == @chains.season.team_count
   claim every second in 0..@roster.size, first in 0..second {
     @roster[first].id != @roster[second].id
@@ -47,6 +52,7 @@ pub fn Snapshot.new(stored: Stored) -> Snapshot {
     roster,
     // allow(slow-guard): this checks the games once, as they come from the database.
     chains: Chains(Season { team_count: roster.size, cap: stored.cap, games: played }),
+    disputed_games: stored.reports.count(report => report.is_disputed),
   }
 }
 
@@ -54,6 +60,7 @@ pub spec fn is_snapshot_of(snapshot: Snapshot, stored: Stored) -> Bool {
   snapshot.roster == teams.in_name_order(stored.entries).map(entry => entry.team)
     and snapshot.chains.season.cap == stored.cap
     and are_games_of(snapshot.chains.season.games, stored.reports, snapshot.roster)
+    and snapshot.disputed_games == stored.reports.count(report => report.is_disputed)
 }
 
 // Each stored score is one game, and there are no others.

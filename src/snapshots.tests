@@ -13,6 +13,7 @@ fn score(id: Int, reporter: (Int, Runs), opponent: (Int, Runs), is_confirmed: Bo
     opponent_id: opponent.0,
     opponent_runs: opponent.1,
     is_confirmed,
+    is_disputed: false,
   }
 }
 
