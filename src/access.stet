@@ -131,13 +131,12 @@ pub fn games_to_answer(captain: Captain) -> sql.Writable<Games, sql.Everyone> {
   Games.rows().where("opponent_id = {captain.team_id}")
 }
 
-// Either captain can drop a score until it's confirmed. After that only the commissioner can, or a
-// team could erase its losses.
+// A captain can only drop their own report, and only until it's confirmed, or a team could erase
+// its losses.
 pub fn games_to_remove(official: Official) -> sql.Writable<Games, sql.Everyone> {
   match official {
     :commissioner(_) => Games.rows()
-    :captain(captain) =>
-      Games.rows().where("not is_confirmed and {captain.team_id} in (reporter_id, opponent_id)")
+    :captain(captain) => own_reports(captain)
   }
 }
 

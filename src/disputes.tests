@@ -72,6 +72,22 @@ test "either way of confirming ends a dispute, and a refused request doesn't" {
   })
 }
 
+test "the opponent can't remove a report, and is told to dispute it" {
+  with_server(() => {
+    (owls, bats, crows) = (add_club("Owls"), add_club("Bats"), add_club("Crows"))
+    id = owls.report(7, bats, 3).int_at("id")
+    standing = if each(false, true) { bats.dispute(id) } else { game(id) }
+    refused = bats.captain.delete("/games/{id}")
+    expect refused.status() == 403 and refused.text_at("error").contains("/games/{id}/dispute")
+    expect not crows.captain.delete("/games/{id}").text_at("error").contains("dispute")
+    expect game(id).body == standing.body
+
+    expect each(owls.captain, commissioner()).delete("/games/{id}").status() == 204
+    confirmed = owls.play(7, bats, 3)
+    expect not bats.captain.delete("/games/{confirmed}").text_at("error").contains("dispute")
+  })
+}
+
 // Follows the pages, which have one game each.
 fn listed_ids(filter: Str) -> List<Int> {
   var ids = List<Int>(), after = ""

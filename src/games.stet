@@ -171,7 +171,7 @@ fn dispute(captain: Captain, edit tx: Tx, id: Int, objection: Objection) -> Repo
 }
 
 fn remove(caller: CaptainOrCommissioner, edit tx: Tx, id: Int) {
-  _ = error.found(tx.find<Report>(access.games(), id))
+  game = error.found(tx.find<Report>(access.games(), id))
   if caller.official is :commissioner(commissioner) {
     tx.execute("""
       insert into {access.annulments(commissioner)} (game_id) values ({id}) on conflict do nothing
@@ -180,6 +180,14 @@ fn remove(caller: CaptainOrCommissioner, edit tx: Tx, id: Int) {
 
   removable = access.games_to_remove(caller.official)
   if tx.execute_and_count("delete from {removable} where id = {id}") == 0 {
+    if caller.official is :captain(captain)
+        and captain.team_id == game.opponent_id
+        and not game.is_confirmed {
+      fail error.forbidden(
+        "You can't remove the other side's report. To dispute it, POST /games/{id}/dispute."
+      )
+    }
+
     fail error.forbidden("A captain can only remove their team's unconfirmed scores.")
   }
 }

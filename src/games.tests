@@ -120,16 +120,11 @@ test "when both captains report the same score at once, it's one confirmed game"
   })
 }
 
-test "either side can drop a wrong score, and its replacement needs its own confirmation" {
+test "the reporter can drop a wrong score, and its replacement needs its own confirmation" {
   with_server(() => {
     (owls, bats, crows) = (add_club("Owls"), add_club("Bats"), add_club("Crows"))
-    for club in [owls, bats] {
-      id = owls.report(7, bats, 3).int_at("id")
-      expect crows.captain.delete("/games/{id}").status() == 403
-      expect club.captain.delete("/games/{id}").status() == 204
-    }
-
     seen = owls.report(7, bats, 3).int_at("id")
+    for club in [bats, crows] { expect club.captain.delete("/games/{seen}").status() == 403 }
     expect owls.captain.delete("/games/{seen}").status() == 204
     expect owls.report(17, bats, 3).status() == 201
     expect bats.confirm(seen).status() == 404

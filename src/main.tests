@@ -31,6 +31,7 @@ fn set_up_captain(name: Str) -> Customer {
   _ = commissioner().delete("/teams/{add_club("{name} mistake").id}")
   _ = anonymous().get("/teams/{club.id}/versus/{rival.id}")
   captain = [club.captain]
+  score_columns = "id, played_on, number, reporter_id, reporter_runs, opponent_id, opponent_runs"
   Customer {
     people: captain,
     staff: [commissioner()],
@@ -41,6 +42,7 @@ fn set_up_captain(name: Str) -> Customer {
       (captain, "select id, name, token_hash::text from team"),
       (captain, "select * from game where is_confirmed and opponent_id <> {club.id}"),
       (captain, "select * from game where number = 1 and reporter_id = {rival.id}"),
+      (captain, "select {score_columns} from game where reporter_id <> {club.id}"),
       (captain, "select * from game where {club.id} not in (reporter_id, opponent_id)"),
     ],
   }
