@@ -11,6 +11,7 @@ import server/row
 import server/row_ids
 import server/verbs { Verbs }
 import ./access { Captain, CaptainOrCommissioner }
+import ./refusals
 import ./season { Runs }
 import ./teams
 
@@ -123,7 +124,24 @@ fn report(captain: Captain, edit tx: Tx, new: NewReport) -> Created<Report> {
         {new.opponent_id}, {new.their_runs})
       on conflict do nothing returning *
       """)
-      else fail error.conflict("That game has already been reported.", code: "already_reported")
+      else fail already_reported(captain, edit tx, new)
+  )
+}
+
+// Describes the report that stands, which may be either side's.
+fn already_reported(captain: Captain, edit tx: Tx, new: NewReport) -> error.Error {
+  // These terms are those of the index reported_once, so that just the one row is read.
+  standing = row.required(tx.one<Report>("""
+    select * from {access.games()}
+    where played_on = {new.played_on} and number = {new.number}
+      and least(reporter_id, opponent_id) = {min(captain.team_id, new.opponent_id)}
+      and greatest(reporter_id, opponent_id) = {max(captain.team_id, new.opponent_id)}
+    """))
+  reporter = "{teams.name_of(edit tx, standing.reporter_id)} {standing.reporter_runs}"
+  opponent = "{teams.name_of(edit tx, standing.opponent_id)} {standing.opponent_runs}"
+  refusals.with_message(
+    error.conflict("That game has already been reported.", code: "already_reported"),
+    "That game has already been reported, as game {standing.id}: {reporter}, {opponent}.",
   )
 }
 

@@ -54,12 +54,40 @@ test "a game is reported once, but a doubleheader is two games" {
   })
 }
 
+test "a second report is told the first's id and score, with the names just as they are" {
+  with_server(() => {
+    (odd, emus, crows) = (add_club(`{message} "9" \ <b>`), add_club("Émus 🥎"), add_club("Crows"))
+    _ = [crows.report(1, odd, 0), emus.report(1, crows, 0)]
+    _ = [odd.report(1, emus, 0, on: "2027-02-05"), odd.report(1, emus, 0, number: 2)]
+    _ = emus.report(3, odd, 7)
+    for refused in [odd.report(8, emus, 2), emus.report(9, odd, 1)] {
+      expect refused.status() == 409 and refused.text_at("code") == "already_reported"
+      expect refused.text_at("error")
+        == `That game has already been reported, as game 5: Émus 🥎 3, {message} "9" \ <b> 7.`
+    }
+  })
+}
+
 test "when both captains claim the win at once, one report is kept" {
   with_server(() => {
     clubs = [add_club("Owls"), add_club("Bats")]
     statuses = tasks.map_index(2, at => clubs[at].report(5, clubs[1 - at], 4).status())
     expect statuses.sorted() == [201, 409]
     expect count_games() == 1 and count_games("is_confirmed=true") == 0
+  })
+}
+
+test "a report that races the removal of another is told of that one, or takes its place" {
+  with_server(() => {
+    (owls, bats) = (add_club("Owls"), add_club("Bats"))
+    id = owls.report(7, bats, 3).int_at("id")
+    (second, removal) = simulate(
+      only: [],
+      () => tasks.all(() => bats.report(5, owls, 7), () => owls.captain.delete("/games/{id}")),
+    )
+
+    expect (second.status(), removal.status(), count_games()) is (201, 204, 1) | (409, 204, 0)
+    expect second.status() == 201 or second.contains("as game {id}: Owls 7, Bats 3.")
   })
 }
 

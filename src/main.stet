@@ -13,6 +13,7 @@ import ./database
 import ./games
 import ./league
 import ./playoffs
+import ./refusals
 import ./teams
 
 fn add_routes(edit router: http.Router<access.Login>) {
@@ -51,7 +52,7 @@ fn main() {
         port,
         http_config,
         request => access.sign_in(request, commissioner_token),
-        http.json_errors,
+        refusals.respond,
         add_routes,
       )
     }

@@ -32,6 +32,10 @@ pub fn entries(edit tx: Tx) -> List<Entry> {
   tx.all<Entry>("select id, name, name_key from {access.teams()}")
 }
 
+pub fn name_of(edit tx: Tx, id: Int) -> Text {
+  row.required(tx.one<Text>("select name from {access.teams()} where id = {id}"))
+}
+
 // The order doesn't depend on when each team was added. The database could sort them, but then
 // nothing could be proved of it.
 pub fn in_name_order(listed: [Entry]) -> List<Entry> {
