@@ -13,6 +13,62 @@ with keys.Keys, keys.KeyChecks = scenes.fake_keys()
 
 fn game(id: Int) -> Reply { anonymous().get("/games/{id}") }
 
+// Returns the counts of unconfirmed and of disputed games, and the teams in order.
+fn seeds() -> (Int, Int, Text) {
+  reply = anonymous().get("/seeds")
+  names = List.filled_by(reply.int_at("seeds.size"), at => reply.text_at("seeds.{at}.team.name"))
+  (reply.int_at("unconfirmed_games"), reply.int_at("disputed_games"), names.join(", "))
+}
+
+test "a wrong score is disputed in the open, reported afresh and confirmed" {
+  with_server(() => {
+    (owls, bats, crows) = (add_club("Owls"), add_club("Bats"), add_club("Crows"))
+    day = "2026-06-06"
+    first = owls.report(7, bats, 3, day)
+    expect first.int_at("id") == 1 and first.json_at("dispute") == "null"
+    expect bats.captain.delete("/games/1").status() == 403
+    expect game(1).body == first.body and seeds() == (1, 0, "Bats, Crows, Owls")
+
+    disagreeing = bats.report(5, owls, 7, day)
+    expect disagreeing.status() == 409 and disagreeing.text_at("code") == "already_reported"
+    expect disagreeing.text_at("error")
+      == "That game has already been reported, as game 1: Owls 7, Bats 3."
+    expect game(1).body == first.body
+
+    for captain in [owls.captain, crows.captain, commissioner()] {
+      expect Club { id: bats.id, captain }.dispute(1).status() == 403
+    }
+
+    expect Club { id: bats.id, captain: anonymous() }.dispute(1).status() == 401
+    for reason in ["   ", "x".repeat(201)] { expect bats.dispute(1, reason).status() == 400 }
+    expect bats.dispute(99).status() == 404
+
+    for reason in ["Wrong score", " We had 5 runs "] {
+      expect bats.dispute(1, reason).status() == 200
+    }
+
+    expect game(1).text_at("dispute") == "We had 5 runs"
+    expect listed_ids("is_disputed=true") == [1]
+    expect listed_ids("is_disputed=true&team_id={crows.id}").is_empty()
+    expect seeds() == (1, 1, "Bats, Crows, Owls")
+
+    expect owls.captain.delete("/games/1").status() == 204
+    second = owls.report(7, bats, 5, day)
+    expect second.json_at("dispute") == "null" and seeds() == (1, 0, "Bats, Crows, Owls")
+
+    id = second.int_at("id")
+    expect bats.dispute(id).status() == 200
+    agreed = bats.report(5, owls, 7, day)
+    expect agreed.json_at("is_confirmed") == "true" and agreed.json_at("dispute") == "null"
+    expect game(id).body == agreed.body and seeds() == (0, 0, "Owls, Crows, Bats")
+
+    published = anonymous().get("/seeds").body
+    late = bats.dispute(id)
+    expect late.status() == 409 and late.text_at("code") == "already_confirmed"
+    expect game(id).body == agreed.body and anonymous().get("/seeds").body == published
+  })
+}
+
 test "only the other captain disputes a score, and only until it's confirmed" {
   with_server(() => {
     (owls, bats, crows) = (add_club("Owls"), add_club("Bats"), add_club("Crows"))

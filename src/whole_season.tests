@@ -1,5 +1,6 @@
 // Plays generated seasons on the real server and on a plain list, and compares what they publish.
 // This covers what no proof sees: the SQL, the routes and the JSON.
+import json
 import keys
 import random
 import server/scenarios { TestClient, anonymous }
@@ -14,9 +15,9 @@ const names: List<Text> = ["Aces", "bats", "Bats II", "Crows", "Zebras", "Émus"
 
 type Who = reporter | opponent | bystander | commissioner
 
-// A game is reported, and then some people try to confirm or remove it.
-type Attempt = confirm(Who) | remove(Who)
-type Attempts = List<Attempt> where it.size <= 2
+// A game is reported, and then some people try to confirm, dispute or remove it.
+type Attempt = confirm(Who) | dispute(Who) | remove(Who)
+type Attempts = List<Attempt> where it.size <= 3
 data Story { played: Played, attempts: Attempts }
 
 fn add_clubs_in_any_order(shuffle_seed: u32) -> List<Club> {
@@ -38,9 +39,11 @@ fn client_of(who: Who, clubs: [Club], played: Played) -> TestClient {
   }
 }
 
+data Outcome { played: Played, id: Int, dispute: Text? }
+
 // Returns the game as it should then stand, or none if it should be gone.
-fn Story.act_out(self, clubs: [Club], number: Int) -> Played? {
-  var played = @played
+fn Story.act_out(self, clubs: [Club], number: Int) -> Outcome? {
+  var played = @played, dispute: Text? = none
   (reporter, opponent) = (clubs[played.team], clubs[played.other])
   id = reporter.report(played.runs, opponent, played.other_runs, number: number).int_at("id")
   if played.is_confirmed {
@@ -48,12 +51,23 @@ fn Story.act_out(self, clubs: [Club], number: Int) -> Played? {
       == id
   }
 
-  for attempt in @attempts {
+  for turn, attempt in @attempts {
     match attempt {
       :confirm(who) => {
         status = client_of(who, clubs, played).post("/games/{id}/confirm", "").status()
         expect status == if who is :opponent { 200 } else { 403 }
-        if who is :opponent { played.is_confirmed = true }
+        if who is :opponent {
+          played.is_confirmed = true
+          dispute = none
+        }
+      }
+      :dispute(who) => {
+        reason = "Objection {turn}"
+        body = json.object().put("reason", reason).finish()
+        status = client_of(who, clubs, played).post("/games/{id}/dispute", body).status()
+        expect status
+          == if who is not :opponent { 403 } else if played.is_confirmed { 409 } else { 200 }
+        if status == 200 { dispute = reason }
       }
       :remove(who) => {
         may_remove = who is :commissioner or (who is :reporter and not played.is_confirmed)
@@ -64,7 +78,19 @@ fn Story.act_out(self, clubs: [Club], number: Int) -> Played? {
     }
   }
 
-  played
+  Outcome { played, id, dispute }
+}
+
+fn check_disputes(outcomes: [Outcome]) {
+  disputed = outcomes.filter(outcome => outcome.dispute is not none)
+  expect anonymous().get("/seeds").int_at("disputed_games") == disputed.size
+
+  reply = anonymous().get("/games?is_disputed=true")
+  expect reply.int_at("items.size") == disputed.size
+  for at, outcome in disputed {
+    expect reply.int_at("items.{at}.id") == outcome.id
+    expect reply.text_at("items.{at}.dispute") == outcome.dispute
+  }
 }
 
 data Figures { team: Team, outranks: Int, outranked_by: Int, run_difference: Int }
@@ -146,13 +172,15 @@ test "the server agrees with a slow model, in whatever order the teams are added
   set_time_limit(5m)
   with_server(() => {
     clubs = add_clubs_in_any_order(shuffle_seed)
-    var sample = Sample { cap, played: [] }
+    var outcomes = List<Outcome>()
     for at, slot in stories {
       story = slot else continue
-      if story.act_out(clubs, at + 1) is some(played) { sample.played.push(played) }
+      if story.act_out(clubs, at + 1) is some(outcome) { outcomes.push(outcome) }
     }
 
+    check_disputes(outcomes)
     _ = set_cap(cap)
+    sample = Sample { cap, played: outcomes.map(outcome => outcome.played) }
     seeds = model_seeds(sample)
     check_seeds(sample, seeds)
     check_makeups(sample, seeds)
