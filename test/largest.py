@@ -4,6 +4,7 @@ import json
 import os
 import subprocess
 import time
+import urllib.error
 import urllib.request
 from concurrent.futures import ThreadPoolExecutor
 
@@ -11,7 +12,7 @@ TEAMS, REPORTS_EACH = 128, 250
 TOKEN = "the-commissioner's-token-for-this-script"
 
 
-def call(method, path, body=None):
+def call(method, path, body=None, token=TOKEN):
     request = urllib.request.Request(
         os.environ["URL"] + path,
         method=method,
@@ -19,9 +20,17 @@ def call(method, path, body=None):
         headers={"content-type": "application/json"},
     )
     if method != "GET":
-        request.add_header("authorization", f"Bearer {TOKEN}")
+        request.add_header("authorization", f"Bearer {token}")
     with urllib.request.urlopen(request, timeout=60) as reply:
-        return json.load(reply)
+        return None if reply.status == 204 else json.load(reply)
+
+
+def refusal(method, path, body, token):
+    try:
+        call(method, path, body, token)
+    except urllib.error.HTTPError as refused:
+        return refused.code, json.load(refused)["error"]
+    raise AssertionError(f"{method} {path} wasn't refused")
 
 
 def timed_get(path):
@@ -44,9 +53,44 @@ def wait_until_ready():
     raise SystemExit("the server didn't start")
 
 
+def name_of(team_id):
+    return f"{team_id - 1:03}" + "🥎" * 57
+
+
+def check_disputes():
+    """Disputes every game, with the longest reason."""
+    reason = "🥎" * 200
+    run_sql(f"update game set dispute = '{reason}'")
+    seeds = timed_get("/seeds")
+    assert seeds["disputed_games"] == seeds["unconfirmed_games"] == TEAMS * REPORTS_EACH
+    assert timed_get("/games?is_disputed=false")["items"] == []
+    listed = timed_get("/games?is_disputed=true")["items"]
+    assert [game["dispute"] for game in listed] == [reason] * 200
+
+    game = listed[0]
+    path, sides = f"/games/{game['id']}", (game["reporter_id"], game["opponent_id"])
+    reporter, opponent = (call("POST", f"/teams/{team}/token")["token"] for team in sides)
+    assert call("POST", f"{path}/dispute", {"reason": reason}, opponent) == game
+    assert refusal("DELETE", path, None, opponent)[0] == 403
+
+    # The reporter has used up their reports, so they withdraw a narrow win to make room for one.
+    own = call("GET", f"/games?team_id={sides[0]}")["items"]
+    spare = next(
+        other for other in own
+        if other != game and other["reporter_id"] == sides[0] and other["reporter_runs"] == 1
+    )
+    call("DELETE", f"/games/{spare['id']}", None, reporter)
+    again = {"opponent_id": sides[1], "played_on": game["played_on"], "our_runs": 2, "their_runs": 2}
+    assert refusal("POST", "/games", again, reporter) == (
+        409,
+        f"That game has already been reported, as game {game['id']}: "
+        f"{name_of(sides[0])} {game['reporter_runs']}, {name_of(sides[1])} 0.",
+    )
+
+
 def check():
     wait_until_ready()
-    ids = [call("POST", "/teams", {"name": f"{n:03}" + "🥎" * 57})["id"] for n in range(TEAMS)]
+    ids = [call("POST", "/teams", {"name": name_of(n + 1)})["id"] for n in range(TEAMS)]
     assert ids == list(range(1, TEAMS + 1))
 
     # Each team routs the next, in a ring whose last link is narrower. Every other game is won by
@@ -58,8 +102,9 @@ def check():
           (team + n % {TEAMS - 1}) % {TEAMS} + 1, 0
         from generate_series(1, {TEAMS}) team, generate_series(0, {REPORTS_EACH - 1}) n""")
     assert len(timed_get("/makeups")["items"]) == TEAMS * (TEAMS - 1) // 2
+    check_disputes()
 
-    run_sql("update game set is_confirmed = true, confirmed_by = opponent_id")
+    run_sql("update game set is_confirmed = true, confirmed_by = opponent_id, dispute = null")
     seeds = timed_get("/seeds")["seeds"]
     assert [placing["team"]["id"] for placing in seeds] == ids
     for placing in seeds:
