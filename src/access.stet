@@ -74,6 +74,23 @@ fn admit_captain(edit tx: Tx, login: Login) -> Captain {
   Captain { team_id }
 }
 
+// Before it refuses an oversized body, the library admits the caller in a read-only transaction,
+// where that lock fails with 500. So this order refuses a captain's first.
+pub data CaptainsBodyFirst { max_body: Size }
+
+pub CaptainsBodyFirst is http.Order<Login> {
+  fn answer(
+    self,
+    edit arrived: http.Arrived<Login>,
+    steps: http.OrderSteps<Login>,
+  ) -> http.Response {
+    arrived.require_path()
+    route = arrived.require_route()
+    if arrived.caller() is some(:captain(_)) { arrived.read_body(steps, @max_body) }
+    arrived.run(steps, route)
+  }
+}
+
 data TokenOwner is sql.Row { id: Int }
 
 // The commissioner's token is a setting. A captain's is stored with their team, as its hash.

@@ -54,6 +54,7 @@ fn main() {
         request => access.sign_in(request, commissioner_token),
         refusals.respond,
         add_routes,
+        order: access.CaptainsBodyFirst { max_body: http_config.max_body },
       )
     }
   })

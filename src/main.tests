@@ -1,4 +1,5 @@
 // These tests find each route by themselves, including any that's added later.
+import json
 import keys
 import tasks
 import server/access_test { Customer }
@@ -73,6 +74,18 @@ test "no request breaks a rule of the database, or gets a 500" (seed: request_se
 fn captains_routes() -> List<(Text, Text)> {
   scenarios.served_routes()
     .filter(((method, pattern)) => method != "GET" and not staff_routes.has("{method} {pattern}"))
+}
+
+test "every route of a captain's answers an oversized body with 413" {
+  with_server(() => {
+    (owls, bats) = (add_club("Owls"), add_club("Bats"))
+    id = owls.report(7, bats, 3).int_at("id")
+    essay = json.object().put("reason", "x".repeat(5000)).finish()
+    for (method, pattern) in captains_routes() {
+      path = scenarios.fill_in_path(pattern, ["{id}"])[0]
+      expect bats.captain.call(method, path, essay).status() == 413
+    }
+  })
 }
 
 type Ending = token_replaced | team_removed
