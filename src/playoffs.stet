@@ -105,6 +105,18 @@ pub proof fn order_of_entry_is_ignored(a: Stored, b: Stored) {
   }
 }
 
+// A dispute changes no placing or explanation, and can't hide that a score is waiting.
+pub proof fn disputes_never_change_the_seeds(a: Stored, b: Stored) {
+  require snapshots.differ_only_in_disputes(a, b)
+
+  claim if Snapshot(a) returns first
+      and Snapshot(b) returns second
+      and seeds_of(first) returns ours
+      and seeds_of(second) returns theirs {
+    ours.seeds == theirs.seeds and ours.unconfirmed_games == theirs.unconfirmed_games
+  }
+}
+
 // Compares a team with the next seed down. The last seed is compared with the one above it.
 fn explain_placing(roster: [Team], found: Chains, standings: [Standing], at: Size) -> Comparison? {
   proved require every lower in 1..standings.size {

@@ -89,6 +89,16 @@ fn positions_by_id(roster: [Team]) -> Map<Int, Size> {
   positions
 }
 
+// Any of the scores may be disputed in one and not in the other.
+pub spec fn differ_only_in_disputes(a: Stored, b: Stored) -> Bool {
+  a.entries == b.entries
+    and a.cap == b.cap
+    and a.reports.size == b.reports.size
+    and every at, report in a.reports {
+      b.reports[at] == Score { ..report, is_disputed: b.reports[at].is_disputed }
+    }
+}
+
 // ## The order of entry
 
 // The teams have the same names, and the same names beat each other by the same counted runs. The
