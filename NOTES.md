@@ -42,7 +42,7 @@ None.
   Anyone else who's signed in gets 403, confirmed or not. Disputing again replaces the reason.
 - A reason is 1 to 200 printable characters, after spaces at the ends are dropped. As in a name, they're
   counted by code point, and a tab or a line break is refused even at an end. A captain's bad reason
-  gets 400 before the game is looked for, but any request whose body is over 4,096 bytes gets 413.
+  gets 400 before the game is looked for, but a body of over 4,096 bytes gets 413, as on any route.
 - A dispute ends only when the opponent confirms the score, or the report is removed. No record of it
   is kept, and a game that's reported afresh starts undisputed.
 - Unconfirmed scores are public too, marked as such, and so are the reasons for disputes. `/seeds`
@@ -54,8 +54,9 @@ None.
 - Makeup games are listed once each, with the closest seeds first, and then the highest.
 - A league holds up to 128 teams, a team up to 250 reports of its own, a name up to 60 characters, and
   a side's score up to 999 runs.
-- A captain's token may try 1,000 writes in an hour, counting refused ones, and then gets 429. Each
-  copy of the server keeps its own count, until it restarts. The commissioner has no limit.
+- A captain's token may try 1,000 writes in an hour, counting refused ones, and then gets 429. One
+  that gets 413 isn't counted. Each copy of the server keeps its own count, until it restarts. The
+  commissioner has no limit.
 - A report, a confirmation or a dispute that's repeated under its `idempotency-key` within a day gets
   its first reply, even if the score has since been removed.
 - `GET /healthz` says that the program is up. It doesn't ask the database.
