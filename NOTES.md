@@ -1,7 +1,11 @@
 # Notes
 
 ## Open questions about the spec
-None.
+- Does the limit of 250 reports apply in the playoffs? It doesn't here, since a closed season's reports
+  can't be removed, and two teams that had used theirs up could never record their match.
+- Does the opponent's report of a match's runs confirm it if it has the day and number of another game
+  between those teams? It does here, since the match's score keeps its own day and number.
+- Is a bracket's `teams` the size of the field, or a list? It's the size here, as in the request.
 
 ## Rules that must always hold
 1. My team is seeded above yours whenever our best chain to you is stronger than your best chain back.
@@ -16,6 +20,12 @@ None.
 9. No captain can remove or alter a score that the other side reported.
 10. A dispute never changes the seeds, and no score is ever both confirmed and disputed, even when the
     two requests come at once.
+11. While the season is closed, every team keeps its seed, and the bracket agrees with `/seeds`, even if
+    a write arrives just as it closes. So a playoff score has no effect on the seeds.
+12. Each team in the field enters the bracket once, byes go to the best seeds, and seeds 1 and 2 can meet
+    only in the final.
+13. A team advances only by a bye, a win that both captains confirmed, or its opponent's forfeit. Every
+    result belongs to its match's two sides, even when requests come at once.
 
 ## Other rules
 - A database holds one league and one season.
@@ -27,15 +37,15 @@ None.
 - Names may look alike, as by a doubled space or an invisible character, since only the commissioner
   enters them.
 - The cap starts at 10 runs and can be 1 to 999. A new cap applies to games already played.
-- A tied game can be recorded, but it's no victory, so it links no teams.
-- Seeds are never frozen: they follow the scores and the cap as they are at each request.
+- A tied season game can be recorded, but it's no victory, so it links no teams.
+- Until the season is closed, the seeds follow the scores and the cap as they are at each request.
 - Names are compared without regard to case, and by code point, so Émus comes after Zebras.
 - A game is identified by its two teams, its day and its number (1 to 99). Any day is accepted, and
   the day has no effect on the seeds. If the captains give one game two dates, and each confirms the
   other's, it counts twice in run difference.
 - A second report of a game that doesn't confirm the first gets 409 `already_reported`, and changes
   nothing. Its message has the standing report's id and score, with the reporter's team first. A team
-  that has used up its reports gets `too_many_games` instead.
+  that has used up its season's reports gets `too_many_games` instead, unless it's reporting a match.
 - An unconfirmed score can be removed by the captain who reported it, or by the commissioner. The
   opponent's captain gets 403, and is told to dispute it.
 - Only the opponent's captain can dispute a score, and gets 409 `already_confirmed` once it's confirmed.
@@ -46,17 +56,43 @@ None.
 - A dispute ends only when the opponent confirms the score, or the report is removed. No record of it
   is kept, and a game that's reported afresh starts undisputed.
 - Unconfirmed scores are public too, marked as such, and so are the reasons for disputes. `/seeds`
-  counts a disputed score in both `unconfirmed_games` and `disputed_games`.
+  counts a disputed season score in both `unconfirmed_games` and `disputed_games`.
 - The commissioner can't report, confirm or dispute a score, but does issue the captains' tokens, so
   is trusted.
 - Of equally strong chains, the one with the fewest games is shown, and then the first by its teams'
   names. Of equal wins over one team, the earliest played is shown.
 - Makeup games are listed once each, with the closest seeds first, and then the highest.
-- A league holds up to 128 teams, a team up to 250 reports of its own, a name up to 60 characters, and
-  a side's score up to 999 runs.
+- A league holds up to 128 teams, a team up to 250 season reports of its own, a name up to 60
+  characters, and a side's score up to 999 runs.
 - A captain's token may try 1,000 writes in an hour, counting refused ones, and then gets 429. One
   that gets 413 isn't counted. Each copy of the server keeps its own count, until it restarts. The
   commissioner has no limit.
 - A report, a confirmation or a dispute that's repeated under its `idempotency-key` within a day gets
-  its first reply, even if the score has since been removed.
+  its first reply, even if the score has since been removed. So does starting the playoffs or a forfeit,
+  whose reply has the bracket as it was then, with the reasons for any disputes.
 - `GET /healthz` says that the program is up. It doesn't ask the database.
+
+### The playoffs
+- The season is closed for as long as there's a bracket. A stored league starts out open.
+- Starting is refused with `season_closed`, then 400 for a field that isn't 2 to the league's size, then
+  `scores_waiting`. A disputed score is waiting too. Scores that are left out stay listed, uncounted.
+- A closed season refuses every change to its teams, cap and scores with 409 `season_closed`, but tokens
+  can be replaced. A report with no `match` is of a season game, even if it agrees with a match's score.
+- A body that can't be read, a game that isn't there and a caller who may not act are refused before any
+  of the playoffs' refusals. `season_closed` comes before the rest, such as `already_confirmed`,
+  `has_games` or the 404 for a team, and even a score that's confirmed can't be confirmed again.
+- The draw begins with the list 1, 2. Until it's long enough, each seed is followed by the one that brings
+  their sum to the doubled length plus one. Neighbors meet, and then neighboring winners. A seed beyond the
+  field gives its neighbor a bye, which isn't a match. Matches are numbered by round, then down the list.
+- A match's report is refused with 404 if there's no such match, then 409 `match_not_ready` if a side
+  isn't known, 403 if the two teams aren't its sides, 400 `tied_match`, and 409 `match_decided` if it's
+  forfeited.
+- A match holds one score. The opponent's report of the same runs confirms it, whatever its day and number.
+  Any other gets `already_reported`, as does a first one with the day and number of another game between
+  those teams. The message names the match's score if it has one, and otherwise that game.
+- A *result* is a score, confirmed or not, or a forfeit. The bracket can't be dropped while it has one
+  (409 `playoffs_under_way`).
+- A forfeit is refused with 404 and `match_not_ready` as a report is, then 400 `not_a_side`, and then 409
+  `match_has_result`.
+- Undoing a forfeit or removing a confirmed playoff score takes the winner back out of the next match, or
+  takes back the title. If that next match has a result, it gets 409 `later_match_has_result` instead.
