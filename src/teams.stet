@@ -21,7 +21,7 @@ pub fn add_routes(edit router: http.Router<access.Login>) {
 }
 
 // Seeding takes time in proportion to the cube of the number of teams.
-const max_teams = 128
+pub const max_teams = 128
 
 pub data Team is Json, Row { id: Id<Teams>, name: Text }
 
