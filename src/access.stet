@@ -133,7 +133,10 @@ pub type Games {}
 
 Games is tables.Shared {
   name = "game"
-  fixed = ["played_on", "number", "reporter_id", "reporter_runs", "opponent_id", "opponent_runs"]
+  fixed = [
+    "played_on", "number", "reporter_id", "reporter_runs", "opponent_id", "opponent_runs",
+    "match_number",
+  ]
 }
 
 pub fn games() -> sql.Rows<Games> { Games.rows().read_only() }

@@ -134,5 +134,28 @@ pub Migrations is db.Schema {
     ),
     db_rules.on_update("confirmation_is_final", "game", "new.is_confirmed or not old.is_confirmed"),
     db_rules.drop("score_is_only_confirmed"),
+
+    // A season score has no match. An older build would count playoff scores in the seeds.
+    db.step(
+      "add_match_number",
+      """
+        alter table game add column match_number bigint;
+        alter table game add constraint match_is_not_tied check (
+          match_number is null or reporter_runs <> opponent_runs) not valid
+        """,
+    ).block_rollback(),
+    db.step("validate_match_number", "alter table game validate constraint match_is_not_tied"),
+    db.step(
+      "index_game_by_match",
+      """
+        create unique index concurrently if not exists one_score_per_match on game (match_number)
+          where match_number is not null
+        """,
+    ),
+    db_rules.on_update(
+      "score_keeps_its_match",
+      "game",
+      "new.match_number is not distinct from old.match_number",
+    ),
   ]
 }

@@ -86,7 +86,7 @@ test "only the other captain disputes a score, and only until it's confirmed" {
     disputed = bats.dispute(waiting, "We won")
     expect disputed.status() == 200 and disputed.body == game(waiting).body
     expect disputed.body
-      == `{"id":1,"played_on":"2027-02-06","number":1,"reporter_id":1,"reporter_runs":7,"opponent_id":2,"opponent_runs":3,"is_confirmed":false,"dispute":"We won"}`
+      == `{"id":1,"played_on":"2027-02-06","number":1,"reporter_id":1,"reporter_runs":7,"opponent_id":2,"opponent_runs":3,"is_confirmed":false,"dispute":"We won","match":null}`
   })
 }
 
@@ -281,6 +281,7 @@ test "the database itself refuses to change a score that's waiting, disputed or 
       expect db.execute("update game set opponent_id = {crows.id}") fails error.Error { .. }
       expect db.execute("update game set reporter_runs = 5") fails error.Error { .. }
       expect db.execute("update game set opponent_runs = 5") fails error.Error { .. }
+      expect db.execute("update game set match_number = 1") fails error.Error { .. }
     }
   })
 }

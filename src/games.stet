@@ -38,15 +38,19 @@ data Report is Row {
   opponent_runs: Runs,
   is_confirmed: Bool,
   dispute: Text?,
+  match_number: Int?,  // A season score has none.
 }
 
-Report is Json { writes_null = true }
+Report is Json {
+  writes_null = true
+  match_number as "match"
+}
 
 // A repeated write gets its first reply, even once the score has been removed. The only reason that
 // such a reply can hold is the one that the repeat itself sends.
 Report is row_ids.Searchable { skip dispute }
 
-// What the playoffs need of a report. They read every game for each request, so this leaves out a
+// What the seeds need of a report. They read every game for each request, so this leaves out a
 // dispute's reason, which can be many times the size of the rest.
 pub data Score is Row {
   id: Int,
@@ -58,11 +62,11 @@ pub data Score is Row {
   is_disputed: Bool,
 }
 
-pub fn in_order_played(edit tx: Tx) -> List<Score> {
+pub fn season_in_order_played(edit tx: Tx) -> List<Score> {
   tx.all<Score>("""
     select id, reporter_id, reporter_runs, opponent_id, opponent_runs, is_confirmed,
       dispute is not null as is_disputed
-    from {access.games()} order by played_on, number
+    from {access.games()} where match_number is null order by played_on, number
     """)
 }
 

@@ -315,7 +315,8 @@ test "scores that the first release stored count just as they did" {
     expect test_db.rows("select id from game where confirmed_by = opponent_id").size == 1
     expect anonymous().get("/seeds").text_at("seeds.0.team.name") == "Owls"
     for id in [1, 2] {
-      expect anonymous().get("/games/{id}").json_at("dispute") == "null"
+      game = anonymous().get("/games/{id}")
+      expect game.json_at("dispute") == "null" and game.json_at("match") == "null"
     }
   })
 }

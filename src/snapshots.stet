@@ -19,7 +19,7 @@ pub data Stored { entries: List<Entry>, reports: List<Score>, cap: Cap }
 pub fn read_rows(edit tx: Tx) -> Stored {
   Stored {
     entries: teams.entries(edit tx),
-    reports: games.in_order_played(edit tx),
+    reports: games.season_in_order_played(edit tx),
     cap: league.cap(edit tx),
   }
 }
