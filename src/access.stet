@@ -173,3 +173,12 @@ League is tables.Shared { name = "league" }
 pub fn league() -> sql.Rows<League> { League.rows().read_only() }
 
 pub fn league_to_manage(_: Commissioner) -> sql.Writable<League, sql.Everyone> { League.rows() }
+
+pub type Entrants {}
+Entrants is tables.Shared { name = "entrant" }
+
+pub fn entrants() -> sql.Rows<Entrants> { Entrants.rows().read_only() }
+
+pub fn entrants_to_manage(_: Commissioner) -> sql.Writable<Entrants, sql.Everyone> {
+  Entrants.rows()
+}

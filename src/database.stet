@@ -157,5 +157,17 @@ pub Migrations is db.Schema {
       "game",
       "new.match_number is not distinct from old.match_number",
     ),
+
+    // The playoffs' field. The season is closed while this has rows.
+    db.step(
+      "create_entrant",
+      """
+        create table entrant (
+          seed bigint primary key check (seed >= 1),
+          team_id bigint not null unique references team)
+        """,
+    ),
+    db_rules.on_update("entrant_keeps_its_seed", "entrant", "false"),
+    db_rules.on_delete("field_is_dropped_whole", "entrant", "not exists (select 1 from entrant)"),
   ]
 }

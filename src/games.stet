@@ -28,7 +28,7 @@ pub fn add_routes(edit router: http.Router<access.Login>) {
 const max_reports = 250
 
 // A game is told from others by its two teams, its day, and its number in a doubleheader.
-data Report is Row {
+pub data Report is Row {
   id: Int,
   played_on: Date,
   number: Int,
@@ -41,14 +41,14 @@ data Report is Row {
   match_number: Int?,  // A season score has none.
 }
 
-Report is Json {
+pub Report is Json {
   writes_null = true
   match_number as "match"
 }
 
 // A repeated write gets its first reply, even once the score has been removed. The only reason that
 // such a reply can hold is the one that the repeat itself sends.
-Report is row_ids.Searchable { skip dispute }
+pub Report is row_ids.Searchable { skip dispute }
 
 // What the seeds need of a report. They read every game for each request, so this leaves out a
 // dispute's reason, which can be many times the size of the rest.

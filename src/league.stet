@@ -1,4 +1,5 @@
 // The commissioner sets the cap. Scores are stored in full, so it applies to past games too.
+import error
 import json { Json }
 import server/db { Tx }
 import server/http { Anyone }
@@ -14,6 +15,17 @@ pub fn add_routes(edit router: http.Router<access.Login>) {
 
 pub fn cap(edit tx: Tx) -> Cap {
   row.required(tx.one<Cap>("select cap from {access.league()}"))
+}
+
+// The season is closed for as long as the playoffs have a field.
+pub fn is_closed(edit tx: Tx) -> Bool {
+  tx.one<Int>("select seed from {access.entrants()} limit 1") is not none
+}
+
+pub fn require_open(edit tx: Tx) {
+  if is_closed(edit tx) {
+    fail error.conflict("The season is closed.", code: "season_closed")
+  }
 }
 
 data Rules is Json { cap: Cap }

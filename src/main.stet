@@ -15,12 +15,14 @@ import ./league
 import ./playoffs
 import ./refusals
 import ./teams
+import ./tournament
 
 fn add_routes(edit router: http.Router<access.Login>) {
   teams.add_routes(edit router)
   games.add_routes(edit router)
   league.add_routes(edit router)
   playoffs.add_routes(edit router)
+  tournament.add_routes(edit router)
   router.health("/healthz", () => true)
 }
 

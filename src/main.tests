@@ -16,6 +16,8 @@ const staff_routes: List<Text> = [
   "POST /teams",
   "DELETE /teams/:id",
   "POST /teams/:id/token",
+  "POST /playoffs",
+  "DELETE /playoffs",
 ]
 
 fn set_up_captain(name: Str) -> Customer {
@@ -40,6 +42,7 @@ fn set_up_captain(name: Str) -> Customer {
     never_changes: [
       (captain, "select * from league"),
       (captain, "select * from annulment"),
+      (captain, "select * from entrant"),
       (captain, "select id, name, token_hash::text from team"),
       (captain, "select * from game where is_confirmed and opponent_id <> {club.id}"),
       (captain, "select * from game where number = 1 and reporter_id = {rival.id}"),

@@ -31,7 +31,13 @@ data Placing {
   why: Comparison?,
 }
 
-data Seeds is Json { cap: Cap, unconfirmed_games: Int, disputed_games: Int, seeds: List<Placing> }
+data Seeds is Json {
+  cap: Cap,
+  is_final: Bool,
+  unconfirmed_games: Int,
+  disputed_games: Int,
+  seeds: List<Placing>,
+}
 
 fn show_seeds(_: Anyone, request: http.Request) -> Seeds {
   claim if succeeds {
@@ -45,6 +51,7 @@ fn show_seeds(_: Anyone, request: http.Request) -> Seeds {
 fn seeds_of(league: Snapshot) -> Seeds {
   claim never panics
   claim result.cap == league.chains.season.cap
+  claim result.is_final == league.is_closed
   claim result.unconfirmed_games == league.chains.season.games.count(game => not game.is_confirmed)
   claim result.disputed_games == league.disputed_games
   claim result.seeds.size == league.chains.season.team_count
@@ -74,6 +81,7 @@ fn seeds_of(league: Snapshot) -> Seeds {
   standings = seeding.seed(league.chains)
   Seeds {
     cap: league.chains.season.cap,
+    is_final: league.is_closed,
     unconfirmed_games: league.chains.season.games.count(game => not game.is_confirmed),
     disputed_games: league.disputed_games,
     seeds: List.filled_by(standings.size, at => Placing {
@@ -85,6 +93,10 @@ fn seeds_of(league: Snapshot) -> Seeds {
       why: explain_placing(league.roster, league.chains, standings, at),
     }),
   }
+}
+
+pub fn top_seeds(league: Snapshot, count: Size) -> List<Team> {
+  seeding.seed(league.chains)[..count].map(standing => league.roster[standing.team])
 }
 
 // The order in which teams and scores were entered never changes which name has which seed.
@@ -184,10 +196,16 @@ data MakeupList is Json { items: List<MakeupGame> }
 
 fn list_makeups(_: Anyone, request: http.Request) -> MakeupList {
   claim if succeeds {
-    last load returned rows and result == makeups_of(Snapshot(rows))
+    last load returned rows
+      and if rows.is_closed {
+        result.items.is_empty()
+      } else {
+        result == makeups_of(Snapshot(rows))
+      }
   }
 
   stored = load()
+  if stored.is_closed { return MakeupList { items: [] } }
   request.compute(() => makeups_of(Snapshot(stored)))
 }
 

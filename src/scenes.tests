@@ -2,7 +2,7 @@
 import json
 import keys { FakeKeys }
 import server/db { Schema }
-import server/scenarios { Reply, TestClient, as_user }
+import server/scenarios { Reply, TestClient, anonymous, as_user }
 import server/test_db
 import ./database
 import ./main
@@ -62,3 +62,23 @@ pub fn Club.play(self, ours: Int, opponent: Club, theirs: Int, number: Int = 1) 
 pub fn set_cap(cap: Int) -> Reply {
   commissioner().put("/league", json.object().put("cap", cap).finish())
 }
+
+// Adds up to six teams, in order of seed. Each has beaten the next 7-3.
+pub fn add_ladder(size: Size, on: Str = "2027-02-06") -> List<Club> {
+  clubs = ["Owls", "Bats", "Crows", "Doves", "Emus", "Foxes"][..size].map(name => add_club(name))
+  for at in 1..size {
+    expect clubs[at].confirm(clubs[at - 1].report(7, clubs[at], 3, on).int_at("id")).status() == 200
+  }
+
+  clubs
+}
+
+pub fn start_playoffs(teams: Int, leave_out_waiting: Bool = false) -> Reply {
+  plan = json.object().put("teams", teams)
+  commissioner().post(
+    "/playoffs",
+    (if leave_out_waiting { plan.put("leave_out_waiting", true) } else { plan }).finish(),
+  )
+}
+
+pub fn bracket() -> Reply { anonymous().get("/playoffs") }

@@ -10,7 +10,7 @@ import ./teams { Entry, Team }
 part proofs/snapshots
 
 // The database's rows, with the teams in any order. Its unique keys keep this condition true.
-pub data Stored { entries: List<Entry>, reports: List<Score>, cap: Cap }
+pub data Stored { entries: List<Entry>, reports: List<Score>, cap: Cap, is_closed: Bool }
   where every second in 0..entries.size, first in 0..second {
     entries[first].team.id != entries[second].team.id
       and entries[first].name_key != entries[second].name_key
@@ -21,6 +21,7 @@ pub fn read_rows(edit tx: Tx) -> Stored {
     entries: teams.entries(edit tx),
     reports: games.season_in_order_played(edit tx),
     cap: league.cap(edit tx),
+    is_closed: league.is_closed(edit tx),
   }
 }
 
@@ -30,6 +31,7 @@ pub type Snapshot {
   pub readonly roster: List<Team>,
   pub readonly chains: Chains,
   pub readonly disputed_games: Int,
+  pub readonly is_closed: Bool,
 }
   claim @roster.size == @chains.season.team_count
   claim every second in 0..@roster.size, first in 0..second {
@@ -53,6 +55,7 @@ pub fn Snapshot.new(stored: Stored) -> Snapshot {
     // allow(slow-guard): this checks the games once, as they come from the database.
     chains: Chains(Season { team_count: roster.size, cap: stored.cap, games: played }),
     disputed_games: stored.reports.count(report => report.is_disputed),
+    is_closed: stored.is_closed,
   }
 }
 
@@ -61,6 +64,7 @@ pub spec fn is_snapshot_of(snapshot: Snapshot, stored: Stored) -> Bool {
     and snapshot.chains.season.cap == stored.cap
     and are_games_of(snapshot.chains.season.games, stored.reports, snapshot.roster)
     and snapshot.disputed_games == stored.reports.count(report => report.is_disputed)
+    and snapshot.is_closed == stored.is_closed
 }
 
 // Each stored score is one game, and there are no others.

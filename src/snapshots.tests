@@ -22,6 +22,7 @@ test "a score follows its teams to their places in the roster, whatever their id
     entries: [entry(40, "Owls"), entry(1, "Crows"), entry(7, "bats")],
     reports: [score(9, (40, 30), (7, 3), true), score(2, (7, 1), (1, 5), false)],
     cap: 6,
+    is_closed: false,
   })
 
   expect snapshot.roster.map(team => team.id.value) == [7, 1, 40]

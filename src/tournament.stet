@@ -1,0 +1,64 @@
+// The commissioner closes the season, and its top seeds play single elimination.
+import error
+import json { Json }
+import sql { Row }
+import server/db { Tx }
+import server/http { Anyone, Created }
+import server/verbs { Verbs }
+import ./access { Commissioner }
+import ./brackets { Bracket }
+import ./league
+import ./playoffs
+import ./snapshots { Snapshot }
+import ./teams { Team }
+
+pub fn add_routes(edit router: http.Router<access.Login>) {
+  router.query("GET /playoffs", show_bracket)
+  router.change("POST /playoffs", start)
+  router.change("DELETE /playoffs", drop_bracket)
+}
+
+// Fails with 404 if there's no bracket.
+pub fn load(edit tx: Tx) -> Bracket {
+  field = tx.all<Team>("""
+    select team.id, team.name from {access.entrants()}
+    join {access.teams()} on team.id = entrant.team_id order by entrant.seed
+    """)
+  if field.is_empty() { fail error.not_found("The playoffs haven't started.") }
+  Bracket(field)
+}
+
+fn show_bracket(_: Anyone, edit tx: Tx) -> Bracket { load(edit tx) }
+
+data Plan is Json { teams: Int, leave_out_waiting: Bool = false }
+data NewEntrant is Row { seed: Int, team_id: Int }
+
+// The season is read in the transaction that closes it. So a write that arrives meanwhile is either
+// counted in the field, or refused.
+fn start(commissioner: Commissioner, edit tx: Tx, plan: Plan) -> Created<Bracket> {
+  league.require_open(edit tx)
+  stored = snapshots.read_rows(edit tx)
+  if not (2 <= plan.teams <= stored.entries.size) {
+    fail error.bad_request("teams must be from 2 to the league's size.", code: "bad_field_size")
+  }
+
+  if not plan.leave_out_waiting and stored.reports.any(report => not report.is_confirmed) {
+    fail error.conflict(
+      "Some scores aren't confirmed. To start without them, set leave_out_waiting.",
+      code: "scores_waiting",
+    )
+  }
+
+  field = playoffs.top_seeds(Snapshot(stored), plan.teams)
+  _ = tx.insert_all(
+    access.entrants_to_manage(commissioner),
+    List.filled_by(field.size, at => NewEntrant { seed: at + 1, team_id: field[at].id.value }),
+  )
+  Created(Bracket(field))
+}
+
+// This reopens the season.
+fn drop_bracket(commissioner: Commissioner, edit tx: Tx) {
+  _ = load(edit tx)
+  tx.execute("delete from {access.entrants_to_manage(commissioner)}")
+}
