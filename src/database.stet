@@ -169,5 +169,30 @@ pub Migrations is db.Schema {
     ),
     db_rules.on_update("entrant_keeps_its_seed", "entrant", "false"),
     db_rules.on_delete("field_is_dropped_whole", "entrant", "not exists (select 1 from entrant)"),
+
+    // Nothing that the seeds depend on changes while the season is closed.
+    db_rules.on_update("cap_is_set_while_open", "league", "not exists (select 1 from entrant)"),
+    db_rules.on_insert("team_is_added_while_open", "team", "not exists (select 1 from entrant)"),
+    db_rules.on_delete("team_is_removed_while_open", "team", "not exists (select 1 from entrant)"),
+    db_rules.on_update(
+      "team_is_renamed_while_open",
+      "team",
+      "new.name_key = old.name_key or not exists (select 1 from entrant)",
+    ),
+    db_rules.on_insert(
+      "season_score_is_added_while_open",
+      "game",
+      "new.match_number is not null or not exists (select 1 from entrant)",
+    ),
+    db_rules.on_update(
+      "season_score_is_answered_while_open",
+      "game",
+      "new.match_number is not null or not exists (select 1 from entrant)",
+    ),
+    db_rules.on_delete(
+      "season_score_is_removed_while_open",
+      "game",
+      "old.match_number is not null or not exists (select 1 from entrant)",
+    ),
   ]
 }

@@ -11,6 +11,7 @@ import server/row
 import server/row_ids
 import server/verbs { Verbs }
 import ./access { Captain, CaptainOrCommissioner }
+import ./league
 import ./refusals
 import ./season { Runs }
 import ./teams
@@ -102,6 +103,7 @@ data NewReport is Json {
 }
 
 fn report(captain: Captain, edit tx: Tx, new: NewReport) -> Created<Report> {
+  league.require_open(edit tx)
   if confirm_matching(captain, edit tx, new) is some(agreed) { return Created(agreed) }
 
   if new.opponent_id == captain.team_id {
@@ -161,11 +163,14 @@ fn confirm_matching(captain: Captain, edit tx: Tx, new: NewReport) -> Report? {
 
 fn confirm(captain: Captain, edit tx: Tx, id: Int) -> Report {
   _ = error.found(tx.find<Report>(access.games(), id))
-  tx.execute_one<Report>("""
-    update {access.games_to_answer(captain)} set {confirmation(captain)}
-    where id = {id} returning *
-    """)
+  answerable = access.games_to_answer(captain)
+  game = tx.find<Report>(answerable, id)
     else fail error.forbidden("Only the opponent's captain can confirm a score.")
+  if game.match_number is none { league.require_open(edit tx) }
+
+  row.required(tx.execute_one<Report>("""
+    update {answerable} set {confirmation(captain)} where id = {id} returning *
+    """))
 }
 
 // It names the caller, and not the game's opponent, so that the database can compare the two.
@@ -182,6 +187,7 @@ fn dispute(captain: Captain, edit tx: Tx, id: Int, objection: Objection) -> Repo
   answerable = access.games_to_answer(captain)
   game = tx.find<Report>(answerable, id)
     else fail error.forbidden("Only the opponent's captain can dispute a score.")
+  if game.match_number is none { league.require_open(edit tx) }
   if game.is_confirmed {
     fail error.conflict("That score has already been confirmed.", code: "already_confirmed")
   }
@@ -194,14 +200,8 @@ fn dispute(captain: Captain, edit tx: Tx, id: Int, objection: Objection) -> Repo
 
 fn remove(caller: CaptainOrCommissioner, edit tx: Tx, id: Int) {
   game = error.found(tx.find<Report>(access.games(), id))
-  if caller.official is :commissioner(commissioner) {
-    tx.execute("""
-      insert into {access.annulments(commissioner)} (game_id) values ({id}) on conflict do nothing
-      """)
-  }
-
   removable = access.games_to_remove(caller.official)
-  if tx.execute_and_count("delete from {removable} where id = {id}") == 0 {
+  if tx.find<Report>(removable, id) is none {
     if caller.official is :captain(captain)
         and captain.team_id == game.opponent_id
         and not game.is_confirmed {
@@ -212,4 +212,13 @@ fn remove(caller: CaptainOrCommissioner, edit tx: Tx, id: Int) {
 
     fail error.forbidden("A captain can only remove their team's unconfirmed scores.")
   }
+
+  if game.match_number is none { league.require_open(edit tx) }
+  if caller.official is :commissioner(commissioner) {
+    tx.execute("""
+      insert into {access.annulments(commissioner)} (game_id) values ({id}) on conflict do nothing
+      """)
+  }
+
+  tx.must_change("delete from {removable} where id = {id}")
 }

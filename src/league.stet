@@ -33,6 +33,7 @@ data Rules is Json { cap: Cap }
 fn show_rules(_: Anyone, edit tx: Tx) -> Rules { Rules { cap: cap(edit tx) } }
 
 fn set_rules(commissioner: Commissioner, edit tx: Tx, rules: Rules) -> Rules {
+  require_open(edit tx)
   tx.must_change(
     "update {access.league_to_manage(commissioner)} set cap = {rules.cap} where id = 1"
   )

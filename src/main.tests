@@ -33,6 +33,9 @@ fn set_up_captain(name: Str) -> Customer {
   _ = commissioner().delete("/games/{idle.play(4, club, 0, number: 2)}")
   _ = commissioner().delete("/teams/{add_club("{name} mistake").id}")
   _ = anonymous().get("/teams/{club.id}/versus/{rival.id}")
+  _ = scenes.start_playoffs(2, leave_out_waiting: true)
+  _ = scenes.bracket()
+  _ = commissioner().delete("/playoffs")
   captain = [club.captain]
   score_columns = "id, played_on, number, reporter_id, reporter_runs, opponent_id, opponent_runs"
   Customer {

@@ -10,6 +10,7 @@ import server/row
 import server/row_ids { Id }
 import server/verbs { Verbs }
 import ./access { Commissioner, Teams }
+import ./league
 
 pub fn add_routes(edit router: http.Router<access.Login>) {
   router.query("GET /teams", list_teams)
@@ -64,6 +65,7 @@ pub fn is_printable(text: Str, max_chars: Int) -> Bool {
 data NewTeam is Json { name: Name }
 
 fn add_team(commissioner: Commissioner, edit tx: Tx, new: NewTeam) -> Created<Team> {
+  league.require_open(edit tx)
   teams = access.teams_to_manage(commissioner)
   if row.required(tx.one<Int>("select count(*) from {teams}")) >= max_teams {
     fail error.conflict("The league is full.", code: "league_full")
@@ -80,6 +82,7 @@ fn add_team(commissioner: Commissioner, edit tx: Tx, new: NewTeam) -> Created<Te
 }
 
 fn remove_team(commissioner: Commissioner, edit tx: Tx, id: Int) {
+  league.require_open(edit tx)
   if tx.one<Int>("select id from {access.games()} where {id} in (reporter_id, opponent_id) limit 1")
       is not none {
     fail error.conflict("Remove the team's games first.", code: "has_games")

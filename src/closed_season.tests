@@ -1,0 +1,185 @@
+// Once the playoffs have started, nothing that the seeds depend on can change.
+import error
+import json
+import keys
+import sql
+import tasks
+import server/db
+import server/scenarios { Reply, anonymous }
+import server/test_db
+import ./scenes {
+  Club, add_club, add_ladder, bracket, commissioner, post_team, set_cap, start_playoffs,
+  with_server,
+}
+
+with scenarios
+with keys.Keys, keys.KeyChecks = scenes.fake_keys()
+
+// The Owls beat the Bats in game 1, who beat the Crows in game 2. The Crows' rout of the Owls is
+// game 3, which is waiting. The Doves have no games.
+fn set_up() -> List<Club> {
+  clubs = add_ladder(3) + [add_club("Doves")]
+  expect clubs[2].report(9, clubs[0], 0).int_at("id") == 3
+  clubs
+}
+
+table Write         | status: Int {
+  add_team          | 201
+  remove_team       | 204
+  set_cap           | 200
+  report            | 201
+  confirm           | 200
+  confirm_again     | 200
+  confirm_by_report | 201
+  dispute           | 200
+  withdraw          | 204
+  annul             | 204
+}
+
+fn Write.send(self, clubs: [Club]) -> Reply {
+  [owls, bats, crows, doves] = clubs else panic("set_up adds four teams")
+  match self {
+    :add_team => post_team("Aces")
+    :remove_team => commissioner().delete("/teams/{doves.id}")
+    :set_cap => set_cap(3)
+    :report => bats.report(5, doves, 4)
+    :confirm => owls.confirm(3)
+    :confirm_again => bats.confirm(1)
+    :confirm_by_report => owls.report(0, crows, 9)
+    :dispute => owls.dispute(3)
+    :withdraw => crows.captain.delete("/games/3")
+    :annul => commissioner().delete("/games/1")
+  }
+}
+
+fn published() -> List<Text> {
+  ["/seeds", "/games", "/teams", "/league", "/playoffs"].map(path => anonymous().get(path).body)
+}
+
+test "a closed season refuses each write, until it's reopened" {
+  write = each(Write.all)
+  with_server(() => {
+    clubs = set_up()
+    _ = start_playoffs(2, leave_out_waiting: true)
+    before = published()
+    refused = write.send(clubs)
+    expect refused.status() == 409 and refused.text_at("code") == "season_closed"
+    expect published() == before
+
+    _ = commissioner().delete("/playoffs")
+    expect write.send(clubs).status() == write.status
+  })
+}
+
+test "a caller who may not act is told so, and anyone else that the season is closed" {
+  with_server(() => {
+    [owls, bats, crows, _] = set_up() else panic("set_up adds four teams")
+    _ = start_playoffs(2, leave_out_waiting: true)
+    for club in [bats, crows, Club { id: owls.id, captain: commissioner() }] {
+      expect club.confirm(3).status() == 403 and club.dispute(3).status() == 403
+    }
+
+    for club in [owls, bats] {
+      for id in [1, 3] { expect club.captain.delete("/games/{id}").status() == 403 }
+    }
+
+    expect owls.captain.put("/league", `{"cap":3}`).status() == 403
+    expect owls.confirm(99).status() == 404
+    for refused in [
+      bats.dispute(1),
+      owls.report(1, owls, 0),
+      owls.report(7, bats, 3),
+      post_team("Owls"),
+      commissioner().delete("/teams/{owls.id}"),
+      start_playoffs(1),
+    ] {
+      expect refused.text_at("code") == "season_closed"
+    }
+
+    expect commissioner().post("/teams/{owls.id}/token", "").status() == 201
+    expect owls.confirm(3).status() == 401
+  })
+}
+
+// Returns each side of the bracket as its seed and its team, in order of seed.
+fn entrants() -> List<(Int, Text)> {
+  var sides = List<(Int, Text)>()
+  for shown in json.parse(bracket().body).at("matches").items() {
+    for side in shown.at("sides").items() {
+      if side.at("seed").as_int() is some(seed) {
+        sides.push((seed, side.at("team").at("name").text()))
+      }
+    }
+  }
+
+  sides.sorted()
+}
+
+test "a write that arrives as the season closes is either in the bracket, or refused" {
+  set_time_limit(5m)
+  write = each(Write.all)
+  with_server(() => {
+    clubs = set_up()
+    (started, written) = simulate(
+      only: [],
+      () => tasks.all(() => start_playoffs(3, leave_out_waiting: true), () => write.send(clubs)),
+    )
+
+    expect started.status() == 201 and started.body == bracket().body
+    expect written.status() == write.status or written.text_at("code") == "season_closed"
+    seeds = anonymous().get("/seeds")
+    expect entrants() == List.filled_by(3, at => (at + 1, seeds.text_at("seeds.{at}.team.name")))
+  })
+}
+
+test "of a report and a start that leaves out nothing, only one succeeds" {
+  with_server(() => {
+    clubs = add_ladder(2)
+    (started, reported) = simulate(
+      only: [],
+      () => tasks.all(() => start_playoffs(2), () => clubs[1].report(9, clubs[0], 0, number: 2)),
+    )
+
+    expect (started.status(), reported.status()) is (201, 409) | (409, 201)
+  })
+}
+
+test "of two starts at once, one makes the bracket" {
+  with_server(() => {
+    _ = add_ladder(3)
+    replies = simulate(only: [], () => tasks.map_index(2, at => start_playoffs(2 + at)))
+      .sorted_by(reply => reply.status())
+    expect replies[0].body == bracket().body and replies[1].text_at("code") == "season_closed"
+  })
+}
+
+fn season_changes() -> List<sql.Statement> {
+  [
+    "update league set cap = 3",
+    "insert into team (name, name_key) values ('Aces', 'aces')",
+    "update team set name_key = 'a' where id = 4",
+    "delete from team where id = 4",
+    """
+      insert into game (played_on, number, reporter_id, reporter_runs, opponent_id, opponent_runs)
+      values ('2027-02-07', 1, 1, 5, 2, 0)
+      """,
+    "update game set is_confirmed = true, confirmed_by = opponent_id where id = 3",
+    "delete from game where not is_confirmed",
+  ]
+}
+
+test "the database itself refuses to change a closed season, or its field" {
+  with_server(() => {
+    _ = set_up()
+    _ = start_playoffs(2, leave_out_waiting: true)
+    with db.Pool = db.new_pool(), db.Db = test_db.of_scene() {
+      for change in season_changes() { expect db.execute(change) fails error.Error { .. } }
+
+      expect db.execute("update entrant set seed = 3 where seed = 1") fails error.Error { .. }
+      expect db.execute("delete from entrant where seed = 1") fails error.Error { .. }
+
+      expect db.execute("delete from entrant") == 2
+      for change in season_changes() { expect db.execute(change) == 1 }
+    }
+  })
+}
