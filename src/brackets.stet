@@ -1,4 +1,5 @@
 // The playoffs as they stand. Sides and winners aren't stored, but worked out for each request.
+import error
 import json { Json }
 import ./draw { Source }
 import ./games { Report }
@@ -6,16 +7,50 @@ import ./teams { Team }
 
 pub data Entrant { seed: Int, team: Team }
 
-pub data Match {
-  number: Int,
-  round: Int,
-  sides: [Entrant?; 2],
-  game: Report? = none,
-  forfeited_by: Entrant? = none,
-  winner: Entrant? = none,
+// ## A match
+
+pub type Match {
+  pub readonly number: Int,
+  pub readonly round: Int,
+  pub readonly sides: [Entrant?; 2],
+  pub readonly game: Report? = none,
+  pub readonly forfeited_by: Entrant? = none,
+  pub readonly winner: Entrant? = none,
 }
 
 pub Match is Json { writes_null = true }
+
+pub fn Match.has_result(self) -> Bool { @game is not none }
+
+// Returns the sides in the order that they're named, or none if it isn't between those two teams.
+fn Match.between(self, team_id: Int, other_id: Int) -> (Entrant, Entrant)? {
+  (upper, lower) = (try @sides[0], try @sides[1])
+  ids = (upper.team.id.value, lower.team.id.value)
+  if ids == (team_id, other_id) { return (upper, lower) }
+  if ids == (other_id, team_id) { (lower, upper) } else { none }
+}
+
+// A score that the match already has is left to the caller, since this report may confirm it.
+pub fn Match.check_report(self, reporter_id: Int, opponent_id: Int, is_tied: Bool) {
+  if @between(reporter_id, opponent_id) is none {
+    fail error.forbidden("That match isn't between your team and that opponent.")
+  }
+
+  if is_tied {
+    fail error.bad_request("A match can't end in a tie.", code: "tied_match")
+  }
+}
+
+fn Match.add_score(edit self, game: Report) {
+  (reporter, opponent) =
+    @between(game.reporter_id, game.opponent_id) else panic("a score is between its match's sides")
+  @game = game
+  if game.is_confirmed {
+    @winner = if game.reporter_runs > game.opponent_runs { reporter } else { opponent }
+  }
+}
+
+// ## The bracket
 
 pub type Bracket {
   pub readonly teams: Size,
@@ -26,12 +61,17 @@ pub type Bracket {
 pub Bracket is Json { writes_null = true }
 
 // The field is in order of seed.
-pub fn Bracket.new(field: [Team]) -> Bracket {
+pub fn Bracket.new(field: [Team], scores: [Report]) -> Bracket {
   var matches = List<Match>()
   for at, pairing in draw.pairings(field.size) {
     [upper, lower] = pairing.sources
     sides = [side_from(upper, field, matches), side_from(lower, field, matches)]
-    matches.push(Match { number: at + 1, round: pairing.round, sides })
+    var next = Match { number: at + 1, round: pairing.round, sides }
+    if scores.first_where(game => game.match_number == at + 1) is some(game) {
+      next.add_score(game)
+    }
+
+    matches.push(next)
   }
 
   Bracket { teams: field.size, champion: matches[matches.size - 1].winner, matches }
@@ -41,5 +81,27 @@ fn side_from(source: Source, field: [Team], earlier: [Match]) -> Entrant? {
   match source {
     :seed(seed) => Entrant { seed, team: field[seed - 1] }
     :winner_of(number) => earlier[number - 1].winner
+  }
+}
+
+pub fn Bracket.find(self, number: Int) -> Match {
+  if not (1 <= number <= @matches.size) { fail error.not_found("No match has that number.") }
+  @matches[number - 1]
+}
+
+pub fn Bracket.find_ready(self, number: Int) -> Match {
+  found = @find(number)
+  if found.sides.has(none) {
+    fail error.conflict("A side of that match isn't known yet.", code: "match_not_ready")
+  }
+
+  found
+}
+
+// Removing a match's result takes its winner back out of the next, which mustn't have one.
+pub fn Bracket.check_removal(self, number: Int) {
+  winner = @find(number).winner else return
+  if @matches[number..].any(later => later.sides.has(winner) and later.has_result()) {
+    fail error.conflict("The winner's next match has a result.", code: "later_match_has_result")
   }
 }

@@ -194,5 +194,17 @@ pub Migrations is db.Schema {
       "game",
       "old.match_number is not null or not exists (select 1 from entrant)",
     ),
+
+    // A playoff score needs a bracket, for as long as it stands.
+    db_rules.on_insert(
+      "playoff_score_has_a_bracket",
+      "game",
+      "new.match_number is null or exists (select 1 from entrant)",
+    ),
+    db_rules.on_delete(
+      "bracket_stays_under_a_score",
+      "entrant",
+      "not exists (select 1 from game where match_number is not null)",
+    ),
   ]
 }

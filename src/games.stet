@@ -15,6 +15,7 @@ import ./league
 import ./refusals
 import ./season { Runs }
 import ./teams
+import ./tournament
 
 pub fn add_routes(edit router: http.Router<access.Login>) {
   router.read("GET /games", list_games)
@@ -25,7 +26,8 @@ pub fn add_routes(edit router: http.Router<access.Login>) {
   router.change("DELETE /games/:id", remove)
 }
 
-// Only a team's own reports count towards this, so no captain can use up another's.
+// Only a team's own reports count towards this, so no captain can use up another's. It's a limit
+// on the season, since the bracket has one of its own.
 const max_reports = 250
 
 // A game is told from others by its two teams, its day, and its number in a doubleheader.
@@ -71,6 +73,10 @@ pub fn season_in_order_played(edit tx: Tx) -> List<Score> {
     """)
 }
 
+pub fn of_playoffs(edit tx: Tx) -> List<Report> {
+  tx.all<Report>("select * from {access.games()} where match_number is not null")
+}
+
 data Filter is http.Query {
   team_id: Int? = none,
   is_confirmed: Bool? = none,
@@ -94,18 +100,42 @@ fn show_game(_: Anyone, edit tx: Tx, id: Int) -> Report {
 
 type GameNumber = Int where 1 <= it <= 99
 
-data NewReport is Json {
+data NewReport {
   opponent_id: Int,
   played_on: Date,
   number: GameNumber = 1,
   our_runs: Runs,
   their_runs: Runs,
+  match_number: Int? = none,
 }
 
-fn report(captain: Captain, edit tx: Tx, new: NewReport) -> Created<Report> {
-  league.require_open(edit tx)
-  if confirm_matching(captain, edit tx, new) is some(agreed) { return Created(agreed) }
+NewReport is Json { match_number as "match" }
 
+fn report(captain: Captain, edit tx: Tx, new: NewReport) -> Created<Report> {
+  if new.match_number is some(number) {
+    played = tournament.load(edit tx).find_ready(number)
+    played.check_report(captain.team_id, new.opponent_id, is_tied: new.our_runs == new.their_runs)
+  } else {
+    league.require_open(edit tx)
+  }
+
+  if confirm_matching(captain, edit tx, new) is some(agreed) { return Created(agreed) }
+  if new.match_number is none { check_season_report(captain, edit tx, new) }
+
+  Created(
+    tx.execute_one<Report>("""
+      insert into {access.own_reports(captain)}
+        (played_on, number, reporter_id, reporter_runs, opponent_id, opponent_runs, match_number)
+      values (
+        {new.played_on}, {new.number}, {captain.team_id}, {new.our_runs},
+        {new.opponent_id}, {new.their_runs}, {new.match_number})
+      on conflict do nothing returning *
+      """)
+      else fail already_reported(captain, edit tx, new)
+  )
+}
+
+fn check_season_report(captain: Captain, edit tx: Tx, new: NewReport) {
   if new.opponent_id == captain.team_id {
     fail error.bad_request("A team can't play itself.", code: "same_team")
   }
@@ -120,28 +150,18 @@ fn report(captain: Captain, edit tx: Tx, new: NewReport) -> Created<Report> {
   if reported >= max_reports {
     fail error.conflict("Your team has reported too many games.", code: "too_many_games")
   }
-
-  Created(
-    tx.execute_one<Report>("""
-      insert into {access.own_reports(captain)}
-        (played_on, number, reporter_id, reporter_runs, opponent_id, opponent_runs)
-      values (
-        {new.played_on}, {new.number}, {captain.team_id}, {new.our_runs},
-        {new.opponent_id}, {new.their_runs})
-      on conflict do nothing returning *
-      """)
-      else fail already_reported(captain, edit tx, new)
-  )
 }
 
-// Describes the report that stands, which may be either side's.
+// Describes the report that stands, which may be either side's. A match's own score comes first.
 fn already_reported(captain: Captain, edit tx: Tx, new: NewReport) -> error.Error {
-  // These terms are those of the index reported_once, so that just the one row is read.
+  // These terms are those of the two unique indexes, so that no other rows are read.
   standing = row.required(tx.one<Report>("""
     select * from {access.games()}
-    where played_on = {new.played_on} and number = {new.number}
+    where match_number = {new.match_number} or (
+      played_on = {new.played_on} and number = {new.number}
       and least(reporter_id, opponent_id) = {min(captain.team_id, new.opponent_id)}
-      and greatest(reporter_id, opponent_id) = {max(captain.team_id, new.opponent_id)}
+      and greatest(reporter_id, opponent_id) = {max(captain.team_id, new.opponent_id)})
+    order by match_number nulls last limit 1
     """))
   reporter = "{teams.name_of(edit tx, standing.reporter_id)} {standing.reporter_runs}"
   opponent = "{teams.name_of(edit tx, standing.opponent_id)} {standing.opponent_runs}"
@@ -153,9 +173,14 @@ fn already_reported(captain: Captain, edit tx: Tx, new: NewReport) -> error.Erro
 
 // If the other captain has reported the same score, then both sides have vouched for it.
 fn confirm_matching(captain: Captain, edit tx: Tx, new: NewReport) -> Report? {
+  same_game: sql.Where<access.Games> = match new.match_number {
+    some(number) => "match_number = {number}"
+    none => "played_on = {new.played_on} and number = {new.number}"
+  }
+
   tx.execute_one<Report>("""
-    update {access.games_to_answer(captain)} set {confirmation(captain)}
-    where reporter_id = {new.opponent_id} and played_on = {new.played_on} and number = {new.number}
+    update {access.games_to_answer(captain).where(same_game)} set {confirmation(captain)}
+    where reporter_id = {new.opponent_id}
       and reporter_runs = {new.their_runs} and opponent_runs = {new.our_runs}
     returning *
     """)
@@ -213,7 +238,11 @@ fn remove(caller: CaptainOrCommissioner, edit tx: Tx, id: Int) {
     fail error.forbidden("A captain can only remove their team's unconfirmed scores.")
   }
 
-  if game.match_number is none { league.require_open(edit tx) }
+  match game.match_number {
+    some(number) => tournament.load(edit tx).check_removal(number)
+    none => league.require_open(edit tx)
+  }
+
   if caller.official is :commissioner(commissioner) {
     tx.execute("""
       insert into {access.annulments(commissioner)} (game_id) values ({id}) on conflict do nothing

@@ -82,3 +82,40 @@ pub fn start_playoffs(teams: Int, leave_out_waiting: Bool = false) -> Reply {
 }
 
 pub fn bracket() -> Reply { anonymous().get("/playoffs") }
+
+pub fn Club.report_match(
+  self,
+  match_number: Int,
+  ours: Int,
+  opponent: Club,
+  theirs: Int,
+  on: Str = "2027-02-20",
+  number: Int = 1,
+) -> Reply {
+  body = json.object().put("match", match_number).put("played_on", on).put("number", number)
+  @captain.post(
+    "/games",
+    body.put("opponent_id", opponent.id).put("our_runs", ours).put("their_runs", theirs).finish(),
+  )
+}
+
+// Reports a match as won 5-1 and confirms it, and returns the game's id.
+pub fn Club.win_match(self, match_number: Int, opponent: Club) -> Int {
+  id = @report_match(match_number, 5, opponent, 1).int_at("id")
+  expect opponent.confirm(id).status() == 200
+  id
+}
+
+// Returns a side, a winner or the like as in "Emus (5)", or "null".
+pub fn entrant_at(shown: Reply, path: Str) -> Text {
+  if shown.json_at(path) == "null" { return "null" }
+  name = shown.text_at("{path}.team.name")
+  "{name} ({shown.int_at("{path}.seed")})"
+}
+
+pub fn sides_of(number: Int) -> Text {
+  shown = bracket()
+  [0, 1].map(side => entrant_at(shown, "matches.{number - 1}.sides.{side}")).join(" and ")
+}
+
+pub fn refusal(reply: Reply) -> Text { "{reply.status()} {reply.text_at("code")}" }

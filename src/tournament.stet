@@ -7,6 +7,7 @@ import server/http { Anyone, Created }
 import server/verbs { Verbs }
 import ./access { Commissioner }
 import ./brackets { Bracket }
+import ./games
 import ./league
 import ./playoffs
 import ./snapshots { Snapshot }
@@ -25,7 +26,7 @@ pub fn load(edit tx: Tx) -> Bracket {
     join {access.teams()} on team.id = entrant.team_id order by entrant.seed
     """)
   if field.is_empty() { fail error.not_found("The playoffs haven't started.") }
-  Bracket(field)
+  Bracket(field, games.of_playoffs(edit tx))
 }
 
 fn show_bracket(_: Anyone, edit tx: Tx) -> Bracket { load(edit tx) }
@@ -54,11 +55,14 @@ fn start(commissioner: Commissioner, edit tx: Tx, plan: Plan) -> Created<Bracket
     access.entrants_to_manage(commissioner),
     List.filled_by(field.size, at => NewEntrant { seed: at + 1, team_id: field[at].id.value }),
   )
-  Created(Bracket(field))
+  Created(load(edit tx))
 }
 
 // This reopens the season.
 fn drop_bracket(commissioner: Commissioner, edit tx: Tx) {
-  _ = load(edit tx)
+  if load(edit tx).matches.any(each => each.has_result()) {
+    fail error.conflict("A match has a result.", code: "playoffs_under_way")
+  }
+
   tx.execute("delete from {access.entrants_to_manage(commissioner)}")
 }
