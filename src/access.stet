@@ -182,3 +182,12 @@ pub fn entrants() -> sql.Rows<Entrants> { Entrants.rows().read_only() }
 pub fn entrants_to_manage(_: Commissioner) -> sql.Writable<Entrants, sql.Everyone> {
   Entrants.rows()
 }
+
+pub type Forfeits {}
+Forfeits is tables.Shared { name = "forfeit" }
+
+pub fn forfeits() -> sql.Rows<Forfeits> { Forfeits.rows().read_only() }
+
+pub fn forfeits_to_manage(_: Commissioner) -> sql.Writable<Forfeits, sql.Everyone> {
+  Forfeits.rows()
+}

@@ -206,5 +206,22 @@ pub Migrations is db.Schema {
       "entrant",
       "not exists (select 1 from game where match_number is not null)",
     ),
+
+    // A forfeit names both sides, as a score does, so that it can't pass to another opponent.
+    db.step(
+      "create_forfeit",
+      """
+        create table forfeit (
+          match_number bigint primary key,
+          absent_id bigint not null references entrant (team_id),
+          winner_id bigint not null references entrant (team_id),
+          constraint two_sides check (absent_id <> winner_id))
+        """,
+    ),
+    db_rules.always(
+      "forfeited_match_has_no_score",
+      "forfeit",
+      "not exists (select 1 from game where game.match_number = forfeit.match_number)",
+    ),
   ]
 }

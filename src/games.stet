@@ -50,7 +50,8 @@ pub Report is Json {
 }
 
 // A repeated write gets its first reply, even once the score has been removed. The only reason that
-// such a reply can hold is the one that the repeat itself sends.
+// a captain's can hold is the one that the repeat itself sends. The commissioner's reply to a
+// forfeit has the bracket, with any reasons that were public then.
 pub Report is row_ids.Searchable { skip dispute }
 
 // What the seeds need of a report. They read every game for each request, so this leaves out a

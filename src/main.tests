@@ -18,6 +18,8 @@ const staff_routes: List<Text> = [
   "POST /teams/:id/token",
   "POST /playoffs",
   "DELETE /playoffs",
+  "POST /playoffs/matches/:number/forfeit",
+  "DELETE /playoffs/matches/:number/forfeit",
 ]
 
 fn set_up_captain(name: Str) -> Customer {

@@ -7,18 +7,11 @@ import server/scenarios { anonymous }
 import server/test_db
 import ./scenes {
   Club, add_ladder, bracket, commissioner, entrant_at, refusal, sides_of, start_playoffs,
-  with_server,
+  start_with_three, with_server,
 }
 
 with scenarios
 with keys.Keys, keys.KeyChecks = scenes.fake_keys()
-
-// The Bats and Crows play match 1, and its winner plays the Owls in match 2.
-fn start_with_three() -> (Club, Club, Club) {
-  clubs = add_ladder(3)
-  expect start_playoffs(3).status() == 201
-  (clubs[0], clubs[1], clubs[2])
-}
 
 test "a confirmed win advances its team, whoever reported it, and leaves the seeds alone" {
   with_server(() => {

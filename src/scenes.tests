@@ -119,3 +119,19 @@ pub fn sides_of(number: Int) -> Text {
 }
 
 pub fn refusal(reply: Reply) -> Text { "{reply.status()} {reply.text_at("code")}" }
+
+pub fn forfeit(number: Int, absent: Club) -> Reply {
+  body = json.object().put("team_id", absent.id).finish()
+  commissioner().post("/playoffs/matches/{number}/forfeit", body)
+}
+
+pub fn undo_forfeit(number: Int) -> Reply {
+  commissioner().delete("/playoffs/matches/{number}/forfeit")
+}
+
+// The Bats and Crows play match 1, and its winner plays the Owls in match 2.
+pub fn start_with_three() -> (Club, Club, Club) {
+  clubs = add_ladder(3)
+  expect start_playoffs(3).status() == 201
+  (clubs[0], clubs[1], clubs[2])
+}

@@ -6,7 +6,7 @@ import server/db { Tx }
 import server/http { Anyone, Created }
 import server/verbs { Verbs }
 import ./access { Commissioner }
-import ./brackets { Bracket }
+import ./brackets { Bracket, Forfeit }
 import ./games
 import ./league
 import ./playoffs
@@ -17,6 +17,8 @@ pub fn add_routes(edit router: http.Router<access.Login>) {
   router.query("GET /playoffs", show_bracket)
   router.change("POST /playoffs", start)
   router.change("DELETE /playoffs", drop_bracket)
+  router.change("POST /playoffs/matches/:number/forfeit", forfeit)
+  router.change("DELETE /playoffs/matches/:number/forfeit", undo_forfeit)
 }
 
 // Fails with 404 if there's no bracket.
@@ -26,7 +28,7 @@ pub fn load(edit tx: Tx) -> Bracket {
     join {access.teams()} on team.id = entrant.team_id order by entrant.seed
     """)
   if field.is_empty() { fail error.not_found("The playoffs haven't started.") }
-  Bracket(field, games.of_playoffs(edit tx))
+  Bracket(field, games.of_playoffs(edit tx), tx.all<Forfeit>("select * from {access.forfeits()}"))
 }
 
 fn show_bracket(_: Anyone, edit tx: Tx) -> Bracket { load(edit tx) }
@@ -65,4 +67,24 @@ fn drop_bracket(commissioner: Commissioner, edit tx: Tx) {
   }
 
   tx.execute("delete from {access.entrants_to_manage(commissioner)}")
+}
+
+data Absence is Json { team_id: Int }
+
+fn forfeit(commissioner: Commissioner, edit tx: Tx, number: Int, absence: Absence) -> Bracket {
+  new = load(edit tx).find_ready(number).check_forfeit(absence.team_id)
+  tx.insert(access.forfeits_to_manage(commissioner), new)
+  load(edit tx)
+}
+
+fn undo_forfeit(commissioner: Commissioner, edit tx: Tx, number: Int) {
+  bracket = load(edit tx)
+  if bracket.find(number).forfeited_by is none {
+    fail error.not_found("That match hasn't been forfeited.")
+  }
+
+  bracket.check_removal(number)
+  tx.must_change(
+    "delete from {access.forfeits_to_manage(commissioner)} where match_number = {number}"
+  )
 }
