@@ -314,6 +314,7 @@ test "scores that the first release stored count just as they did" {
     expect count_games() == 2 and count_games("is_confirmed=true") == 1
     expect test_db.rows("select id from game where confirmed_by = opponent_id").size == 1
     expect anonymous().get("/seeds").text_at("seeds.0.team.name") == "Owls"
+    expect anonymous().get("/seeds").json_at("is_final") == "false"
     for id in [1, 2] {
       game = anonymous().get("/games/{id}")
       expect game.json_at("dispute") == "null" and game.json_at("match") == "null"
