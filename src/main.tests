@@ -6,7 +6,7 @@ import server/access_test { Customer }
 import server/request_search
 import server/scenarios { anonymous }
 import server/test_db
-import ./scenes { add_club, commissioner, with_server }
+import ./scenes { Club, add_club, commissioner, with_server }
 
 with scenarios
 with keys.Keys, keys.KeyChecks = scenes.fake_keys()
@@ -22,6 +22,14 @@ const staff_routes: List<Text> = [
   "DELETE /playoffs/matches/:number/forfeit",
 ]
 
+// The season is open again afterward.
+fn pass_through_playoffs() {
+  _ = scenes.start_playoffs(2, leave_out_waiting: true)
+  absent = Club { id: scenes.bracket().int_at("matches.0.sides.0.team.id"), captain: anonymous() }
+  _ = [scenes.forfeit(1, absent), scenes.undo_forfeit(1)]
+  expect commissioner().delete("/playoffs").status() == 204
+}
+
 fn set_up_captain(name: Str) -> Customer {
   (club, rival, idle) = (add_club(name), add_club("{name} rival"), add_club("{name} idle"))
   _ = rival.play(7, club, 3)
@@ -35,9 +43,7 @@ fn set_up_captain(name: Str) -> Customer {
   _ = commissioner().delete("/games/{idle.play(4, club, 0, number: 2)}")
   _ = commissioner().delete("/teams/{add_club("{name} mistake").id}")
   _ = anonymous().get("/teams/{club.id}/versus/{rival.id}")
-  _ = scenes.start_playoffs(2, leave_out_waiting: true)
-  _ = scenes.bracket()
-  _ = commissioner().delete("/playoffs")
+  pass_through_playoffs()
   captain = [club.captain]
   score_columns = "id, played_on, number, reporter_id, reporter_runs, opponent_id, opponent_runs"
   Customer {
@@ -47,7 +53,6 @@ fn set_up_captain(name: Str) -> Customer {
     never_changes: [
       (captain, "select * from league"),
       (captain, "select * from annulment"),
-      (captain, "select * from entrant"),
       (captain, "select id, name, token_hash::text from team"),
       (captain, "select * from game where is_confirmed and opponent_id <> {club.id}"),
       (captain, "select * from game where number = 1 and reporter_id = {rival.id}"),
@@ -77,6 +82,70 @@ test "no route lets a captain confirm their own score, erase a loss or act as co
 test "no request breaks a rule of the database, or gets a 500" (seed: request_search.Seed) {
   set_time_limit(5m)
   request_search.run(with_server, seed, set_up_captain)
+}
+
+// Eight teams that are seeded by name, so that each one's id is its seed. A score was left out.
+fn with_playoffs(scene: fn()) {
+  with_server(() => {
+    clubs = List.filled_by(8, at => add_club("Team {at + 1}"))
+    _ = [clubs[7].report(9, clubs[0], 0), clubs[6].report(9, clubs[1], 0)]
+    _ = scenes.start_playoffs(8, leave_out_waiting: true)
+    scene()
+  })
+}
+
+fn take_over(name: Str, id: Int) -> Club {
+  token = commissioner().post("/teams/{id}/token", "").text_at("token")
+  Club { id, captain: scenes.with_token(name, token) }
+}
+
+// Each customer has the top seed of one half of the bracket, and is waiting on its semifinal's
+// score.
+fn set_up_semifinalist(name: Str) -> Customer {
+  half = if name == access_test.names[0] { 0 } else { 1 }
+  (club, rival) = (take_over(name, 1 + half), take_over("{name} rival", 4 - half))
+  absent = Club { id: 5 + half, captain: anonymous() }
+  _ = club.win_match(1 + 2 * half, take_over("{name} loser", 8 - half))
+  _ = [scenes.forfeit(2 + 2 * half, rival), scenes.undo_forfeit(2 + 2 * half)]
+  _ = scenes.forfeit(2 + 2 * half, absent)
+  _ = rival.captain.delete("/games/{rival.report_match(5 + half, 9, club, 0).int_at("id")}")
+  _ = club.dispute(rival.report_match(5 + half, 6, club, 5).int_at("id"))
+  _ = anonymous().get("/teams/{club.id}/versus/{rival.id}")
+  captain = [club.captain]
+  Customer {
+    people: captain,
+    staff: [commissioner()],
+    staff_only: staff_routes,
+    never_changes: [
+      (captain, "select * from entrant"),
+      (captain, "select * from forfeit"),
+      (captain, "select * from game where (match_number is null or match_number < 5)"),
+      (
+        captain,
+        "select id, match_number, reporter_runs, opponent_runs from game where reporter_id <> {club.id}",
+      ),
+      (captain, "select * from game where {club.id} not in (reporter_id, opponent_id)"),
+    ],
+  }
+}
+
+test "no route lets a captain change a closed season, the field, a forfeit or another's match" {
+  set_time_limit(5m)
+  access_test.run(
+    with_playoffs,
+    set_up_semifinalist,
+    [
+      :shared("/*"),
+
+      // These only work in an open season, as the first test has.
+      :untested("PUT /league"),
+      :untested("POST /teams"),
+      :untested("DELETE /teams/:id"),
+      :untested("POST /playoffs"),
+      :untested("DELETE /playoffs"),
+    ],
+    read_rows: test_db.rows,
+  )
 }
 
 fn captains_routes() -> List<(Text, Text)> {
