@@ -6,6 +6,7 @@ import subprocess
 import time
 import urllib.error
 import urllib.request
+import uuid
 from concurrent.futures import ThreadPoolExecutor
 
 TEAMS, REPORTS_EACH = 128, 250
@@ -21,6 +22,7 @@ def call(method, path, body=None, token=TOKEN):
     )
     if method != "GET":
         request.add_header("authorization", f"Bearer {token}")
+        request.add_header("idempotency-key", str(uuid.uuid4()))
     with urllib.request.urlopen(request, timeout=60) as reply:
         return None if reply.status == 204 else json.load(reply)
 
@@ -33,11 +35,15 @@ def refusal(method, path, body, token):
     raise AssertionError(f"{method} {path} wasn't refused")
 
 
-def timed_get(path):
+def timed(method, path, body=None):
     started = time.monotonic()
-    reply = call("GET", path)
-    print(f"GET {path}: {time.monotonic() - started:.2f} s")
+    reply = call(method, path, body)
+    print(f"{method} {path}: {time.monotonic() - started:.2f} s")
     return reply
+
+
+def timed_get(path):
+    return timed("GET", path)
 
 
 def run_sql(statement):
@@ -88,6 +94,43 @@ def check_disputes():
     )
 
 
+def play_match(match, tokens):
+    """The worse seed reports a rout, which is disputed and then agreed."""
+    loser, winner = sorted(side["team"]["id"] for side in match["sides"])
+    day = {"match": match["number"], "played_on": "2026-08-01"}
+    won = {**day, "opponent_id": loser, "our_runs": 999, "their_runs": 0}
+    game = call("POST", "/games", won, tokens[winner])
+    call("POST", f"/games/{game['id']}/dispute", {"reason": "🥎" * 200}, tokens[loser])
+    lost = {**day, "opponent_id": winner, "our_runs": 0, "their_runs": 999}
+    assert call("POST", "/games", lost, tokens[loser]) == {**game, "is_confirmed": True}
+
+
+def check_playoffs(ids):
+    """Every team plays, though nearly all have used up their reports. Each one's id is its seed."""
+    tokens = {team: call("POST", f"/teams/{team}/token")["token"] for team in ids}
+    fresh = timed("POST", "/playoffs", {"teams": TEAMS})
+    sides = [side for match in fresh["matches"] for side in match["sides"] if side]
+    assert sorted((side["seed"], side["team"]["id"]) for side in sides) == list(zip(ids, ids))
+    seeds = timed_get("/seeds")
+
+    for round_number in range(1, 7):
+        matches = call("GET", "/playoffs")["matches"]
+        ready = [match for match in matches if match["round"] == round_number]
+        with ThreadPoolExecutor(8) as captains:
+            list(captains.map(lambda match: play_match(match, tokens), ready))
+
+    final = f"/playoffs/matches/{TEAMS - 1}/forfeit"
+    played = timed("POST", final, {"team_id": TEAMS - 1})
+    assert played["champion"]["seed"] == TEAMS and timed_get("/playoffs") == played
+    assert timed_get("/seeds") == seeds
+
+    timed("DELETE", final)
+    for match in reversed(played["matches"][:-1]):
+        call("DELETE", f"/games/{match['game']['id']}")
+    assert call("GET", "/playoffs") == fresh
+    timed("DELETE", "/playoffs")
+
+
 def check():
     wait_until_ready()
     ids = [call("POST", "/teams", {"name": name_of(n + 1)})["id"] for n in range(TEAMS)]
@@ -119,6 +162,8 @@ def check():
 
     with ThreadPoolExecutor(8) as readers:
         assert all(reply["seeds"] == seeds for reply in readers.map(timed_get, ["/seeds"] * 8))
+
+    check_playoffs(ids)
 
 
 server = subprocess.Popen([os.environ["PROGRAM"]], env={**os.environ, "COMMISSIONER_TOKEN": TOKEN})
