@@ -174,13 +174,13 @@ pub fn league() -> sql.Rows<League> { League.rows().read_only() }
 
 pub fn league_to_manage(_: Commissioner) -> sql.Writable<League, sql.Everyone> { League.rows() }
 
-pub type Entrants {}
-Entrants is tables.Shared { name = "entrant" }
+pub type FinalSeeds {}
+FinalSeeds is tables.Shared { name = "final_seed" }
 
-pub fn entrants() -> sql.Rows<Entrants> { Entrants.rows().read_only() }
+pub fn final_seeds() -> sql.Rows<FinalSeeds> { FinalSeeds.rows().read_only() }
 
-pub fn entrants_to_manage(_: Commissioner) -> sql.Writable<Entrants, sql.Everyone> {
-  Entrants.rows()
+pub fn final_seeds_to_manage(_: Commissioner) -> sql.Writable<FinalSeeds, sql.Everyone> {
+  FinalSeeds.rows()
 }
 
 pub type Forfeits {}

@@ -175,10 +175,10 @@ test "the database itself refuses to change a closed season, or its field" {
     with db.Pool = db.new_pool(), db.Db = test_db.of_scene() {
       for change in season_changes() { expect db.execute(change) fails error.Error { .. } }
 
-      expect db.execute("update entrant set seed = 3 where seed = 1") fails error.Error { .. }
-      expect db.execute("delete from entrant where seed = 1") fails error.Error { .. }
+      expect db.execute("update final_seed set seed = 9 where seed = 1") fails error.Error { .. }
+      expect db.execute("delete from final_seed where seed = 1") fails error.Error { .. }
 
-      expect db.execute("delete from entrant") == 2
+      expect db.execute("delete from final_seed") == 4
       for change in season_changes() { expect db.execute(change) == 1 }
     }
   })

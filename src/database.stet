@@ -158,53 +158,68 @@ pub Migrations is db.Schema {
       "new.match_number is not distinct from old.match_number",
     ),
 
-    // The playoffs' field. The season is closed while this has rows.
+    // The season is closed while this has rows. Every team has one then, so a rule about a game can
+    // look up its reporter's. A rule that read the whole table would have all captains take turns.
     db.step(
-      "create_entrant",
+      "create_final_seed",
       """
-        create table entrant (
+        create table final_seed (
           seed bigint primary key check (seed >= 1),
-          team_id bigint not null unique references team)
+          team_id bigint not null unique references team,
+          is_in_field boolean not null)
         """,
     ),
-    db_rules.on_update("entrant_keeps_its_seed", "entrant", "false"),
-    db_rules.on_delete("field_is_dropped_whole", "entrant", "not exists (select 1 from entrant)"),
+    db_rules.on_update("final_seed_never_changes", "final_seed", "false"),
+    db_rules.on_delete(
+      "final_seeds_go_together",
+      "final_seed",
+      "not exists (select 1 from final_seed)",
+    ),
 
-    // Nothing that the seeds depend on changes while the season is closed.
-    db_rules.on_update("cap_is_set_while_open", "league", "not exists (select 1 from entrant)"),
-    db_rules.on_insert("team_is_added_while_open", "team", "not exists (select 1 from entrant)"),
-    db_rules.on_delete("team_is_removed_while_open", "team", "not exists (select 1 from entrant)"),
+    // Nothing that the seeds depend on changes while the season is closed. The foreign key above
+    // keeps a team from being removed.
+    db_rules.on_update("cap_is_set_while_open", "league", "not exists (select 1 from final_seed)"),
+    db_rules.on_insert("team_is_added_while_open", "team", "not exists (select 1 from final_seed)"),
     db_rules.on_update(
       "team_is_renamed_while_open",
       "team",
-      "new.name_key = old.name_key or not exists (select 1 from entrant)",
+      "new.name_key = old.name_key or not exists (select 1 from final_seed where team_id = new.id)",
     ),
     db_rules.on_insert(
       "season_score_is_added_while_open",
       "game",
-      "new.match_number is not null or not exists (select 1 from entrant)",
+      """
+        new.match_number is not null
+          or not exists (select 1 from final_seed where team_id = new.reporter_id)
+        """,
     ),
     db_rules.on_update(
       "season_score_is_answered_while_open",
       "game",
-      "new.match_number is not null or not exists (select 1 from entrant)",
+      """
+        new.match_number is not null
+          or not exists (select 1 from final_seed where team_id = new.reporter_id)
+        """,
     ),
     db_rules.on_delete(
       "season_score_is_removed_while_open",
       "game",
-      "old.match_number is not null or not exists (select 1 from entrant)",
+      """
+        old.match_number is not null
+          or not exists (select 1 from final_seed where team_id = old.reporter_id)
+        """,
     ),
 
     // A playoff score needs a bracket, for as long as it stands.
     db_rules.on_insert(
       "playoff_score_has_a_bracket",
       "game",
-      "new.match_number is null or exists (select 1 from entrant)",
+      "new.match_number is null or exists (select 1 from final_seed where team_id = new.reporter_id)",
     ),
     db_rules.on_delete(
       "bracket_stays_under_a_score",
-      "entrant",
-      "not exists (select 1 from game where match_number is not null)",
+      "final_seed",
+      "not exists (select 1 from game where reporter_id = old.team_id and match_number is not null)",
     ),
 
     // A forfeit names both sides, as a score does, so that it can't pass to another opponent.
@@ -213,8 +228,8 @@ pub Migrations is db.Schema {
       """
         create table forfeit (
           match_number bigint primary key,
-          absent_id bigint not null references entrant (team_id),
-          winner_id bigint not null references entrant (team_id),
+          absent_id bigint not null references final_seed (team_id),
+          winner_id bigint not null references final_seed (team_id),
           constraint two_sides check (absent_id <> winner_id))
         """,
     ),

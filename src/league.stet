@@ -17,9 +17,9 @@ pub fn cap(edit tx: Tx) -> Cap {
   row.required(tx.one<Cap>("select cap from {access.league()}"))
 }
 
-// The season is closed for as long as the playoffs have a field.
+// The seeds are stored when the playoffs start, and dropped along with the bracket.
 pub fn is_closed(edit tx: Tx) -> Bool {
-  tx.one<Int>("select seed from {access.entrants()} limit 1") is not none
+  tx.one<Int>("select seed from {access.final_seeds()} limit 1") is not none
 }
 
 pub fn require_open(edit tx: Tx) {

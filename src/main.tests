@@ -117,7 +117,7 @@ fn set_up_semifinalist(name: Str) -> Customer {
     staff: [commissioner()],
     staff_only: staff_routes,
     never_changes: [
-      (captain, "select * from entrant"),
+      (captain, "select * from final_seed"),
       (captain, "select * from forfeit"),
       (captain, "select * from game where (match_number is null or match_number < 5)"),
       (

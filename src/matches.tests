@@ -196,7 +196,7 @@ test "the database itself gives a match one score, with no tie, and keeps its br
       expect insert_score(1, their_runs: 5) fails error.Error { .. }
       insert_score(1, their_runs: 1)
       expect insert_score(2, their_runs: 1) fails error.Error { .. }
-      expect db.execute("delete from entrant") fails error.Error { .. }
+      expect db.execute("delete from final_seed") fails error.Error { .. }
     }
   })
 }

@@ -95,8 +95,8 @@ fn seeds_of(league: Snapshot) -> Seeds {
   }
 }
 
-pub fn top_seeds(league: Snapshot, count: Size) -> List<Team> {
-  seeding.seed(league.chains)[..count].map(standing => league.roster[standing.team])
+pub fn seeded_teams(league: Snapshot) -> List<Team> {
+  seeding.seed(league.chains).map(standing => league.roster[standing.team])
 }
 
 // The order in which teams and scores were entered never changes which name has which seed.

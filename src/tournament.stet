@@ -24,8 +24,9 @@ pub fn add_routes(edit router: http.Router<access.Login>) {
 // Fails with 404 if there's no bracket.
 pub fn load(edit tx: Tx) -> Bracket {
   field = tx.all<Team>("""
-    select team.id, team.name from {access.entrants()}
-    join {access.teams()} on team.id = entrant.team_id order by entrant.seed
+    select team.id, team.name from {access.final_seeds()}
+    join {access.teams()} on team.id = final_seed.team_id
+    where final_seed.is_in_field order by final_seed.seed
     """)
   if field.is_empty() { fail error.not_found("The playoffs haven't started.") }
   Bracket(field, games.of_playoffs(edit tx), tx.all<Forfeit>("select * from {access.forfeits()}"))
@@ -34,7 +35,7 @@ pub fn load(edit tx: Tx) -> Bracket {
 fn show_bracket(_: Anyone, edit tx: Tx) -> Bracket { load(edit tx) }
 
 data Plan is Json { teams: Int, leave_out_waiting: Bool = false }
-data NewEntrant is Row { seed: Int, team_id: Int }
+data FinalSeed is Row { seed: Int, team_id: Int, is_in_field: Bool }
 
 // The season is read in the transaction that closes it. So a write that arrives meanwhile is either
 // counted in the field, or refused.
@@ -52,10 +53,14 @@ fn start(commissioner: Commissioner, edit tx: Tx, plan: Plan) -> Created<Bracket
     )
   }
 
-  field = playoffs.top_seeds(Snapshot(stored), plan.teams)
+  seeded = playoffs.seeded_teams(Snapshot(stored))
   _ = tx.insert_all(
-    access.entrants_to_manage(commissioner),
-    List.filled_by(field.size, at => NewEntrant { seed: at + 1, team_id: field[at].id.value }),
+    access.final_seeds_to_manage(commissioner),
+    List.filled_by(seeded.size, at => FinalSeed {
+      seed: at + 1,
+      team_id: seeded[at].id.value,
+      is_in_field: at < plan.teams,
+    }),
   )
   Created(load(edit tx))
 }
@@ -66,7 +71,7 @@ fn drop_bracket(commissioner: Commissioner, edit tx: Tx) {
     fail error.conflict("A match has a result.", code: "playoffs_under_way")
   }
 
-  tx.execute("delete from {access.entrants_to_manage(commissioner)}")
+  tx.execute("delete from {access.final_seeds_to_manage(commissioner)}")
 }
 
 data Absence is Json { team_id: Int }
