@@ -95,7 +95,10 @@ fn seeds_of(league: Snapshot) -> Seeds {
   }
 }
 
+// The bracket is drawn from these.
 pub fn seeded_teams(league: Snapshot) -> List<Team> {
+  claim result == seeds_of(league).seeds.map(placing => placing.team)
+
   seeding.seed(league.chains).map(standing => league.roster[standing.team])
 }
 
@@ -126,6 +129,18 @@ pub proof fn disputes_never_change_the_seeds(a: Stored, b: Stored) {
       and seeds_of(first) returns ours
       and seeds_of(second) returns theirs {
     ours.seeds == theirs.seeds and ours.unconfirmed_games == theirs.unconfirmed_games
+  }
+}
+
+// Closing the season changes no placing or explanation.
+pub proof fn closing_never_changes_the_seeds(open: Stored, closed: Stored) {
+  require open.entries == closed.entries, open.reports == closed.reports, open.cap == closed.cap
+
+  claim if Snapshot(open) returns first
+      and Snapshot(closed) returns second
+      and seeds_of(first) returns before
+      and seeds_of(second) returns after {
+    before.seeds == after.seeds
   }
 }
 
