@@ -3,6 +3,7 @@
 An HTTP service, on Postgres, that seeds a softball league's playoffs after an uneven season.
 Captains report, confirm and dispute scores, and the commissioner caps how much a win counts. Anyone can
 read the seeds, the chains of victories behind them, and the makeup games that would settle the rest.
+The commissioner then closes the season, and the top seeds play single elimination.
 
 ## How teams are seeded
 Each confirmed win is a link, worth its margin in runs up to the cap. A chain of wins is as strong as
@@ -22,8 +23,8 @@ chain back, and it's then always seeded higher. Otherwise these decide, in order
 That starts a development database. For a real one, set `DATABASE_URL` and run the program by itself.
 It listens on `HOST` and `PORT` (127.0.0.1 and 8080), and `HOSTS` lists the names that it answers to.
 Public reads have no rate limit, so on the open internet they need one at a proxy.
-To upgrade from a release that has no disputes, stop that one first, since it lets a captain remove the
-other side's report. It won't start again on the new tables.
+To upgrade from a release that has no playoffs, stop that one first, since it would count playoff scores
+in the seeds. It won't start again on the new tables.
 
     api() { curl -s -H "Authorization: Bearer $1" -H 'Content-Type: application/json' "127.0.0.1:8080$2" -d "$3"; }
     for name in Owls Bats Crows; do api "$COMMISSIONER_TOKEN" /teams "{\"name\": \"$name\"}"; done
@@ -39,23 +40,32 @@ The comparison says "Owls over Bats: Owls beat Bats 7-3, a chain worth 4 runs, a
 
 | Route | Who | What it does |
 |-|-|-|
-| `GET /seeds` | anyone | Lists the seeds. Each has a `why` that compares it with the next (the last, with the one above). Counts `unconfirmed_games`, and the `disputed_games` among them |
+| `GET /seeds` | anyone | Lists the seeds. Each has a `why` that compares it with the next (the last, with the one above). Counts `unconfirmed_games`, and the `disputed_games` among them. `is_final` says that the season is closed |
 | `GET /teams/:id/versus/:other_id` | anyone | Says why one is above the other, with the best chain each way |
-| `GET /makeups` | anyone | Lists games between teams that can't be compared, each with the margin to `win_by` |
+| `GET /makeups` | anyone | Lists games between teams that can't be compared, each with the margin to `win_by`. It's empty once the season is closed |
 | `GET /teams`, `GET /league` | anyone | Shows the teams, or the cap |
-| `GET /games`, `GET /games/:id` | anyone | Shows scores, each with its `dispute` (the reason, or null). The list takes `team_id`, `is_confirmed`, `is_disputed`, `limit` and `after` (a page's `next`) |
-| `POST /games` | a captain | Reports a score. Add `"number": 2` for the second game of a doubleheader |
+| `GET /games`, `GET /games/:id` | anyone | Shows scores, each with its `dispute` (the reason, or null) and its playoff `match` (or null). The list takes `team_id`, `is_confirmed`, `is_disputed`, `limit` and `after` (a page's `next`) |
+| `POST /games` | a captain | Reports a score. Add `"number": 2` for the second game of a doubleheader, or `"match": 3` for a playoff match |
 | `POST /games/:id/confirm` | the other captain | Confirms it, which ends any dispute. So does reporting the same score |
 | `POST /games/:id/dispute` | the other captain | Objects to an unconfirmed score, as in `{"reason": "We had 5 runs"}` |
 | `DELETE /games/:id` | the captain who reported it, or the commissioner | Drops a wrong score. Once it's confirmed, only the commissioner can |
 | `PUT /league` | the commissioner | Sets the cap, as in `{"cap": 7}` |
 | `POST /teams`, `DELETE /teams/:id` | the commissioner | Adds a team, or removes one that has no games |
 | `POST /teams/:id/token` | the commissioner | Issues the captain's token, and ends the last one |
+| `POST /playoffs` | the commissioner | Closes the season and draws the bracket, as in `{"teams": 6}`. Add `"leave_out_waiting": true` to start without the unconfirmed scores |
+| `GET /playoffs` | anyone | Shows the number of `teams`, the `champion` and the `matches`, each with its `number`, `round`, `sides`, `game`, `forfeited_by` and `winner` |
+| `DELETE /playoffs` | the commissioner | Drops a bracket that has no results, and reopens the season |
+| `POST /playoffs/matches/:number/forfeit` | the commissioner | Names the absent side, as in `{"team_id": 4}`, and the other advances |
+| `DELETE /playoffs/matches/:number/forfeit` | the commissioner | Undoes a forfeit |
+
+While the season is closed, its teams, cap and scores can't change. A match's winner advances when its
+score is confirmed. To correct a result, first remove any in its winner's later matches, from the last
+one back. NOTES.md has the draw and the refusals.
 
 ## What's proved
-The proofs begin at the teams, scores and cap as they're read from the database. They end at the
-replies of `/seeds`, `/makeups` and `/teams/:id/versus/:other_id`, just before those are written as
-JSON. src/rules.stet defines their terms.
+The seeding's proofs begin at the teams, season scores and cap as they're read from the database. They
+end at the replies of `/seeds`, `/makeups` and `/teams/:id/versus/:other_id`, just before those are
+written as JSON. src/rules.stet defines their terms.
 - The season that's seeded has just the teams, scores and cap that were read, and each score stays
   with its own two teams.
 - Each team gets one seed, and is above any team to which its best chain is stronger than the best
@@ -71,12 +81,26 @@ JSON. src/rules.stet defines their terms.
   it. Its sentence begins with that team, and if a tiebreak decided, ends with that one and its figures.
 - A chain is shown wherever there is one. It's made of real, confirmed wins that join up. No chain
   is stronger, and none that's as strong has fewer games.
-- A makeup game is listed for just those pairs whose chains are level and under the cap, with their
-  own seeds. Each pair is listed once, with the closest seeds first, and then the highest. Whichever
-  team wins it by `win_by` then outranks the other, whatever its date, if the other wins count just
-  as they did.
+- In an open season, a makeup game is listed for just those pairs whose chains are level and under the
+  cap, with their own seeds. Each pair is listed once, with the closest seeds first, and then the
+  highest. Whichever team wins it by `win_by` then outranks the other, whatever its date, if the other
+  wins count just as they did.
+- Closing the season changes no seed or explanation. `is_final` says whether it was read as closed, and
+  no makeup game is listed then.
 - The search for a chain's games always ends. Once the season's strengths are worked out, nothing
   panics in making the seeds, a comparison or the makeup games.
+
+The bracket's proofs begin at the field and the results as they're read, and take the draw as it's given.
+src/brackets.stet defines their terms. Storing the field, and the draw itself, are only tested.
+- The teams that are handed over to be stored as the final seeds are in the order of `/seeds`.
+- Each side of a match is the seed that was drawn there, or the winner of the earlier match that was.
+  The champion is the winner of the last match.
+- A match has a winner just if it has a confirmed score or a forfeit. It's the side with more runs, or
+  the side that didn't forfeit.
+- The check on a match's report passes just if it's between the match's two sides, isn't tied, and the
+  match isn't forfeited. The check on a forfeit passes just if both sides are known, it names one, and
+  there's no result. If the check on removing a result passes, the next match has none. That the routes
+  make these checks is only tested.
 
 ## What's checked at run time
 No proof sees what a SQL statement does. So the database checks these at each commit, whichever
@@ -88,20 +112,31 @@ route made the change:
   the score is confirmed or deleted.
 - A confirmed score is only deleted along with a record that annuls it. Only code that holds the
   commissioner's sign-in can get that table from src/access.stet.
+- While the season is closed, no team is added, removed or renamed, the cap isn't set, and no season
+  score is added, changed or removed. The final seeds never change, and are only dropped together.
+- A match has one result at most, and its score isn't tied or moved to another match. There's no result
+  without a bracket.
 
 The database takes the program's word for who is calling. The program checks a captain's token again
 inside each of their writes, and a replacement waits for those that have passed. Each load also checks
-that no two teams share an id or a name, and that each score's teams exist.
+that no two teams share an id or a name, and that each score's teams exist. Each load of the bracket
+checks that every match's result is between its two sides.
 
 ## What's only tested
 - That the SQL reads every row, that a valid request is answered, and the JSON of the replies.
   src/whole_season.tests plays generated seasons on the server, and compares them with a slow model.
 - Signing in, and who may report, confirm, dispute and remove a score, with callers acting at the same
   time too. That includes the rule that no captain removes the other side's report.
+- That each team in the field enters once, byes go to the best seeds, and seeds 1 and 2 can meet only in
+  the final. src/draw.tests tries every size of field that's allowed.
+- That the bracket agrees with `/seeds` when a write arrives as the season closes, that playoff scores are
+  kept out of the seeds, and that each result stays with its own sides when requests come at once.
+- The playoffs' refusals and their order. src/whole_playoffs.tests compares generated playoffs with a slow
+  model, one request at a time and two at once.
 - What a dispute's reason may be, listing disputes, and the message that a second report gets.
 - That a token which has been replaced saves nothing more, and that a captain's writes are limited.
 - That names are compared without regard to case. The proofs go by the key that's stored with each name.
 - The rest of an explanation's wording, and which chain is shown of several that are as strong and as short.
-- That scores which the first release stored still count after an upgrade, and are undisputed.
+- That scores which the first release stored still count after an upgrade, undisputed and in an open season.
 - test/largest.py runs the built program on the largest league allowed, of 128 teams and 32,000 games,
-  with every game disputed and then confirmed.
+  with every game disputed and then confirmed, and then plays all 127 matches.
