@@ -214,12 +214,17 @@ pub Migrations is db.Schema {
     db_rules.on_insert(
       "playoff_score_has_a_bracket",
       "game",
-      "new.match_number is null or exists (select 1 from final_seed where team_id = new.reporter_id)",
+      """
+        new.match_number is null
+          or exists (select 1 from final_seed where team_id = new.reporter_id)
+        """,
     ),
     db_rules.on_delete(
       "bracket_stays_under_a_score",
       "final_seed",
-      "not exists (select 1 from game where reporter_id = old.team_id and match_number is not null)",
+      """
+        not exists (select 1 from game where reporter_id = old.team_id and match_number is not null)
+        """,
     ),
 
     // A forfeit names both sides, as a score does, so that it can't pass to another opponent.
