@@ -1,11 +1,9 @@
 # Notes
 
 ## Open questions about the spec
-- Does the limit of 250 reports apply in the playoffs? It doesn't here, since a closed season's reports
-  can't be removed, and two teams that had used theirs up could never record their match.
-- Does the opponent's report of a match's runs confirm it if it has the day and number of another game
-  between those teams? It does here, since the match's score keeps its own day and number.
-- Is a bracket's `teams` the size of the field, or a list? It's the size here, as in the request.
+- Should a rename during the playoffs reorder teams that only their names separate? "As if it had been
+  added under it" would, but rule 11 forbids it. Here the rename goes through and the seeds stay, until
+  the bracket is dropped.
 
 ## Rules that must always hold
 1. My team is seeded above yours whenever our best chain to you is stronger than your best chain back.
@@ -26,13 +24,21 @@
     only in the final.
 13. A team advances only by a bye, a win that both captains confirmed, or its opponent's forfeit. Every
     result belongs to its match's two sides, even when requests come at once.
+14. Only the commissioner renames a team.
+15. No two teams ever share a name, even when requests come at once.
+16. A renamed team keeps its id, its captain's token and all of its scores.
 
 ## Other rules
 - A database holds one league and one season.
 - A season has no first or last day, so a score dated next year counts once it's confirmed.
 - Rematches aren't netted: each win is its own link. So one win by 5 outweighs three losses by 4 to
   the same team.
-- The name is the last tiebreak, since anyone can check it.
+- The name is the last tiebreak, since anyone can check it. So a rename can move seeds in an open season.
+  In a closed one, level teams keep the order that their names gave them when it closed. Their `reason` is
+  still `name`, and if their names now sort the other way, the explanation says that the order was kept.
+- A rename is refused with 401 or 403, then 400 for a name that a new team couldn't have, then 404, and
+  then 409 `name_taken`. A team may be given its own name, in any capitals. A name that's given up is free.
+- A renamed team has its new name everywhere, except in disputes' reasons and in repeated replies.
 - Teams that are level at the cap get no makeup game.
 - Names may look alike, as by a doubled space or an invisible character, since only the commissioner
   enters them.
@@ -60,24 +66,27 @@
 - The commissioner can't report, confirm or dispute a score, but does issue the captains' tokens, so
   is trusted.
 - Of equally strong chains, the one with the fewest games is shown, and then the first by its teams'
-  names. Of equal wins over one team, the earliest played is shown.
+  names as they are now, even in a closed season. Of equal wins over one team, the earliest played is shown.
 - Makeup games are listed once each, with the closest seeds first, and then the highest.
 - A league holds up to 128 teams, a team up to 250 season reports of its own, a name up to 60
-  characters, and a side's score up to 999 runs.
+  characters, and a side's score up to 999 runs. Playoff reports are outside the limit of 250.
 - A captain's token may try 1,000 writes in an hour, counting refused ones, and then gets 429. One
   that gets 413 isn't counted. Each copy of the server keeps its own count, until it restarts. The
   commissioner has no limit.
 - A report, a confirmation or a dispute that's repeated under its `idempotency-key` within a day gets
   its first reply, even if the score has since been removed. So does starting the playoffs or a forfeit,
-  whose reply has the bracket as it was then, with the reasons for any disputes.
+  whose reply has the bracket as it was then, with the reasons for any disputes. So does adding or
+  renaming a team, unless it has since been removed. A first reply keeps the names that it had.
 - `GET /healthz` says that the program is up. It doesn't ask the database.
 
 ### The playoffs
 - The season is closed for as long as there's a bracket. A stored league starts out open.
-- Starting is refused with `season_closed`, then 400 for a field that isn't 2 to the league's size, then
-  `scores_waiting`. A disputed score is waiting too. Scores that are left out stay listed, uncounted.
+- Starting is refused with `season_closed`, then 400 `bad_field_size` for a field that isn't 2 to the
+  league's size, then `scores_waiting`. A disputed score is waiting too. Scores that are left out stay
+  listed, uncounted. A bracket's `teams` is the size of the field.
 - A closed season refuses every change to its teams, cap and scores with 409 `season_closed`, but tokens
-  can be replaced. A report with no `match` is of a season game, even if it agrees with a match's score.
+  can be replaced and teams renamed. A report with no `match` is of a season game, even if it agrees with
+  a match's score.
 - A body that can't be read, a game that isn't there and a caller who may not act are refused before any
   of the playoffs' refusals. `season_closed` comes before the rest, such as `already_confirmed`,
   `has_games` or the 404 for a team, and even a score that's confirmed can't be confirmed again.
