@@ -105,6 +105,8 @@ fn in_words(reason: Reason, upper: Standing, lower: Standing, chain: Chain, back
     :chain_record => "{level}, so it goes by chain record, {record(upper)} to {record(lower)}"
     :run_difference => "{level} and their chain records are level, so it goes by capped run "
       + "difference, {upper.run_difference} to {lower.run_difference}"
+    :name if upper.team > lower.team => "{level} and the other tiebreaks are level, so they keep "
+      + "their order from when the season closed, which went by name"
     :name => "{level} and the other tiebreaks are level, so it goes by name"
   }
 }

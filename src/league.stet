@@ -22,6 +22,11 @@ pub fn is_closed(edit tx: Tx) -> Bool {
   tx.one<Int>("select seed from {access.final_seeds()} limit 1") is not none
 }
 
+// Returns every team's id, with the top seed first, or nothing while the season is open.
+pub fn final_order(edit tx: Tx) -> List<Int> {
+  tx.all<Int>("select team_id from {access.final_seeds()} order by seed")
+}
+
 pub fn require_open(edit tx: Tx) {
   if is_closed(edit tx) {
     fail error.conflict("The season is closed.", code: "season_closed")

@@ -3,7 +3,7 @@ import ./season { Season }
 
 fn suggested(take league: Season) -> List<(Size, Size, Int)> {
   found = Chains(league)
-  standings = seeding.seed(found)
+  standings = seeding.seed(found, List.filled(found.season.team_count, none))
   suggest(found, standings)
     .map(game => (standings[game.upper].team, standings[game.lower].team, game.win_by))
 }

@@ -56,14 +56,14 @@ fn seeds_of(league: Snapshot) -> Seeds {
   claim result.disputed_games == league.disputed_games
   claim result.seeds.size == league.chains.season.team_count
   claim every at, placing in result.seeds {
-    placing.seed == at + 1 and placing.team == league.roster[seeding.seed(league.chains)[at].team]
+    placing.seed == at + 1 and placing.team == league.roster[league.standings()[at].team]
   }
 
   claim result.seeds.size == 1 or every placing in result.seeds {
     placing.why is some(why) and (why.upper == placing.team or why.lower == placing.team)
   }
 
-  spec order = seeding.seed(league.chains)
+  spec order = league.standings()
   claim every at, placing in result.seeds {
     placing.outranks == order[at].outranks
       and placing.outranked_by == order[at].outranked_by
@@ -78,7 +78,7 @@ fn seeds_of(league: Snapshot) -> Seeds {
   claim result.seeds.size < 2
     or result.seeds[order.size - 1].why == result.seeds[order.size - 2].why
 
-  standings = seeding.seed(league.chains)
+  standings = league.standings()
   Seeds {
     cap: league.chains.season.cap,
     is_final: league.is_closed,
@@ -99,7 +99,7 @@ fn seeds_of(league: Snapshot) -> Seeds {
 pub fn seeded_teams(league: Snapshot) -> List<Team> {
   claim result == seeds_of(league).seeds.map(placing => placing.team)
 
-  seeding.seed(league.chains).map(standing => league.roster[standing.team])
+  league.standings().map(standing => league.roster[standing.team])
 }
 
 // The order in which teams and scores were entered never changes which name has which seed.
@@ -116,7 +116,7 @@ pub proof fn order_of_entry_is_ignored(a: Stored, b: Stored) {
 
   if Snapshot(a) returns first and Snapshot(b) returns second {
     snapshots.same_league_makes_same_season(a, b, first, second)
-    seeding.only_victories_matter(first.chains, second.chains)
+    seeding.only_victories_matter(first.chains, second.chains, first.final_places)
   }
 }
 
@@ -132,11 +132,13 @@ pub proof fn disputes_never_change_the_seeds(a: Stored, b: Stored) {
   }
 }
 
-// Closing the season changes no placing or explanation.
+// Closing the season, which stores its seeds, changes no placing or explanation.
 pub proof fn closing_never_changes_the_seeds(open: Stored, closed: Stored) {
   require open.entries == closed.entries, open.reports == closed.reports, open.cap == closed.cap
 
   claim if Snapshot(open) returns first
+      and seeded_teams(first) returns seeded
+      and closed.final_order == seeded.map(team => team.id.value)
       and Snapshot(closed) returns second
       and seeds_of(first) returns before
       and seeds_of(second) returns after {
@@ -175,7 +177,7 @@ fn comparison_of(league: Snapshot, id: Int, other_id: Int) -> Comparison? {
   claim (result is not none) == (has_team(league, id) and has_team(league, other_id))
 
   // It's about just those two teams, and the upper one is whichever has the better seed.
-  spec order = seeding.seed(league.chains)
+  spec order = league.standings()
   claim every lower in 0..order.size, upper in 0..lower {
     if is_either(league, order[upper], id, other_id)
         and is_either(league, order[lower], id, other_id) {
@@ -185,7 +187,7 @@ fn comparison_of(league: Snapshot, id: Int, other_id: Int) -> Comparison? {
 
   claim if result is some(shown) { is_between(shown, id, other_id) }
 
-  standings = seeding.seed(league.chains)
+  standings = league.standings()
   one = try standings.find_where(standing => league.roster[standing.team].id.value == id)
   other = try standings.find_where(standing => league.roster[standing.team].id.value == other_id)
   (upper, lower) = (standings[min(one, other)], standings[max(one, other)])
@@ -212,7 +214,7 @@ data MakeupList is Json { items: List<MakeupGame> }
 fn list_makeups(_: Anyone, request: http.Request) -> MakeupList {
   claim if succeeds {
     last load returned rows
-      and if rows.is_closed {
+      and if rows.is_closed() {
         result.items.is_empty()
       } else {
         result == makeups_of(Snapshot(rows))
@@ -220,14 +222,14 @@ fn list_makeups(_: Anyone, request: http.Request) -> MakeupList {
   }
 
   stored = load()
-  if stored.is_closed { return MakeupList { items: [] } }
+  if stored.is_closed() { return MakeupList { items: [] } }
   request.compute(() => makeups_of(Snapshot(stored)))
 }
 
 fn makeups_of(league: Snapshot) -> MakeupList {
   claim never panics
 
-  spec order = seeding.seed(league.chains)
+  spec order = league.standings()
   claim every game in result.items { is_worth_announcing(league, order, game) }
 
   // Every pair that a game could settle is listed.
@@ -242,7 +244,7 @@ fn makeups_of(league: Snapshot) -> MakeupList {
     is_announced_before(result.items[first], result.items[second])
   }
 
-  standings = seeding.seed(league.chains)
+  standings = league.standings()
   seeded = standings.map(standing => league.roster[standing.team])
   items = makeups.suggest(league.chains, standings).map(game => MakeupGame {
     teams: [seeded[game.upper], seeded[game.lower]],

@@ -6,13 +6,26 @@ import ./season { Cap, Game, Season }
 
 part proofs/seeding
 
-pub data Standing { team: Size, outranks: Int, outranked_by: Int, run_difference: Int }
+// A team's position in the seeds that were stored when the season closed. It's none in an open one.
+pub type FinalPlace = Int?
+
+pub data Standing {
+  team: Size,
+  outranks: Int,
+  outranked_by: Int,
+  run_difference: Int,
+  final_place: FinalPlace,
+}
 
 // Returns every team's standing, with the top seed first.
 //
 // A team that outranks another also outranks all that the other does, and is outranked by fewer.
 // So sorting by chain record never goes against a chain, and also places teams that have none.
-pub fn seed(chains: Chains) -> List<Standing> {
+//
+// Teams that are level go by name. In a closed season their final places come first, since those
+// have the order of the names as they were then.
+pub fn seed(chains: Chains, final_places: [FinalPlace]) -> List<Standing> {
+  proved require final_places.size == chains.season.team_count
   claim never panics
 
   // Each team has one seed, and none is below a team that it has the stronger chain to.
@@ -27,13 +40,20 @@ pub fn seed(chains: Chains) -> List<Standing> {
 
   // The figures are right, and the tiebreaks are applied in order.
   claim every standing in result { is_accurate(chains.season, standing) }
+  claim every standing in result { standing.final_place == final_places[standing.team] }
   claim every upper in 0..result.size, lower in upper + 1..result.size {
     goes_before(result[upper], result[lower])
   }
 
-  standings = List.filled_by(chains.season.team_count, team => standing_of(chains, team))
+  standings =
+    List.filled_by(chains.season.team_count, team => standing_of(chains, team, final_places[team]))
   seeds = standings.sorted_by(
-    standing => (-standing.chain_record(), -standing.run_difference, standing.team)
+    standing => (
+      -standing.chain_record(),
+      -standing.run_difference,
+      standing.final_place else 0,
+      standing.team,
+    )
   )
   prove every upper in 0..seeds.size, lower in upper + 1..seeds.size {
     not is_stronger(chains.season, seeds[lower].team, seeds[upper].team)
@@ -44,14 +64,14 @@ pub fn seed(chains: Chains) -> List<Standing> {
   seeds
 }
 
-// The seeds depend only on who beat whom, and by how many counted runs. They don't depend on the
-// order of the games, their ids, who reported them, unconfirmed scores or runs past the cap.
-pub proof fn only_victories_matter(a: Chains, b: Chains) {
-  require a.season.team_count == b.season.team_count
+// All that matters of the games is who beat whom, and by how many counted runs. The seeds don't
+// depend on their order, their ids, who reported them, unconfirmed scores or runs past the cap.
+pub proof fn only_victories_matter(a: Chains, b: Chains, final_places: [FinalPlace]) {
+  require a.season.team_count == b.season.team_count, final_places.size == a.season.team_count
   require rules.have_same_victories(a.season, b.season)
-  claim seed(a) == seed(b)
+  claim seed(a, final_places) == seed(b, final_places)
 
-  spec (first, second) = (seed(a), seed(b))
+  spec (first, second) = (seed(a, final_places), seed(b, final_places))
   has_same_standings(a.season, b.season, first, second)
   has_same_standings(b.season, a.season, second, first)
   same_members_sorted(first, second, (upper, lower) => goes_before(upper, lower))
@@ -73,7 +93,12 @@ spec fn goes_before(upper: Standing, lower: Standing) -> Bool {
     return upper.run_difference > lower.run_difference
   }
 
-  upper.team < lower.team
+  is_first_by_name(upper, lower)
+}
+
+spec fn is_first_by_name(upper: Standing, lower: Standing) -> Bool {
+  lead = (lower.final_place else 0) - (upper.final_place else 0)
+  if lead != 0 { lead > 0 } else { upper.team < lower.team }
 }
 
 // Both standings are right, and `upper` is the one that `seed` puts first.
@@ -83,9 +108,10 @@ pub spec fn is_seeded_above(league: Season, upper: Standing, lower: Standing) ->
 
 fn Standing.chain_record(self) -> Int { @outranks - @outranked_by }
 
-fn standing_of(chains: Chains, team: Size) -> Standing {
+fn standing_of(chains: Chains, team: Size, final_place: FinalPlace) -> Standing {
   proved require team < chains.season.team_count
   claim result.team == team and is_accurate(chains.season, result)
+  claim result.final_place == final_place
 
   teams = List.filled_by(chains.season.team_count, other => other)
   prove teams == range_list(0, chains.season.team_count)
@@ -95,6 +121,7 @@ fn standing_of(chains: Chains, team: Size) -> Standing {
     outranks: teams.count(other => chains.outranks(team, other)),
     outranked_by: teams.count(other => chains.outranks(other, team)),
     run_difference: chains.season.games.sum(game => runs_gained(game, team, chains.season.cap)),
+    final_place,
   }
 }
 
@@ -130,6 +157,7 @@ pub spec fn decides(league: Season, given: Reason, upper: Standing, lower: Stand
     :stronger_chain => chain_lead > 0
     :chain_record => chain_lead == 0 and record_lead > 0
     :run_difference => chain_lead == 0 and record_lead == 0 and run_lead > 0
-    :name => chain_lead == 0 and record_lead == 0 and run_lead == 0 and upper.team < lower.team
+    :name =>
+      chain_lead == 0 and record_lead == 0 and run_lead == 0 and is_first_by_name(upper, lower)
   }
 }

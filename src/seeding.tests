@@ -2,11 +2,17 @@ import random
 import ./samples { Played, Sample, season_of }
 import ./season { Season }
 
-fn order(take league: Season) -> List<Size> { seed(Chains(league)).map(standing => standing.team) }
+fn seed_open(found: Chains) -> List<Standing> {
+  seed(found, List.filled(found.season.team_count, none))
+}
+
+fn order(take league: Season) -> List<Size> {
+  seed_open(Chains(league)).map(standing => standing.team)
+}
 
 fn reasons(take league: Season) -> List<Reason> {
   found = Chains(league)
-  seeds = seed(found)
+  seeds = seed_open(found)
   List.filled_by(seeds.size - 1, at => reason(found, seeds[at], seeds[at + 1]))
 }
 
@@ -48,7 +54,7 @@ test "chain record is the reason even where run difference points the other way"
 
 test "the stronger chain is seeded higher, and is given as the reason" (sample: Sample) {
   found = Chains(sample.season())
-  seeds = seed(found)
+  seeds = seed_open(found)
   expect seeds.map(standing => standing.team).sorted() == [0, 1, 2, 3, 4, 5]
   for at, upper in seeds {
     for lower in seeds[at + 1..] {
@@ -73,5 +79,6 @@ test "seeds ignore the order of entry, who reported, and unconfirmed scores" (
 
   var rng = random.new(shuffle_seed)
   rng.shuffle(edit played)
-  expect seed(Chains(Sample { cap: sample.cap, played }.season())) == seed(Chains(sample.season()))
+  expect seed_open(Chains(Sample { cap: sample.cap, played }.season()))
+    == seed_open(Chains(sample.season()))
 }

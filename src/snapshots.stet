@@ -5,23 +5,26 @@ import ./games { Score }
 import ./league
 import ./rules
 import ./season { Cap, Game, Season, Side }
+import ./seeding { FinalPlace, Standing }
 import ./teams { Entry, Team }
 
 part proofs/snapshots
 
 // The database's rows, with the teams in any order. Its unique keys keep this condition true.
-pub data Stored { entries: List<Entry>, reports: List<Score>, cap: Cap, is_closed: Bool }
+pub data Stored { entries: List<Entry>, reports: List<Score>, cap: Cap, final_order: List<Int> }
   where every second in 0..entries.size, first in 0..second {
     entries[first].team.id != entries[second].team.id
       and entries[first].name_key != entries[second].name_key
   }
+
+pub fn Stored.is_closed(self) -> Bool { not @final_order.is_empty() }
 
 pub fn read_rows(edit tx: Tx) -> Stored {
   Stored {
     entries: teams.entries(edit tx),
     reports: games.season_in_order_played(edit tx),
     cap: league.cap(edit tx),
-    is_closed: league.is_closed(edit tx),
+    final_order: league.final_order(edit tx),
   }
 }
 
@@ -32,7 +35,9 @@ pub type Snapshot {
   pub readonly chains: Chains,
   pub readonly disputed_games: Int,
   pub readonly is_closed: Bool,
+  pub readonly final_places: List<FinalPlace>,
 }
+  claim @final_places.size == @roster.size
   claim @roster.size == @chains.season.team_count
   claim every second in 0..@roster.size, first in 0..second {
     @roster[first].id != @roster[second].id
@@ -42,6 +47,7 @@ pub fn Snapshot.new(stored: Stored) -> Snapshot {
   claim is_snapshot_of(result, stored)
 
   roster = teams.in_name_order(stored.entries).map(entry => entry.team)
+  final_places = roster.map(team => stored.final_order.find(team.id.value))
   positions = positions_by_id(roster)
   played = stored.reports.map(report => Game {
     id: report.id,
@@ -55,16 +61,20 @@ pub fn Snapshot.new(stored: Stored) -> Snapshot {
     // allow(slow-guard): this checks the games once, as they come from the database.
     chains: Chains(Season { team_count: roster.size, cap: stored.cap, games: played }),
     disputed_games: stored.reports.count(report => report.is_disputed),
-    is_closed: stored.is_closed,
+    is_closed: stored.is_closed(),
+    final_places,
   }
 }
+
+pub fn Snapshot.standings(self) -> List<Standing> { seeding.seed(@chains, @final_places) }
 
 pub spec fn is_snapshot_of(snapshot: Snapshot, stored: Stored) -> Bool {
   snapshot.roster == teams.in_name_order(stored.entries).map(entry => entry.team)
     and snapshot.chains.season.cap == stored.cap
     and are_games_of(snapshot.chains.season.games, stored.reports, snapshot.roster)
     and snapshot.disputed_games == stored.reports.count(report => report.is_disputed)
-    and snapshot.is_closed == stored.is_closed
+    and snapshot.is_closed == (stored.final_order.size > 0)
+    and snapshot.final_places == snapshot.roster.map(team => stored.final_order.find(team.id.value))
 }
 
 // Each stored score is one game, and there are no others.
@@ -97,6 +107,7 @@ fn positions_by_id(roster: [Team]) -> Map<Int, Size> {
 pub spec fn differ_only_in_disputes(a: Stored, b: Stored) -> Bool {
   a.entries == b.entries
     and a.cap == b.cap
+    and a.final_order == b.final_order
     and a.reports.size == b.reports.size
     and every at, report in a.reports {
       b.reports[at] == Score { ..report, is_disputed: b.reports[at].is_disputed }
@@ -106,10 +117,16 @@ pub spec fn differ_only_in_disputes(a: Stored, b: Stored) -> Bool {
 // ## The order of entry
 
 // The teams have the same names, and the same names beat each other by the same counted runs. The
-// ids, which the database hands out in order of entry, may all differ.
+// ids, which the database hands out in order of entry, may all differ. If the season is closed, the
+// same names hold the final seeds.
 pub spec fn is_same_league(a: Stored, b: Stored) -> Bool {
   is_permutation(names(a.entries), names(b.entries))
     and is_permutation(named_victories(a, a.reports), named_victories(b, b.reports))
+    and every ours in a.entries, theirs in b.entries {
+      if ours.name_key == theirs.name_key {
+        a.final_order.find(ours.team.id.value) == b.final_order.find(theirs.team.id.value)
+      }
+    }
 }
 
 data Name { text: Text, key: Text }
@@ -149,6 +166,7 @@ pub proof fn same_league_makes_same_season(
   require is_same_league(a, b), is_snapshot_of(first, a), is_snapshot_of(second, b)
   claim first.roster.size == second.roster.size
   claim every at, team in first.roster { team.name == second.roster[at].name }
+  claim first.final_places == second.final_places
   claim rules.have_same_victories(first.chains.season, second.chains.season)
 
   // Both rosters have the same name in each place.

@@ -1,4 +1,6 @@
+import random
 import server/row_ids { Id }
+import ./samples { Sample }
 import ./season { Runs }
 
 fn entry(id: Int, name: Str) -> Entry {
@@ -22,7 +24,7 @@ test "a score follows its teams to their places in the roster, whatever their id
     entries: [entry(40, "Owls"), entry(1, "Crows"), entry(7, "bats")],
     reports: [score(9, (40, 30), (7, 3), true), score(2, (7, 1), (1, 5), false)],
     cap: 6,
-    is_closed: false,
+    final_order: [],
   })
 
   expect snapshot.roster.map(team => team.id.value) == [7, 1, 40]
@@ -44,4 +46,29 @@ test "a score follows its teams to their places in the roster, whatever their id
       },
     ],
   }
+}
+
+// Each team's id is the position of its name.
+fn seeded_ids(sample: Sample, names: [Text], final_order: [Int]) -> List<Int> {
+  snapshot = Snapshot(Stored {
+    entries: List.filled_by(names.size, id => entry(id, names[id])),
+    reports: sample.played.map(
+      game => score(0, (game.team, game.runs), (game.other, game.other_runs), game.is_confirmed)
+    ),
+    cap: sample.cap,
+    final_order,
+  })
+
+  snapshot.standings().map(standing => snapshot.roster[standing.team].id.value)
+}
+
+test "a closed season keeps its seeds, whichever team has which name" (
+  sample: Sample,
+  shuffle_seed: u32,
+) {
+  var names: List<Text> = ["A", "B", "C", "D", "E", "F"], rng = random.new(shuffle_seed)
+  rng.shuffle(edit names)
+  final_order = seeded_ids(sample, names, [])
+  rng.shuffle(edit names)
+  expect seeded_ids(sample, names, final_order) == final_order
 }
