@@ -157,7 +157,6 @@ fn season_changes() -> List<sql.Statement> {
   [
     "update league set cap = 3",
     "insert into team (name, name_key) values ('Aces', 'aces')",
-    "update team set name_key = 'a' where id = 4",
     "delete from team where id = 4",
     """
       insert into game (played_on, number, reporter_id, reporter_runs, opponent_id, opponent_runs)

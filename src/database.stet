@@ -243,5 +243,9 @@ pub Migrations is db.Schema {
       "forfeit",
       "not exists (select 1 from game where game.match_number = forfeit.match_number)",
     ),
+
+    // A closed season's level teams now go by their final seeds, so a rename can't move them. An
+    // older build would seed them by their new names.
+    db_rules.drop("team_is_renamed_while_open").block_rollback(),
   ]
 }

@@ -14,6 +14,7 @@ with keys.Keys, keys.KeyChecks = scenes.fake_keys()
 const staff_routes: List<Text> = [
   "PUT /league",
   "POST /teams",
+  "PUT /teams/:id",
   "DELETE /teams/:id",
   "POST /teams/:id/token",
   "POST /playoffs",
@@ -42,6 +43,7 @@ fn set_up_captain(name: Str) -> Customer {
   _ = scenes.set_cap(5)
   _ = commissioner().delete("/games/{idle.play(4, club, 0, number: 2)}")
   _ = commissioner().delete("/teams/{add_club("{name} mistake").id}")
+  _ = scenes.rename(rival.id, "{name} sponsor")
   _ = anonymous().get("/teams/{club.id}/versus/{rival.id}")
   pass_through_playoffs()
   captain = [club.captain]
@@ -110,6 +112,7 @@ fn set_up_semifinalist(name: Str) -> Customer {
   _ = scenes.forfeit(2 + 2 * half, absent)
   _ = rival.captain.delete("/games/{rival.report_match(5 + half, 9, club, 0).int_at("id")}")
   _ = club.dispute(rival.report_match(5 + half, 6, club, 5).int_at("id"))
+  _ = scenes.rename(rival.id, "Sponsored {rival.id}")
   _ = anonymous().get("/teams/{club.id}/versus/{rival.id}")
   captain = [club.captain]
   Customer {
@@ -117,6 +120,7 @@ fn set_up_semifinalist(name: Str) -> Customer {
     staff: [commissioner()],
     staff_only: staff_routes,
     never_changes: [
+      (captain, "select id, name from team"),
       (captain, "select * from final_seed"),
       (captain, "select * from forfeit"),
       (captain, "select * from game where (match_number is null or match_number < 5)"),

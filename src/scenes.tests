@@ -34,6 +34,10 @@ pub fn add_club(name: Str) -> Club {
   Club { id, captain: with_token(name, token) }
 }
 
+pub fn rename(team_id: Int, name: Str, by: TestClient = commissioner()) -> Reply {
+  by.put("/teams/{team_id}", json.object().put("name", name).finish())
+}
+
 pub fn Club.report(
   self,
   ours: Int,

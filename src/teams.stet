@@ -15,6 +15,7 @@ import ./league
 pub fn add_routes(edit router: http.Router<access.Login>) {
   router.query("GET /teams", list_teams)
   router.change("POST /teams", add_team)
+  router.change("PUT /teams/:id", rename_team)
   router.change("DELETE /teams/:id", remove_team)
 
   // A token is never stored, so a retry can't be sent the same one. It gets a new one.
@@ -62,9 +63,13 @@ pub fn is_printable(text: Str, max_chars: Int) -> Bool {
     and not text.char_list().any(c => c.is_unsafe_to_print())
 }
 
-data NewTeam is Json { name: Name }
+data Naming is Json { name: Name }
 
-fn add_team(commissioner: Commissioner, edit tx: Tx, new: NewTeam) -> Created<Team> {
+fn name_taken() -> error.Error {
+  error.conflict("Another team has that name.", code: "name_taken")
+}
+
+fn add_team(commissioner: Commissioner, edit tx: Tx, new: Naming) -> Created<Team> {
   league.require_open(edit tx)
   teams = access.teams_to_manage(commissioner)
   if row.required(tx.one<Int>("select count(*) from {teams}")) >= max_teams {
@@ -77,8 +82,22 @@ fn add_team(commissioner: Commissioner, edit tx: Tx, new: NewTeam) -> Created<Te
       values ({unicode.trim(new.name)}, {unicode.name_key(new.name)})
       on conflict (name_key) do nothing returning id, name
       """)
-      else fail error.conflict("Another team has that name.", code: "name_taken")
+      else fail name_taken()
   )
+}
+
+// This works in a closed season too, whose seeds no longer depend on the names.
+fn rename_team(commissioner: Commissioner, edit tx: Tx, id: Int, new: Naming) -> Team {
+  (teams, key) = (access.teams_to_manage(commissioner), unicode.name_key(new.name))
+  _ = error.found(tx.one<Int>("select id from {teams} where id = {id}"))
+  if tx.one<Int>("select id from {teams} where name_key = {key} and id <> {id}") is not none {
+    fail name_taken()
+  }
+
+  row.required(tx.execute_one<Team>("""
+    update {teams} set name = {unicode.trim(new.name)}, name_key = {key}
+    where id = {id} returning id, name
+    """))
 }
 
 fn remove_team(commissioner: Commissioner, edit tx: Tx, id: Int) {
