@@ -1,7 +1,13 @@
 // The commissioner renames teams, in the season and in the playoffs.
 import json
 import keys
+import sql
+import tasks
+import server/db { Schema }
 import server/scenarios { anonymous, kill, start }
+import server/test_db
+import ./database
+import ./main
 import ./scenes {
   Club, add_club, add_ladder, bracket, commissioner, entrant_at, post_team, refusal, rename,
   start_playoffs, with_server,
@@ -123,5 +129,118 @@ test "a repeated request gets its first reply, with the old name, and renames no
     expect first.all(body => body.contains("Bats")) and rename(2, "Ravens").status() == 200
     expect requests.map(request => request.send().body) == first
     expect listed_names() == ["Owls", "Ravens"]
+  })
+}
+
+// ## Level teams
+
+fn seeded_ids() -> List<Int> {
+  seeds = anonymous().get("/seeds")
+  List.filled_by(seeds.int_at("seeds.size"), at => seeds.int_at("seeds.{at}.team.id"))
+}
+
+test "a rename reorders level teams only while the season is open, in the field or out of it" {
+  with_server(() => {
+    clubs = ["Bats", "Crows", "Doves", "Owls"].map(name => add_club(name))
+    expect_renamed(clubs[3], "Aces")
+    expect seeded_ids() == [4, 1, 2, 3] and start_playoffs(2).status() == 201
+
+    expect_renamed(clubs[3], "Zebras")
+    expect_renamed(clubs[2], "Aces")
+    kill()
+    start([])
+    expect seeded_ids() == [4, 1, 2, 3] and scenes.sides_of(1) == "Zebras (1) and Bats (2)"
+    expect listed_names() == ["Aces", "Bats", "Crows", "Zebras"]
+    expect anonymous().get("/seeds").text_at("seeds.0.why.reason") == "name"
+    level = "no chain of victories joins them and the other tiebreaks are level"
+    expect explanation(clubs[0], clubs[3])
+      == "Zebras over Bats: {level}, so they keep their order from when the season closed, which went by name."
+    expect explanation(clubs[0], clubs[1]) == "Bats over Crows: {level}, so it goes by name."
+
+    expect commissioner().delete("/playoffs").status() == 204 and seeded_ids() == [3, 1, 2, 4]
+    expect start_playoffs(2).status() == 201 and scenes.sides_of(1) == "Aces (1) and Bats (2)"
+  })
+}
+
+test "of equal chains, a closed season shows the first by its teams' new names" {
+  with_server(() => {
+    [owls, bats, crows] = add_ladder(3) else panic("there are three")
+    doves = add_club("Doves")
+    _ = [owls.play(7, doves, 3), doves.play(7, crows, 3)]
+    expect start_playoffs(4).status() == 201 and explanation(owls, crows).contains("Owls beat Bats")
+    expect_renamed(doves, "Aces")
+    expect explanation(owls, crows).contains("Owls beat Aces")
+    expect seeded_ids() == [owls.id, bats.id, doves.id, crows.id]
+  })
+}
+
+const closed_league_rows: [Sql] = [
+  "insert into team (name, name_key) values ('Owls', 'owls'), ('Bats', 'bats'), ('Crows', 'crows')",
+  "insert into final_seed values (1, 2, true), (2, 3, true), (3, 1, false)",
+]
+
+test "a season that was closed before teams could be renamed keeps its seeds" {
+  test_db.run(main.main, database.Migrations.steps[..40], inserts: closed_league_rows, () => {
+    expect rename(1, "Aces").status() == 200 and rename(2, "Zebras").status() == 200
+    expect seeded_ids() == [2, 3, 1] and scenes.sides_of(1) == "Zebras (1) and Crows (2)"
+  })
+}
+
+// ## Requests at once
+
+test "of two requests for one name at once, one gets it" {
+  set_time_limit(5m)
+  is_new_team = each(false, true)
+  with_server(() => {
+    (owls, bats) = (add_club("Owls"), add_club("Bats"))
+    (first, second) = simulate(
+      only: [],
+      () => tasks.all(
+        () => rename(owls.id, "Aces"),
+        () => if is_new_team { post_team("ACES") } else { rename(bats.id, "ACES") },
+      ),
+    )
+
+    (granted, refused) = if first.status() == 200 { (first, second) } else { (second, first) }
+    expect refusal(refused) == "409 name_taken"
+    expect listed_names().filter(name => name.lower_ascii() == "aces") == [granted.text_at("name")]
+  })
+}
+
+test "two teams can't swap names by asking at once" {
+  with_server(() => {
+    (owls, bats) = (add_club("Owls"), add_club("Bats"))
+    (first, second) = simulate(
+      only: [],
+      () => tasks.all(() => rename(owls.id, "Bats"), () => rename(bats.id, "Owls")),
+    )
+    expect refusal(first) == "409 name_taken" and refusal(second) == "409 name_taken"
+  })
+}
+
+test "a captain's report is saved even if it arrives as their team is renamed" {
+  with_server(() => {
+    (owls, bats) = (add_club("Owls"), add_club("Bats"))
+    (renamed, reported) = simulate(
+      only: [],
+      () => tasks.all(() => rename(owls.id, "Aces"), () => owls.report(7, bats, 3)),
+    )
+    expect renamed.status() == 200 and reported.status() == 201
+    expect anonymous().get("/games?team_id={owls.id}").json_at("items") == "[{reported.body}]"
+  })
+}
+
+test "a rename that arrives as the season closes leaves the bracket and the seeds agreeing" {
+  with_server(() => {
+    clubs = ["Bats", "Crows", "Owls"].map(name => add_club(name))
+    (started, renamed) = simulate(
+      only: [],
+      () => tasks.all(() => start_playoffs(2), () => rename(clubs[2].id, "Aces")),
+    )
+    expect started.status() == 201 and renamed.status() == 200
+    expect seeded_ids() == if started.contains("Aces") { [3, 1, 2] } else { [1, 2, 3] }
+    for at in 0..2 {
+      expect bracket().int_at("matches.0.sides.{at}.team.id") == seeded_ids()[at]
+    }
   })
 }
