@@ -189,3 +189,58 @@ test "the server agrees with a slow model, in whatever order the teams are added
     }
   })
 }
+
+// Gives each team the name at its position in `moves`, and returns them in their new order of name.
+fn trade_names(clubs: [Club], moves: [Team]) -> List<Club> {
+  for club in clubs {
+    expect scenes.rename(club.id, "Spare {club.id}").status() == 200
+  }
+
+  for team, club in clubs {
+    expect scenes.rename(club.id, names[moves[team]]).status() == 200
+  }
+
+  List.filled_by(team_count, team => team).sorted_by(team => moves[team]).map(team => clubs[team])
+}
+
+test "renamed teams are seeded as if added under their new names, unless the season has closed" (
+  games: [Played?; 10],
+  cap: SmallCap,
+  shuffle_seed: u32,
+  is_closed: Bool,
+) {
+  set_time_limit(5m)
+  with_server(() => {
+    before = Sample { cap, played: games.filter_map(game => game) }
+    added = names.map(name => add_club(name))
+    for at, played in before.played { _ = Story { played, attempts: [] }.act_out(added, at + 1) }
+    _ = set_cap(cap)
+    if is_closed {
+      expect scenes.start_playoffs(4, leave_out_waiting: true).status() == 201
+    }
+
+    var moves: List<Team> = [0, 1, 2, 3, 4, 5], rng = random.new(shuffle_seed)
+    rng.shuffle(edit moves)
+    clubs = trade_names(added, moves)
+    sample = Sample {
+      cap,
+      played: before.played.map(game => Played {
+        ..game,
+        team: moves[game.team],
+        other: moves[game.other],
+      }),
+    }
+
+    seeds = if is_closed {
+      model_seeds(before).map(row => Figures { ..row, team: moves[row.team] })
+    } else {
+      model_seeds(sample)
+    }
+
+    check_seeds(sample, seeds)
+    if not is_closed { check_makeups(sample, seeds) }
+    for at, upper in seeds {
+      for lower in seeds[at + 1..] { check_comparison(sample, clubs, upper, lower) }
+    }
+  })
+}

@@ -105,6 +105,27 @@ def play_match(match, tokens):
     assert call("POST", "/games", lost, tokens[loser]) == {**game, "is_confirmed": True}
 
 
+def try_rename(team_id, name):
+    try:
+        return call("PUT", f"/teams/{team_id}", {"name": name})["name"]
+    except urllib.error.HTTPError as refused:
+        return json.load(refused)["code"]
+
+
+def check_renames(ids):
+    """Every team asks for one name at once. Then their names are reversed in order, and put back."""
+    with ThreadPoolExecutor(8) as senders:
+        answers = senders.map(lambda team: try_rename(team, "🥎" * 60), ids)
+        assert sorted(answers) == ["name_taken"] * (TEAMS - 1) + ["🥎" * 60]
+
+        names = [name_of(1000 - team) for team in ids]
+        assert list(senders.map(try_rename, ids, names)) == names
+        assert [placing["team"]["name"] for placing in timed_get("/seeds")["seeds"]] == names
+        assert call("GET", "/playoffs")["champion"]["team"]["name"] == names[-1]
+        list(senders.map(try_rename, ids, map(name_of, ids)))
+    timed("PUT", "/teams/1", {"name": name_of(1)})
+
+
 def check_playoffs(ids):
     """Every team plays, though nearly all have used up their reports. Each one's id is its seed."""
     tokens = {team: call("POST", f"/teams/{team}/token")["token"] for team in ids}
@@ -123,6 +144,8 @@ def check_playoffs(ids):
     played = timed("POST", final, {"team_id": TEAMS - 1})
     assert played["champion"]["seed"] == TEAMS and timed_get("/playoffs") == played
     assert timed_get("/seeds") == seeds
+    check_renames(ids)
+    assert call("GET", "/seeds") == seeds and call("GET", "/playoffs") == played
 
     timed("DELETE", final)
     for match in reversed(played["matches"][:-1]):
