@@ -52,6 +52,24 @@ pub fn compare(roster: [Team], found: Chains, upper: Standing, lower: Standing) 
   }
 }
 
+pub proof fn final_places_are_not_shown(
+  roster: [Team],
+  found: Chains,
+  upper: Standing,
+  lower: Standing,
+  final_upper: Standing,
+  final_lower: Standing,
+) {
+  require seeding.is_seeded_above(found.season, upper, lower)
+  require seeding.is_seeded_above(found.season, final_upper, final_lower)
+  require final_upper == Standing { ..upper, final_place: final_upper.final_place }
+  require final_lower == Standing { ..lower, final_place: final_lower.final_place }
+  claim if compare(roster, found, upper, lower) returns before
+      and compare(roster, found, final_upper, final_lower) returns after {
+    before == after
+  }
+}
+
 spec fn ends_with_tiebreak(words: Str, reason: Reason, upper: Standing, lower: Standing) -> Bool {
   match reason {
     :stronger_chain => true

@@ -75,6 +75,7 @@ fn seeds_of(league: Snapshot) -> Seeds {
       == explanations.compare(league.roster, league.chains, order[upper], order[upper + 1])
   }
 
+  claim result.seeds.size != 1 or result.seeds[0].why is none
   claim result.seeds.size < 2
     or result.seeds[order.size - 1].why == result.seeds[order.size - 2].why
 
@@ -143,6 +144,59 @@ pub proof fn closing_never_changes_the_seeds(open: Stored, closed: Stored) {
       and seeds_of(first) returns before
       and seeds_of(second) returns after {
     before.seeds == after.seeds
+  }
+
+  if Snapshot(open) returns first
+      and seeded_teams(first) returns seeded
+      and closed.final_order == seeded.map(team => team.id.value)
+      and Snapshot(closed) returns second {
+    snapshots.final_order_is_kept(open, closed, first, second)
+    prove first.roster == second.roster and first.chains == second.chains
+    spec (ours, theirs) = (first.standings(), second.standings())
+    prove every at, standing in ours { theirs[at] == Standing { ..standing, final_place: at } }
+    if seeds_of(first) returns before and seeds_of(second) returns after {
+      prove every at in 0..ours.size - 1 { before.seeds[at].why == after.seeds[at].why } by {
+        explanations.final_places_are_not_shown(
+          first.roster,
+          first.chains,
+          ours[at],
+          ours[at + 1],
+          theirs[at],
+          theirs[at + 1],
+        )
+      }
+
+      prove every at, placing in before.seeds {
+        ours[at].team == theirs[at].team and placing.team == after.seeds[at].team
+      }
+
+      prove every at, placing in before.seeds { placing.why == after.seeds[at].why }
+      prove every at, placing in before.seeds { placing == after.seeds[at] }
+    }
+  }
+}
+
+// However the teams are renamed once the season has closed, each has the seed that was stored for
+// the bracket.
+pub proof fn renames_never_move_a_final_seed(open: Stored, closed: Stored) {
+  require snapshots.has_same_play(open, closed)
+
+  claim if Snapshot(open) returns first
+      and seeded_teams(first) returns seeded
+      and closed.final_order == seeded.map(team => team.id.value)
+      and Snapshot(closed) returns second
+      and seeds_of(second) returns after {
+    after.seeds.map(placing => placing.team.id.value) == closed.final_order
+  }
+
+  if Snapshot(open) returns first
+      and seeded_teams(first) returns seeded
+      and closed.final_order == seeded.map(team => team.id.value)
+      and Snapshot(closed) returns second {
+    snapshots.final_order_is_kept(open, closed, first, second)
+    if seeds_of(second) returns after {
+      prove every at, placing in after.seeds { placing.team.id == seeded[at].id }
+    }
   }
 }
 

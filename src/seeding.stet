@@ -4,7 +4,7 @@ import ./chains { Chains }
 import ./rules { gain, is_stronger, victories }
 import ./season { Cap, Game, Season }
 
-part proofs/seeding
+part proofs/seeding, proofs/renames
 
 // A team's position in the seeds that were stored when the season closed. It's none in an open one.
 pub type FinalPlace = Int?
@@ -72,9 +72,53 @@ pub proof fn only_victories_matter(a: Chains, b: Chains, final_places: [FinalPla
   claim seed(a, final_places) == seed(b, final_places)
 
   spec (first, second) = (seed(a, final_places), seed(b, final_places))
-  has_same_standings(a.season, b.season, first, second)
-  has_same_standings(b.season, a.season, second, first)
+  has_same_standings(a.season, b.season, first, second, final_places)
+  has_same_standings(b.season, a.season, second, first, final_places)
   same_members_sorted(first, second, (upper, lower) => goes_before(upper, lower))
+}
+
+// The same season, with its teams listed in another order, as after a rename. `moves` has each
+// team's new position, and `back` undoes it.
+pub spec fn is_relisted(a: Season, b: Season, moves: [Int], back: [Int]) -> Bool {
+  has_moved_games(a, b, moves)
+    and has_moved_games(b, a, back)
+    and undoes(back, moves)
+    and undoes(moves, back)
+}
+
+// Once each team's final place is its seed, it keeps that seed and its figures wherever it's
+// listed.
+pub proof fn final_places_keep_the_seeds(
+  a: Chains,
+  a_places: [FinalPlace],
+  b: Chains,
+  b_places: [FinalPlace],
+  moves: [Int],
+  back: [Int],
+) {
+  require is_relisted(a.season, b.season, moves, back)
+  require a_places.size == moves.size, b_places.size == moves.size
+  require every at, standing in seed(a, a_places) { b_places[moves[standing.team]] == at }
+  claim every at, standing in seed(a, a_places) {
+    seed(b, b_places)[at] == Standing { ..standing, team: moves[standing.team], final_place: at }
+  }
+
+  spec (before, after) = (seed(a, a_places), seed(b, b_places))
+  spec kept = range_list(0, before.size)
+    .map(at => Standing { ..before[at], team: moves[before[at].team], final_place: at })
+  prove every at in 0..kept.size { is_accurate(b.season, kept[at]) } by {
+    keeps_figures(a.season, b.season, moves, back, before[at], kept[at])
+  }
+
+  prove every team in 0..moves.size {
+    any standing in kept { standing.team == team }
+  } by {
+    prove any at in 0..before.size { before[at].team == back[team] and kept[at].team == team }
+  }
+
+  has_same_standings(b.season, b.season, kept, after, b_places)
+  has_same_standings(b.season, b.season, after, kept, b_places)
+  same_members_sorted(kept, after, (upper, lower) => goes_before(upper, lower))
 }
 
 spec fn is_accurate(league: Season, standing: Standing) -> Bool {

@@ -114,6 +114,40 @@ pub spec fn differ_only_in_disputes(a: Stored, b: Stored) -> Bool {
     }
 }
 
+// ## Closing and renaming
+
+// The same teams have the same scores and cap, though any of them may have another name.
+pub spec fn has_same_play(a: Stored, b: Stored) -> Bool {
+  is_permutation(a.entries.map(entry => entry.team.id), b.entries.map(entry => entry.team.id))
+    and a.reports == b.reports
+    and a.cap == b.cap
+}
+
+pub proof fn final_order_is_kept(a: Stored, b: Stored, first: Snapshot, second: Snapshot) {
+  require has_same_play(a, b), is_snapshot_of(first, a), is_snapshot_of(second, b)
+  require b.final_order == first.standings().map(standing => first.roster[standing.team].id.value)
+  claim first.roster.size == second.roster.size
+  claim every at, before in first.standings() {
+    after = second.standings()[at]
+    second.roster[after.team].id == first.roster[before.team].id
+      and after == Standing { ..before, team: after.team, final_place: at }
+  }
+
+  rosters_have_same_teams(a, b, first, second)
+  spec (moves, back) =
+    (moves_to(first.roster, second.roster), moves_to(second.roster, first.roster))
+  same_play_is_relisted(a, b, first, second, moves, back)
+  seeded_ids_are_distinct(first, b.final_order)
+  prove every at, standing in first.standings() {
+    second.roster[moves[standing.team]].id.value == b.final_order[at]
+  }
+
+  prove every at, standing in first.standings() { second.final_places[moves[standing.team]] == at }
+  seeding.final_places_keep_the_seeds(
+    first.chains, first.final_places, second.chains, second.final_places, moves, back,
+  )
+}
+
 // ## The order of entry
 
 // The teams have the same names, and the same names beat each other by the same counted runs. The

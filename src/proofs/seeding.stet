@@ -68,14 +68,28 @@ proof fn is_accurate_in_both(a: Season, b: Season, standing: Standing) {
   permutation_sum(victories(a.games, a.cap), victories(b.games, b.cap), won => gain(won, team))
 }
 
-proof fn has_same_standings(a: Season, b: Season, first: [Standing], second: [Standing]) {
-  require a.team_count == b.team_count, rules.have_same_victories(a, b)
-  require every standing in first { is_accurate(a, standing) }
-  require every standing in second { is_accurate(b, standing) }
-  require every team in 0..b.team_count {
-    any standing in second { standing.team == team }
-  }
+spec fn are_standings_of(
+  league: Season,
+  final_places: [FinalPlace],
+  standings: [Standing],
+) -> Bool {
+  (every standing in standings { is_accurate(league, standing) })
+    and final_places.size == league.team_count
+    and (every standing in standings { standing.final_place == final_places[standing.team] })
+    and every team in 0..league.team_count {
+      any standing in standings { standing.team == team }
+    }
+}
 
+proof fn has_same_standings(
+  a: Season,
+  b: Season,
+  first: [Standing],
+  second: [Standing],
+  final_places: [FinalPlace],
+) {
+  require a.team_count == b.team_count, rules.have_same_victories(a, b)
+  require are_standings_of(a, final_places, first), are_standings_of(b, final_places, second)
   claim every standing in first { second.has(standing) }
 
   prove every standing in first { second.has(standing) } by { is_accurate_in_both(a, b, standing) }

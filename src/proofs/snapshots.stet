@@ -1,4 +1,5 @@
-// Why two leagues that have the same names and victories make seasons that do too.
+// Why two leagues that have the same names and victories make seasons that do too, and why a
+// rename only lists a season's teams in another order.
 part of snapshots
 
 spec fn sorted_names(stored: Stored) -> [Name] { names(teams.in_name_order(stored.entries)) }
@@ -69,4 +70,70 @@ proof fn snapshot_has_named_victories(stored: Stored, snapshot: Snapshot) {
     snapshot.chains.season.games,
     stored.reports,
   )
+}
+
+// ## Renames
+
+spec fn moves_to(roster: [Team], other: [Team]) -> [Int] {
+  roster.map(team => other.find_where(twin => twin.id == team.id) else -1)
+}
+
+spec fn follows_ids(moves: [Int], roster: [Team], other: [Team]) -> Bool {
+  moves.size == roster.size == other.size and every at, team in roster {
+    0 <= moves[at] < other.size and other[moves[at]].id == team.id
+  }
+}
+
+proof fn roster_has_stored_ids(stored: Stored, snapshot: Snapshot) {
+  require is_snapshot_of(snapshot, stored)
+  claim is_permutation(
+    snapshot.roster.map(team => team.id),
+    stored.entries.map(entry => entry.team.id),
+  )
+
+  spec sorted = teams.in_name_order(stored.entries)
+  permutation_map(sorted, stored.entries, entry => entry.team.id)
+  prove snapshot.roster.map(team => team.id) == sorted.map(entry => entry.team.id)
+}
+
+proof fn rosters_have_same_teams(a: Stored, b: Stored, first: Snapshot, second: Snapshot) {
+  require has_same_play(a, b), is_snapshot_of(first, a), is_snapshot_of(second, b)
+  claim follows_ids(moves_to(first.roster, second.roster), first.roster, second.roster)
+  claim follows_ids(moves_to(second.roster, first.roster), second.roster, first.roster)
+
+  roster_has_stored_ids(a, first)
+  roster_has_stored_ids(b, second)
+  moves_follow_ids(first.roster, second.roster)
+  moves_follow_ids(second.roster, first.roster)
+}
+
+proof fn moves_follow_ids(roster: [Team], other: [Team]) {
+  require is_permutation(roster.map(team => team.id), other.map(team => team.id))
+  claim follows_ids(moves_to(roster, other), roster, other)
+
+  permutation_has_same_items(roster.map(team => team.id), other.map(team => team.id))
+}
+
+proof fn same_play_is_relisted(
+  a: Stored,
+  b: Stored,
+  first: Snapshot,
+  second: Snapshot,
+  moves: [Int],
+  back: [Int],
+) {
+  require a.reports == b.reports,
+    a.cap == b.cap,
+    is_snapshot_of(first, a),
+    is_snapshot_of(second, b)
+  require follows_ids(moves, first.roster, second.roster),
+    follows_ids(back, second.roster, first.roster)
+  claim seeding.is_relisted(first.chains.season, second.chains.season, moves, back)
+}
+
+proof fn seeded_ids_are_distinct(snapshot: Snapshot, ids: [Int]) {
+  require ids == snapshot.standings().map(standing => snapshot.roster[standing.team].id.value)
+  claim every at, id in ids { ids.find(id) == at }
+
+  prove snapshot.standings().all_distinct(standing => standing.team)
 }
