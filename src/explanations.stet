@@ -52,6 +52,7 @@ pub fn compare(roster: [Team], found: Chains, upper: Standing, lower: Standing) 
   }
 }
 
+// Final places can decide which team is the upper one, but nothing else in a comparison.
 pub proof fn final_places_are_not_shown(
   roster: [Team],
   found: Chains,
@@ -123,6 +124,7 @@ fn in_words(reason: Reason, upper: Standing, lower: Standing, chain: Chain, back
     :chain_record => "{level}, so it goes by chain record, {record(upper)} to {record(lower)}"
     :run_difference => "{level} and their chain records are level, so it goes by capped run "
       + "difference, {upper.run_difference} to {lower.run_difference}"
+    // A rename since the season closed has put their names the other way around.
     :name if upper.team > lower.team => "{level} and the other tiebreaks are level, so they keep "
       + "their order from when the season closed, which went by name"
     :name => "{level} and the other tiebreaks are level, so it goes by name"

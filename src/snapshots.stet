@@ -142,7 +142,6 @@ pub proof fn final_order_is_kept(a: Stored, b: Stored, first: Snapshot, second: 
     second.roster[moves[standing.team]].id.value == b.final_order[at]
   }
 
-  prove every at, standing in first.standings() { second.final_places[moves[standing.team]] == at }
   seeding.final_places_keep_the_seeds(
     first.chains, first.final_places, second.chains, second.final_places, moves, back,
   )

@@ -48,7 +48,6 @@ proof fn best_chain_moves(a: Season, b: Season, moves: [Int], from: Int, to: Int
 
   spec best = rules.best_chain(a, from, to)
   if best > 0 {
-    rules.best_chain_exists(a, from, to)
     prove every wins: rules.AnyGames {
       if rules.is_chain(a, wins.games, from, to, best) {
         best <= rules.best_chain(b, moves[from], moves[to])
@@ -74,12 +73,7 @@ proof fn moves_list_each_team_once(moves: [Int], back: [Int]) {
 
   spec teams = range_list(0, moves.size)
   prove every team in 0..moves.size { moves[back[team]] == team and moves.has(team) }
-  prove moves.all_distinct(team => team)
-  prove every team in moves { moves.count_of(team) == 1 }
-  prove every team in teams { teams.count_of(team) == 1 }
-  prove every team in teams { moves.count_of(team) == 1 }
   prove every team in moves { teams[team] == team and teams.count_of(team) == 1 }
-  prove every team in moves + teams { moves.count_of(team) == teams.count_of(team) }
 }
 
 proof fn keeps_count(moves: [Int], back: [Int], before: fn(Int) -> Bool, after: fn(Int) -> Bool) {
@@ -89,9 +83,7 @@ proof fn keeps_count(moves: [Int], back: [Int], before: fn(Int) -> Bool, after: 
 
   spec teams = range_list(0, moves.size)
   moves_list_each_team_once(moves, back)
-  prove teams.map(team => moves[team]) == moves
   count_same(teams, before, team => after(moves[team]))
-  prove moves.count(after) == teams.count(after)
 }
 
 proof fn keeps_gains(games: [Game], twins: [Game], moves: [Int], back: [Int], cap: Cap, team: Int) {
@@ -123,6 +115,8 @@ proof fn keeps_figures(
       and is_stronger(a, other, team) == is_stronger(b, moves[other], moved)
   } by {
     keeps_best_chain(a, b, moves, back, team, other)
+
+    // The chain back is kept too.
     keeps_best_chain(a, b, moves, back, other, team)
   }
 

@@ -101,17 +101,18 @@ proof fn rosters_have_same_teams(a: Stored, b: Stored, first: Snapshot, second: 
   claim follows_ids(moves_to(first.roster, second.roster), first.roster, second.roster)
   claim follows_ids(moves_to(second.roster, first.roster), second.roster, first.roster)
 
+  // Both rosters have the stored ids.
   roster_has_stored_ids(a, first)
   roster_has_stored_ids(b, second)
-  moves_follow_ids(first.roster, second.roster)
+
+  // So each finds all of its teams in the other.
   moves_follow_ids(second.roster, first.roster)
+  moves_follow_ids(first.roster, second.roster)
 }
 
 proof fn moves_follow_ids(roster: [Team], other: [Team]) {
   require is_permutation(roster.map(team => team.id), other.map(team => team.id))
   claim follows_ids(moves_to(roster, other), roster, other)
-
-  permutation_has_same_items(roster.map(team => team.id), other.map(team => team.id))
 }
 
 proof fn same_play_is_relisted(
