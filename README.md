@@ -12,7 +12,7 @@ chain back, and it's then always seeded higher. Otherwise these decide, in order
 
 1. Chain record: the number of teams that it outranks, less the number that outrank it.
 2. Run difference, with each game capped.
-3. Name.
+3. Name. Once the season is closed, that's the name which each team had when it closed.
 
 ## Running it
 `stet build` writes the program to tmp/main. It needs Postgres 14 or later, and makes its own tables.
@@ -23,8 +23,8 @@ chain back, and it's then always seeded higher. Otherwise these decide, in order
 That starts a development database. For a real one, set `DATABASE_URL` and run the program by itself.
 It listens on `HOST` and `PORT` (127.0.0.1 and 8080), and `HOSTS` lists the names that it answers to.
 Public reads have no rate limit, so on the open internet they need one at a proxy.
-To upgrade from a release that has no playoffs, stop that one first, since it would count playoff scores
-in the seeds. It won't start again on the new tables.
+To upgrade from a release that has no playoffs or no renaming, stop that one first, since playoff scores
+or new names would move its final seeds. It won't start again on the new tables.
 
     api() { curl -s -H "Authorization: Bearer $1" -H 'Content-Type: application/json' "127.0.0.1:8080$2" -d "$3"; }
     for name in Owls Bats Crows; do api "$COMMISSIONER_TOKEN" /teams "{\"name\": \"$name\"}"; done
@@ -51,6 +51,7 @@ The comparison says "Owls over Bats: Owls beat Bats 7-3, a chain worth 4 runs, a
 | `DELETE /games/:id` | the captain who reported it, or the commissioner | Drops a wrong score. Once it's confirmed, only the commissioner can |
 | `PUT /league` | the commissioner | Sets the cap, as in `{"cap": 7}` |
 | `POST /teams`, `DELETE /teams/:id` | the commissioner | Adds a team, or removes one that has no games |
+| `PUT /teams/:id` | the commissioner | Renames a team, even during the playoffs, as in `{"name": "Pizza Barn Bats"}` |
 | `POST /teams/:id/token` | the commissioner | Issues the captain's token, and ends the last one |
 | `POST /playoffs` | the commissioner | Closes the season and draws the bracket, as in `{"teams": 6}`. Add `"leave_out_waiting": true` to start without the unconfirmed scores |
 | `GET /playoffs` | anyone | Shows the number of `teams`, the `champion` and the `matches`, each with its `number`, `round`, `sides`, `game`, `forfeited_by` and `winner` |
@@ -58,21 +59,22 @@ The comparison says "Owls over Bats: Owls beat Bats 7-3, a chain worth 4 runs, a
 | `POST /playoffs/matches/:number/forfeit` | the commissioner | Names the absent side, as in `{"team_id": 4}`, and the other advances |
 | `DELETE /playoffs/matches/:number/forfeit` | the commissioner | Undoes a forfeit |
 
-While the season is closed, its teams, cap and scores can't change. A match's winner advances when its
-score is confirmed. To correct a result, first remove any in its winner's later matches, from the last
-one back. NOTES.md has the draw and the refusals.
+While the season is closed, its cap and scores can't change, and no team is added or removed. A team can
+be renamed, and keeps its seed. A match's winner advances when its score is confirmed. To correct a result,
+first remove any in its winner's later matches, from the last one back. NOTES.md has the draw and the
+refusals.
 
 ## What's proved
-The seeding's proofs begin at the teams, season scores and cap as they're read from the database. They
-end at the replies of `/seeds`, `/makeups` and `/teams/:id/versus/:other_id`, just before those are
-written as JSON. src/rules.stet defines their terms.
+The seeding's proofs begin at the teams, season scores, cap and final seeds as they're read from the
+database. They end at the replies of `/seeds`, `/makeups` and `/teams/:id/versus/:other_id`, just before
+those are written as JSON. src/rules.stet defines their terms.
 - The season that's seeded has just the teams, scores and cap that were read, and each score stays
   with its own two teams.
 - Each team gets one seed, and is above any team to which its best chain is stronger than the best
   chain back. The tiebreaks' figures are right, and they're applied in the order above.
 - Which name gets which seed depends only on the names, on who beat whom in confirmed games, and by
-  how many runs up to the cap. The order of adding teams and scores, their ids, who reported a score,
-  and unconfirmed scores make no difference.
+  how many runs up to the cap, and in a closed season on which names hold the stored seeds. The order of
+  adding teams and scores, their ids, who reported a score, and unconfirmed scores make no difference.
 - Whether a score is disputed changes no seed or explanation in `/seeds`, nor its count of unconfirmed
   games. `disputed_games` is the number of scores that were read as disputed.
 - With two teams or more, every seed is compared with its neighbor. A comparison that you ask for is
@@ -87,6 +89,8 @@ written as JSON. src/rules.stet defines their terms.
   wins count just as they did.
 - Closing the season changes no seed or explanation. `is_final` says whether it was read as closed, and
   no makeup game is listed then.
+- However the teams are renamed after that, `/seeds` gives each the seed that was stored for it, given
+  the same teams, scores and cap.
 - The search for a chain's games always ends. Once the season's strengths are worked out, nothing
   panics in making the seeds, a comparison or the makeup games.
 
@@ -105,6 +109,7 @@ src/brackets.stet defines their terms. Storing the field, and the draw itself, a
 ## What's checked at run time
 No proof sees what a SQL statement does. So the database checks these at each commit, whichever
 route made the change:
+- No two teams have the same key, by which their names are compared.
 - A game is reported once, starts out unconfirmed, and never has its score changed. Nor can one
   change remove it and put another under its id.
 - A confirmation has to name the opponent as its author, and can't be undone.
@@ -112,7 +117,7 @@ route made the change:
   the score is confirmed or deleted.
 - A confirmed score is only deleted along with a record that annuls it. Only code that holds the
   commissioner's sign-in can get that table from src/access.stet.
-- While the season is closed, no team is added, removed or renamed, the cap isn't set, and no season
+- While the season is closed, no team is added or removed, the cap isn't set, and no season
   score is added, changed or removed. The final seeds never change, and are only dropped together.
 - A match has one result at most, and its score isn't tied or moved to another match. There's no result
   without a bracket.
@@ -133,10 +138,13 @@ checks that every match's result is between its two sides.
   kept out of the seeds, and that each result stays with its own sides when requests come at once.
 - The playoffs' refusals and their order. src/whole_playoffs.tests compares generated playoffs with a slow
   model, one request at a time and two at once.
-- What a dispute's reason may be, listing disputes, and the message that a second report gets.
+- That only the commissioner renames a team, the refusals and their order, and that the team keeps its
+  id, token and scores. Renames are raced with each other, a new team, a report and the season's close.
+ may be, listing disputes, and the message that a second report gets.
 - That a token which has been replaced saves nothing more, and that a captain's writes are limited.
 - That names are compared without regard to case. The proofs go by the key that's stored with each name.
 - The rest of an explanation's wording, and which chain is shown of several that are as strong and as short.
-- That scores which the first release stored still count after an upgrade, undisputed and in an open season.
+- That scores which the first release stored still count after an upgrade, undisputed and in an open season,
+  and that a season which an older release closed keeps its seeds through a rename.
 - test/largest.py runs the built program on the largest league allowed, of 128 teams and 32,000 games,
-  with every game disputed and then confirmed, and then plays all 127 matches.
+  with every game disputed and then confirmed, and then plays all 127 matches and renames every team.
