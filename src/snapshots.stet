@@ -66,7 +66,11 @@ pub fn Snapshot.new(stored: Stored) -> Snapshot {
   }
 }
 
-pub fn Snapshot.standings(self) -> List<Standing> { seeding.seed(@chains, @final_places) }
+pub fn Snapshot.standings(self) -> List<Standing> {
+  claim result == seeding.seed(@chains, @final_places)
+
+  seeding.seed(@chains, @final_places)
+}
 
 pub spec fn is_snapshot_of(snapshot: Snapshot, stored: Stored) -> Bool {
   snapshot.roster == teams.in_name_order(stored.entries).map(entry => entry.team)
