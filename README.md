@@ -65,46 +65,55 @@ first remove any in its winner's later matches, from the last one back. NOTES.md
 refusals.
 
 ## What's proved
-The seeding's proofs begin at the teams, season scores, cap and final seeds as they're read from the
-database. They end at the replies of `/seeds`, `/makeups` and `/teams/:id/versus/:other_id`, just before
-those are written as JSON. src/rules.stet defines their terms.
+The proofs begin at what's read from the database. Storing and reading it are only tested. That includes
+storing the right seeds when the season closes, and keeping playoff scores out of the season's.
+
+The seeding's proofs end at the replies of `/seeds`, `/makeups` and `/teams/:id/versus/:other_id`, just
+before those are written as JSON. src/rules.stet defines their terms.
 - The season that's seeded has just the teams, scores and cap that were read, and each score stays
   with its own two teams.
-- Each team gets one seed, and is above any team to which its best chain is stronger than the best
-  chain back. The tiebreaks' figures are right, and they're applied in the order above.
-- Which name gets which seed depends only on the names, on who beat whom in confirmed games, and by
-  how many runs up to the cap, and in a closed season on which names hold the stored seeds. The order of
-  adding teams and scores, their ids, who reported a score, and unconfirmed scores make no difference.
-- Whether a score is disputed changes no seed or explanation in `/seeds`, nor its count of unconfirmed
-  games. `disputed_games` is the number of scores that were read as disputed.
+- Each team gets one seed, and is above every team that it outranks. The tiebreaks' figures are right,
+  and they're applied in the order above. In a closed season, the stored seeds stand in for the names.
+- In an open season, the seeds depend only on the teams' names, on who beat whom in confirmed games, and
+  by how many runs up to the cap. The order of adding teams and scores, their ids, who reported a score,
+  and unconfirmed scores make no difference.
+- Closing the season changes no seed or explanation. Each team then keeps its seed, however the teams
+  are renamed, as long as the teams, scores and cap stay the same.
+- `is_final` says whether the season is closed. A closed season lists no makeup games.
+- A dispute changes no seed or explanation in `/seeds`, nor its count of unconfirmed games.
+  `disputed_games` is the number of disputed season scores.
 - With two teams or more, every seed is compared with its neighbor. A comparison that you ask for is
   of just those two teams, and the upper one is whichever has the better seed.
-- A comparison's `reason` is the first count on which the two differ, and the upper team is ahead on
-  it. Its sentence begins with that team, and if a tiebreak decided, ends with that one and its figures.
-- A chain is shown wherever there is one. It's made of real, confirmed wins that join up. No chain
-  is stronger, and none that's as strong has fewer games.
-- In an open season, a makeup game is listed for just those pairs whose chains are level and under the
-  cap, with their own seeds. Each pair is listed once, with the closest seeds first, and then the
-  highest. Whichever team wins it by `win_by` then outranks the other, whatever its date, if the other
-  wins count just as they did.
-- Closing the season changes no seed or explanation. `is_final` says whether it was read as closed, and
-  no makeup game is listed then.
-- However the teams are renamed after that, `/seeds` gives each the seed that was stored for it, given
-  the same teams, scores and cap.
-- The search for a chain's games always ends. Once the season's strengths are worked out, nothing
-  panics in making the seeds, a comparison or the makeup games.
+- A comparison's `reason` is the first thing that separates the two, their chains or else a tiebreak, and
+  the upper team is ahead on it. Its sentence begins with that team. If a tiebreak decided, the sentence
+  ends with that tiebreak and its figures.
+- A comparison's `chain` and `chain_back` show a chain wherever there is one. It's made of real, confirmed
+  wins that join up. No chain is stronger, and none that's as strong has fewer games. How the sentence
+  retells the chain is only tested.
+- In an open season, a makeup game is listed for just those pairs whose best chains are level and under
+  the cap, or who have no chain either way. Each pair is listed once, with its seeds. The closest seeds
+  come first, and then the highest.
+- Whichever team wins a makeup game by `win_by` or more outranks the other once that's confirmed, whatever
+  its date. That holds as long as the cap and the other confirmed wins stay the same, so another makeup
+  game can undo it.
+- The search for a chain's games always ends. Once the season is loaded and its chains' strengths are
+  worked out, making the seeds, a comparison or the makeup games never panics.
 
-The bracket's proofs begin at the field and the results as they're read, and take the draw as it's given.
-src/brackets.stet defines their terms. Storing the field, and the draw itself, are only tested.
-- The teams that are handed over to be stored as the final seeds are in the order of `/seeds`.
-- Each side of a match is the seed that was drawn there, or the winner of the earlier match that was.
-  The champion is the winner of the last match.
+The bracket's proofs cover working it out from the field and the results, and the checks on a change to
+it. src/brackets.stet defines their terms. The draw, which says who meets whom, is only tested. It's also
+only tested that the routes show this bracket and make these checks.
+- The list of teams that the field is taken from is in the order of `/seeds`. Taking its top teams is
+  only tested.
+- Each side of a match is what the draw calls for: a seed, or the winner of an earlier match. The
+  champion is the winner of the last match.
 - A match has a winner just if it has a confirmed score or a forfeit. It's the side with more runs, or
   the side that didn't forfeit.
-- The check on a match's report passes just if it's between the match's two sides, isn't tied, and the
-  match isn't forfeited. The check on a forfeit passes just if both sides are known, it names one, and
-  there's no result. If the check on removing a result passes, the next match has none. That the routes
-  make these checks is only tested.
+- A match's report passes its check just if it's between the match's two sides, isn't tied, and the match
+  isn't forfeited.
+- A forfeit passes its check just if both sides are known, it names one of them, and the match has no
+  result (a score, confirmed or not, or a forfeit).
+- Removing a result never passes its check while the next match has a result. That it passes otherwise
+  is only tested.
 
 ## What's checked at run time
 No proof sees what a SQL statement does. So the database checks these at each commit, whichever
@@ -140,7 +149,7 @@ checks that every match's result is between its two sides.
   model, one request at a time and two at once.
 - That only the commissioner renames a team, the refusals and their order, and that the team keeps its
   id, token and scores. Renames are raced with each other, a new team, a report and the season's close.
- may be, listing disputes, and the message that a second report gets.
+- What a dispute's reason may be, listing disputes, and the message that a second report gets.
 - That a token which has been replaced saves nothing more, and that a captain's writes are limited.
 - That names are compared without regard to case. The proofs go by the key that's stored with each name.
 - The rest of an explanation's wording, and which chain is shown of several that are as strong and as short.
