@@ -1,9 +1,7 @@
 # Notes
 
 ## Open questions about the spec
-- Should a rename during the playoffs reorder teams that only their names separate? "As if it had been
-  added under it" would, but rule 11 forbids it. Here the rename goes through and the seeds stay, until
-  the bracket is dropped.
+None.
 
 ## Rules that must always hold
 1. My team is seeded above yours whenever our best chain to you is stronger than your best chain back.
@@ -34,8 +32,9 @@
 - Rematches aren't netted: each win is its own link. So one win by 5 outweighs three losses by 4 to
   the same team.
 - The name is the last tiebreak, since anyone can check it. So a rename can move seeds in an open season.
-  In a closed one, level teams keep the order that their names gave them when it closed. Their `reason` is
-  still `name`, and if their names now sort the other way, the explanation says that the order was kept.
+  In a closed one, level teams keep the order that their names gave them when it closed, until the bracket
+  is dropped. Their `reason` is still `name`, and if their names now sort the other way, the explanation
+  says that the order was kept.
 - A rename is refused with 401 or 403, then 400 for a name that a new team couldn't have, then 404, and
   then 409 `name_taken`. A team may be given its own name, in any capitals. A name that's given up is free.
 - A renamed team has its new name everywhere, except in disputes' reasons and in repeated replies.
