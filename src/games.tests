@@ -54,6 +54,21 @@ test "a game is reported once, but a doubleheader is two games" {
   })
 }
 
+test "a report of a confirmed score is refused, since it may be a doubleheader's second game" {
+  with_server(() => {
+    (owls, bats) = (add_club("Owls"), add_club("Bats"))
+    _ = owls.play(7, bats, 3)
+    for refused in [bats.report(3, owls, 7), owls.report(7, bats, 3), bats.report(5, owls, 1)] {
+      expect refused.status() == 409 and refused.text_at("code") == "already_reported"
+      expect refused.text_at("error")
+        == "That game has already been reported, as game 1: Owls 7, Bats 3. If this is another game on that day, give it another number."
+    }
+
+    expect count_games() == 1
+    expect bats.report(3, owls, 7, number: 2).status() == 201 and count_games() == 2
+  })
+}
+
 test "a second report is told the first's id and score, with the names just as they are" {
   with_server(() => {
     (odd, emus, crows) = (add_club(`{message} "9" \ <b>`), add_club("Émus 🥎"), add_club("Crows"))

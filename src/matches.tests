@@ -89,6 +89,22 @@ test "a match holds one score, which the same runs confirm on any day" {
   })
 }
 
+test "a report of a match's confirmed score is refused, from either captain" {
+  with_server(() => {
+    (_, bats, crows) = start_with_three()
+    _ = bats.win_match(1, crows)
+    for day in ["2027-02-20", "2027-02-21", "2027-02-06"] {
+      for refused in [
+        crows.report_match(1, 1, bats, 5, day),
+        bats.report_match(1, 5, crows, 1, day),
+      ] {
+        expect refusal(refused) == "409 already_reported"
+        expect refused.text_at("error").ends_with("as game 3: Bats 5, Crows 1.")
+      }
+    }
+  })
+}
+
 test "a match's report neither replaces a season score that was left out, nor confirms it" {
   with_server(() => {
     [owls, bats] = add_ladder(2) else panic("there are two")
