@@ -25,6 +25,8 @@ None.
 14. Only the commissioner renames a team.
 15. No two teams ever share a name, even when requests come at once.
 16. A renamed team keeps its id, its captain's token and all of its scores.
+17. A report that's accepted, and isn't a repeat under its key, has stored a new score or confirmed a
+    waiting one.
 
 ## Other rules
 - A database holds one league and one season.
@@ -48,9 +50,11 @@ None.
 - A game is identified by its two teams, its day and its number (1 to 99). Any day is accepted, and
   the day has no effect on the seeds. If the captains give one game two dates, and each confirms the
   other's, it counts twice in run difference.
-- A second report of a game that doesn't confirm the first gets 409 `already_reported`, and changes
-  nothing. Its message has the standing report's id and score, with the reporter's team first. A team
-  that has used up its season's reports gets `too_many_games` instead, unless it's reporting a match.
+- A second report of a game gets 409 `already_reported` and changes nothing, unless it confirms a waiting
+  score. Its message has the standing report's id and score, with the reporter's team first. If a season
+  report meets a confirmed score, whatever its runs, the message ends "If this is another game on that day,
+  give it another number." A team that has used up its season's reports gets `too_many_games` instead,
+  unless it's reporting a match.
 - An unconfirmed score can be removed by the captain who reported it, or by the commissioner. The
   opponent's captain gets 403, and is told to dispute it.
 - Only the opponent's captain can dispute a score, and gets 409 `already_confirmed` once it's confirmed.
@@ -95,9 +99,9 @@ None.
 - A match's report is refused with 404 if there's no such match, then 409 `match_not_ready` if a side
   isn't known, 403 if the two teams aren't its sides, 400 `tied_match`, and 409 `match_decided` if it's
   forfeited.
-- A match holds one score. The opponent's report of the same runs confirms it, whatever its day and number.
-  Any other gets `already_reported`, as does a first one with the day and number of another game between
-  those teams. The message names the match's score if it has one, and otherwise that game.
+- A match holds one score. While that's waiting, the opponent's report of the same runs confirms it, whatever
+  its day and number. Any other gets `already_reported`, as does a first one with the day and number of
+  another game between those teams. The message names the match's score if it has one, and otherwise that game.
 - A *result* is a score, confirmed or not, or a forfeit. The bracket can't be dropped while it has one
   (409 `playoffs_under_way`).
 - A forfeit is refused with 404 and `match_not_ready` as a report is, then 400 `not_a_side`, and then 409

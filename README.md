@@ -46,7 +46,7 @@ The comparison says "Owls over Bats: Owls beat Bats 7-3, a chain worth 4 runs, a
 | `GET /teams`, `GET /league` | anyone | Shows the teams, or the cap |
 | `GET /games`, `GET /games/:id` | anyone | Shows scores, each with its `dispute` (the reason, or null) and its playoff `match` (or null). The list takes `team_id`, `is_confirmed`, `is_disputed`, `limit` and `after` (a page's `next`) |
 | `POST /games` | a captain | Reports a score. Add `"number": 2` for the second game of a doubleheader, or `"match": 3` for a playoff match |
-| `POST /games/:id/confirm` | the other captain | Confirms it, which ends any dispute. So does reporting the same score |
+| `POST /games/:id/confirm` | the other captain | Confirms it, which ends any dispute. So does reporting the same score while it's waiting |
 | `POST /games/:id/dispute` | the other captain | Objects to an unconfirmed score, as in `{"reason": "We had 5 runs"}` |
 | `DELETE /games/:id` | the captain who reported it, or the commissioner | Drops a wrong score. Once it's confirmed, only the commissioner can |
 | `PUT /league` | the commissioner | Sets the cap, as in `{"cap": 7}` |
@@ -58,6 +58,11 @@ The comparison says "Owls over Bats: Owls beat Bats 7-3, a chain worth 4 runs, a
 | `DELETE /playoffs` | the commissioner | Drops a bracket that has no results, and reopens the season |
 | `POST /playoffs/matches/:number/forfeit` | the commissioner | Names the absent side, as in `{"team_id": 4}`, and the other advances |
 | `DELETE /playoffs/matches/:number/forfeit` | the commissioner | Undoes a forfeit |
+
+**Always give a doubleheader's second game its `number`.** If it ends like the first, and the other
+captain's report of the first is still waiting, an unnumbered report can't be told from one that agrees.
+It confirms the first game, and the second isn't stored. Once the first is confirmed, it gets 409
+`already_reported`.
 
 While the season is closed, its cap and scores can't change, and no team is added or removed. A team can
 be renamed, and keeps its seed. A match's winner advances when its score is confirmed. To correct a result,
@@ -149,6 +154,8 @@ checks that every match's result is between its two sides.
   model, one request at a time and two at once.
 - That only the commissioner renames a team, the refusals and their order, and that the team keeps its
   id, token and scores. Renames are raced with each other, a new team, a report and the season's close.
+- That a report which is accepted has stored a new score or confirmed a waiting one. src/replies.tests sends
+  generated requests, and compares each reply with what happened to the list of games.
 - What a dispute's reason may be, listing disputes, and the message that a second report gets.
 - That a token which has been replaced saves nothing more, and that a captain's writes are limited.
 - That names are compared without regard to case. The proofs go by the key that's stored with each name.

@@ -166,13 +166,19 @@ fn already_reported(captain: Captain, edit tx: Tx, new: NewReport) -> error.Erro
     """))
   reporter = "{teams.name_of(edit tx, standing.reporter_id)} {standing.reporter_runs}"
   opponent = "{teams.name_of(edit tx, standing.opponent_id)} {standing.opponent_runs}"
+  var message =
+    "That game has already been reported, as game {standing.id}: {reporter}, {opponent}."
+  if new.match_number is none and standing.is_confirmed {
+    message += " If this is another game on that day, give it another number."
+  }
+
   refusals.with_message(
     error.conflict("That game has already been reported.", code: "already_reported"),
-    "That game has already been reported, as game {standing.id}: {reporter}, {opponent}.",
+    message,
   )
 }
 
-// If the other captain has reported the same score, then both sides have vouched for it.
+// If the other captain's report of the same score is waiting, then both sides have vouched for it.
 fn confirm_matching(captain: Captain, edit tx: Tx, new: NewReport) -> Report? {
   same_game: sql.Where<access.Games> = match new.match_number {
     some(number) => "match_number = {number}"
@@ -181,7 +187,7 @@ fn confirm_matching(captain: Captain, edit tx: Tx, new: NewReport) -> Report? {
 
   tx.execute_one<Report>("""
     update {access.games_to_answer(captain).where(same_game)} set {confirmation(captain)}
-    where reporter_id = {new.opponent_id}
+    where not is_confirmed and reporter_id = {new.opponent_id}
       and reporter_runs = {new.their_runs} and opponent_runs = {new.our_runs}
     returning *
     """)

@@ -115,6 +115,11 @@ test "a team that has used up its reports doesn't hold back another" {
 
     expect owls.report(1, bats, 0).text_at("code") == "too_many_games"
     expect bats.report(0, owls, 1).status() == 201
+
+    // It can still confirm that score by reporting it, but only once.
+    expect owls.report(1, bats, 0).json_at("is_confirmed") == "true"
+    expect owls.report(1, bats, 0).text_at("code") == "too_many_games"
+    expect bats.report(0, owls, 1).text_at("code") == "already_reported"
   })
 }
 
@@ -159,6 +164,16 @@ test "when both captains report the same score at once, it's one confirmed game"
       at => clubs[at].report(runs[at], clubs[1 - at], runs[1 - at]).int_at("id"),
     )
     expect ids[0] == ids[1]
+    expect count_games() == 1 and count_games("is_confirmed=true") == 1
+  })
+}
+
+test "of two agreeing reports at once, one confirms the score and the other is refused" {
+  with_server(() => {
+    (owls, bats) = (add_club("Owls"), add_club("Bats"))
+    _ = owls.report(7, bats, 3)
+    statuses = simulate(only: [], () => tasks.map_index(2, _ => bats.report(3, owls, 7).status()))
+    expect statuses.sorted() == [201, 409]
     expect count_games() == 1 and count_games("is_confirmed=true") == 1
   })
 }

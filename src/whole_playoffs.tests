@@ -94,6 +94,7 @@ fn Model.report(edit self, number: Int, new: Score, sides: [Int?]) -> Text {
   match @results.get(number) {
     some(:forfeit(_)) => return "409 match_decided"
     some(:score(first)) => {
+      if first.is_confirmed { return "409 already_reported" }
       if (first.other, first.other_runs, first.runs) != (new.team, new.runs, new.other_runs) {
         return "409 already_reported"
       }
