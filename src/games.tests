@@ -138,6 +138,46 @@ test "only the other captain confirms a score" {
   })
 }
 
+test "a confirmation with a body is refused, and told to dispute the score" {
+  with_server(() => {
+    (owls, bats) = (add_club("Owls"), add_club("Bats"))
+    reported = owls.report(7, bats, 3)
+    for body in [
+      `{"our_runs": 5, "their_runs": 7}`,
+      `{"our_runs": 3, "their_runs": 7}`,
+      `{"reason": "We had 5 runs"}`,
+      `{"":null}`,
+      `{}{}`,
+      `{} no`,
+      `{`,
+      "[]",
+      "null",
+      "nonsense",
+      "\u{0}",
+    ] {
+      for id in [1, 99] {
+        refused = bats.captain.post("/games/{id}/confirm", body)
+        expect refused.status() == 400 and refused.text_at("error").contains("/games/{id}/dispute")
+      }
+    }
+
+    expect bats.captain.call_with_bytes("POST", "/games/1/confirm", [0xff]).status() == 400
+    expect anonymous().get("/games/1").body == reported.body
+  })
+}
+
+test "a confirmation may have no body or an empty object, with any whitespace and content type" {
+  with_server(() => {
+    (owls, bats) = (add_club("Owls"), add_club("Bats"))
+    id = owls.report(7, bats, 3).int_at("id")
+    body_type: scenarios.BodyType = each(:json, :form, :text)
+    for body in ["", " \t\r\n", `{}`, " \{\r\n\t\}\n"] {
+      confirmed = bats.captain.post("/games/{id}/confirm", body, body_type)
+      expect confirmed.status() == 200 and confirmed.json_at("is_confirmed") == "true"
+    }
+  })
+}
+
 test "a report confirms a score only if every detail agrees" {
   with_server(() => {
     (owls, bats, crows) = (add_club("Owls"), add_club("Bats"), add_club("Crows"))
