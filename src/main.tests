@@ -169,6 +169,36 @@ test "every route of a captain's answers an oversized body with 413" {
   })
 }
 
+// Ways in which the Bats might give their score against the Owls.
+const score_bodies: List<(Text, scenarios.BodyType)> = [
+  (`{"our_runs":OURS,"their_runs":THEIRS}`, :json),
+  (`{"opponent_id":1,"played_on":"2027-02-06","our_runs":OURS,"their_runs":THEIRS}`, :json),
+  (`{"opponent_runs":OURS,"reporter_runs":THEIRS}`, :json),
+  (`{"reason":"It was THEIRS-OURS"}`, :json),
+  ("[OURS,THEIRS]", :json),
+  ("our_runs=OURS&their_runs=THEIRS", :form),
+  ("Owls THEIRS, Bats OURS", :text),
+]
+
+test "no route confirms a score other than the one that a request gives" {
+  (ours, theirs) = (each(3, 5, 7), each(3, 5, 7))
+  with_server(() => {
+    (owls, bats) = (add_club("Owls"), add_club("Bats"))
+    for (method, pattern) in captains_routes() {
+      for (template, body_type) in score_bodies {
+        id = owls.report(7, bats, 3).int_at("id")
+        body = template.replace("OURS", "{ours}").replace("THEIRS", "{theirs}")
+        _ = bats.captain.call(method, scenarios.fill_in_path(pattern, ["{id}"])[0], body, body_type)
+        if anonymous().get("/games/{id}").json_at("is_confirmed") == "true" {
+          expect (ours, theirs) == (3, 7)
+        }
+
+        _ = commissioner().delete("/games/{id}")
+      }
+    }
+  })
+}
+
 type Ending = token_replaced | team_removed
 
 test "no route acts for a captain whose token ends while the request is arriving" {
