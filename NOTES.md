@@ -27,6 +27,7 @@ None.
 16. A renamed team keeps its id, its captain's token and all of its scores.
 17. A report that's accepted, and isn't a repeat under its key, has stored a new score or confirmed a
     waiting one.
+18. No request confirms a score other than the one that it gives.
 
 ## Other rules
 - A database holds one league and one season.
@@ -57,6 +58,9 @@ None.
   unless it's reporting a match.
 - An unconfirmed score can be removed by the captain who reported it, or by the commissioner. The
   opponent's captain gets 403, and is told to dispute it.
+- A confirmation has no body, or `{}`, with any ASCII whitespace and content type. Any other body gets 400
+  `unexpected_body`, even if it gives the right score, and is told to dispute it. That comes before the game
+  is looked for. As on any route, unknown names in the query string are ignored.
 - Only the opponent's captain can dispute a score, and gets 409 `already_confirmed` once it's confirmed.
   Anyone else who's signed in gets 403, confirmed or not. Disputing again replaces the reason.
 - A reason is 1 to 200 printable characters, after spaces at the ends are dropped. As in a name, they're

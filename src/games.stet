@@ -193,7 +193,16 @@ fn confirm_matching(captain: Captain, edit tx: Tx, new: NewReport) -> Report? {
     """)
 }
 
-fn confirm(captain: Captain, edit tx: Tx, id: Int) -> Report {
+// A captain who sends a body may be giving another score, and a confirmation can't be taken back.
+fn confirm(captain: Captain, edit tx: Tx, id: Int, body: http.Body) -> Report {
+  sent = body.bytes.filter(byte => not byte.is_space())
+  if not (sent.is_empty() or sent == `{}`.bytes) {
+    fail error.bad_request(
+      "A confirmation takes no body. To dispute the score, POST /games/{id}/dispute.",
+      code: "unexpected_body",
+    )
+  }
+
   _ = error.found(tx.find<Report>(access.games(), id))
   answerable = access.games_to_answer(captain)
   game = tx.find<Report>(answerable, id)
