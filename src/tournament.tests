@@ -57,6 +57,27 @@ test "a score that's waiting holds up the playoffs, unless it's left out" {
   })
 }
 
+test "a field can't hold a team that hasn't played, and leave out one that has" {
+  with_server(() => {
+    _ = add_ladder(4)
+    _ = [add_club("Zebras"), add_club(`{message} "Yaks"`)]
+    seeds = anonymous().get("/seeds").body
+    for (size, idle) in [
+      (3, "Zebras"),
+      (4, `Zebras, {message} "Yaks"`),
+      (5, `Zebras, {message} "Yaks"`),
+    ] {
+      refused = start_playoffs(size)
+      expect scenes.refusal(refused) == "409 team_has_not_played"
+      expect refused.text_at("error")
+        == "These teams in the field haven't played: {idle}. Remove them, or choose another size of field."
+    }
+
+    expect bracket().status() == 404 and anonymous().get("/seeds").body == seeds
+    expect start_playoffs(each(2, 6)).status() == 201
+  })
+}
+
 test "only the commissioner starts the playoffs or drops the bracket" {
   with_server(() => {
     captain = add_ladder(2)[0].captain
