@@ -7,7 +7,7 @@ import server/http { Anyone, Created }
 import server/verbs { Verbs }
 import ./access { Commissioner }
 import ./brackets { Bracket, Forfeit }
-import ./games
+import ./games { Score }
 import ./league
 import ./playoffs
 import ./snapshots { Snapshot }
@@ -40,6 +40,10 @@ data FinalSeed is Row { seed: Int, team_id: Int, is_in_field: Bool }
 // The season is read in the transaction that closes it. So a write that arrives meanwhile is either
 // counted in the field, or refused.
 fn start(commissioner: Commissioner, edit tx: Tx, plan: Plan) -> Created<Bracket> {
+  claim before Tx.insert_all<access.FinalSeeds, sql.Everyone, FinalSeed>(_, _, seeds, _) {
+    last snapshots.read_rows(_) returned rows and not passes_over_a_team(seeds, rows.reports)
+  }
+
   league.require_open(edit tx)
   stored = snapshots.read_rows(edit tx)
   if not (2 <= plan.teams <= stored.entries.size) {
@@ -63,6 +67,18 @@ fn start(commissioner: Commissioner, edit tx: Tx, plan: Plan) -> Created<Bracket
     }),
   )
   Created(load(edit tx))
+}
+
+// The field holds a team that hasn't played, and leaves out one that has.
+spec fn passes_over_a_team(seeds: [FinalSeed], season: [Score]) -> Bool {
+  (any seed in seeds { seed.is_in_field and not has_played(seed.team_id, season) })
+    and (any seed in seeds { not seed.is_in_field and has_played(seed.team_id, season) })
+}
+
+spec fn has_played(team_id: Int, season: [Score]) -> Bool {
+  any score in season {
+    score.is_confirmed and (score.reporter_id == team_id or score.opponent_id == team_id)
+  }
 }
 
 // This reopens the season.

@@ -190,6 +190,45 @@ test "the server agrees with a slow model, in whatever order the teams are added
   })
 }
 
+fn has_played(sample: Sample, team: Team) -> Bool {
+  sample.played.any(game => game.is_confirmed and (game.team == team or game.other == team))
+}
+
+// Returns the teams that keep a field of this size from being drawn.
+fn model_intruders(sample: Sample, size: Size) -> List<Team> {
+  order = model_seeds(sample).map(row => row.team)
+  if not order[size..].any(team => has_played(sample, team)) { return [] }
+  order[..size].filter(team => not has_played(sample, team))
+}
+
+test "a field is refused just if it holds a team that hasn't played and leaves out one that has" (
+  stories: [Story?; 6],
+  cap: SmallCap,
+  shuffle_seed: u32,
+) {
+  set_time_limit(5m)
+  with_server(() => {
+    clubs = add_clubs_in_any_order(shuffle_seed)
+    var played = List<Played>()
+    for at, story in stories.filter_map(slot => slot) {
+      if story.act_out(clubs, at + 1) is some(outcome) { played.push(outcome.played) }
+    }
+
+    _ = set_cap(cap)
+    for size in 2..=team_count {
+      intruders = model_intruders(Sample { cap, played }, size).map(team => names[team])
+      started = scenes.start_playoffs(size, leave_out_waiting: true)
+      if intruders.is_empty() {
+        expect started.status() == 201 and commissioner().delete("/playoffs").status() == 204
+      } else {
+        expect scenes.refusal(started) == "409 team_has_not_played"
+        expect started.text_at("error").contains(": {intruders.join(", ")}.")
+        expect scenes.bracket().status() == 404
+      }
+    }
+  })
+}
+
 // Gives each team the name at its position in `moves`, and returns them in their new order of name.
 fn trade_names(clubs: [Club], moves: [Team]) -> List<Club> {
   for club in clubs {
