@@ -28,6 +28,8 @@ None.
 17. A report that's accepted, and isn't a repeat under its key, has stored a new score or confirmed a
     waiting one.
 18. No request confirms a score other than the one that it gives.
+19. No bracket is drawn that holds a team that hasn't played and leaves out one that has, even when requests
+    come at once.
 
 ## Other rules
 - A database holds one league and one season.
@@ -89,8 +91,11 @@ None.
 ### The playoffs
 - The season is closed for as long as there's a bracket. A stored league starts out open.
 - Starting is refused with `season_closed`, then 400 `bad_field_size` for a field that isn't 2 to the
-  league's size, then `scores_waiting`. A disputed score is waiting too. Scores that are left out stay
-  listed, uncounted. A bracket's `teams` is the size of the field.
+  league's size, then `scores_waiting`, and then 409 `team_has_not_played`. A disputed score is waiting too.
+  Scores that are left out stay listed, uncounted. A bracket's `teams` is the size of the field.
+- A team has played if it has a confirmed season score, even a tie. `team_has_not_played` names each team in
+  the field that hasn't, in order of seed. Such a team is seeded like any other, and may be in a field that
+  leaves out no team that has played. A bracket that an older release drew stands as it is.
 - A closed season refuses every change to its teams, cap and scores with 409 `season_closed`, but tokens
   can be replaced and teams renamed. A report with no `match` is of a season game, even if it agrees with
   a match's score.

@@ -64,6 +64,9 @@ captain's report of the first is still waiting, an unnumbered report can't be to
 It confirms the first game, and the second isn't stored. Once the first is confirmed, it gets 409
 `already_reported`.
 
+The playoffs won't start if the field would hold a team that has no confirmed score, and leave out one that
+has. Remove the teams that the refusal names, or choose another size of field.
+
 While the season is closed, its cap and scores can't change, and no team is added or removed. A team can
 be renamed, and keeps its seed. A match's winner advances when its score is confirmed. To correct a result,
 first remove any in its winner's later matches, from the last one back. NOTES.md has the draw and the
@@ -109,6 +112,8 @@ it. src/brackets.stet defines their terms. The draw, which says who meets whom, 
 only tested that the routes show this bracket and make these checks.
 - The list of teams that the field is taken from is in the order of `/seeds`. Taking its top teams is
   only tested.
+- Starting the playoffs never stores a field that holds a team with no confirmed score, and leaves out one
+  that has, going by the scores that it read. The check for that refuses no other field.
 - Each side of a match is what the draw calls for: a seed, or the winner of an earlier match. The
   champion is the winner of the last match.
 - A match has a winner just if it has a confirmed score or a forfeit. It's the side with more runs, or
@@ -150,6 +155,8 @@ checks that every match's result is between its two sides.
   the final. src/draw.tests tries every size of field that's allowed.
 - That the bracket agrees with `/seeds` when a write arrives as the season closes, that playoff scores are
   kept out of the seeds, and that each result stays with its own sides when requests come at once.
+- That a team which hasn't played takes no place from one that has, when a score is confirmed or removed as
+  the season closes, and which teams that refusal names.
 - The playoffs' refusals and their order. src/whole_playoffs.tests compares generated playoffs with a slow
   model, one request at a time and two at once.
 - That only the commissioner renames a team, the refusals and their order, and that the team keeps its

@@ -8,7 +8,7 @@ import server/db
 import server/scenarios { Reply, anonymous }
 import server/test_db
 import ./scenes {
-  Club, add_club, add_ladder, bracket, commissioner, post_team, set_cap, start_playoffs,
+  Club, add_club, add_ladder, bracket, commissioner, post_team, refusal, set_cap, start_playoffs,
   with_server,
 }
 
@@ -120,6 +120,10 @@ test "a write that arrives as the season closes is either in the bracket, or ref
   write = each(Write.all)
   with_server(() => {
     clubs = set_up()
+
+    // With four teams below the Crows, no write lifts one that hasn't played into the field.
+    lower = [clubs[2]] + ["Emus", "Foxes", "Geese", "Hawks"].map(name => add_club(name))
+    for at in 1..lower.size { _ = lower[at - 1].play(7, lower[at], 3) }
     (started, written) = simulate(
       only: [],
       () => tasks.all(() => start_playoffs(3, leave_out_waiting: true), () => write.send(clubs)),
@@ -141,6 +145,46 @@ test "of a report and a start that leaves out nothing, only one succeeds" {
     )
 
     expect (started.status(), reported.status()) is (201, 409) | (409, 201)
+  })
+}
+
+test "of a start and the removal of a team's only score, which put it in the field, one succeeds" {
+  with_server(() => {
+    doves = add_ladder(4)[3]
+    tie = add_club("Zebras").play(5, doves, 5)
+    (started, removed) = simulate(
+      only: [],
+      () => tasks.all(() => start_playoffs(4), () => commissioner().delete("/games/{tie}")),
+    )
+
+    if started.status() == 201 {
+      expect refusal(removed) == "409 season_closed"
+    } else {
+      expect refusal(started) == "409 team_has_not_played" and removed.status() == 204
+    }
+  })
+}
+
+test "of a start and the confirmation of a first score outside the field, one succeeds" {
+  is_by_report = each(false, true)
+  with_server(() => {
+    [_, _, crows, doves] =
+      ["Aces", "Bats", "Crows", "Doves"].map(name => add_club(name)) else panic("there are four")
+    tie = crows.report(5, doves, 5).int_at("id")
+    (started, agreed) = simulate(
+      only: [],
+      () => tasks.all(
+        () => start_playoffs(2, leave_out_waiting: true),
+        () => if is_by_report { doves.report(5, crows, 5) } else { doves.confirm(tie) },
+      ),
+    )
+
+    if started.status() == 201 {
+      expect refusal(agreed) == "409 season_closed"
+    } else {
+      expect refusal(started) == "409 team_has_not_played"
+      expect agreed.json_at("is_confirmed") == "true"
+    }
   })
 }
 

@@ -10,6 +10,7 @@ import ./brackets { Bracket, Forfeit }
 import ./games { Score }
 import ./league
 import ./playoffs
+import ./refusals
 import ./snapshots { Snapshot }
 import ./teams { Team }
 
@@ -58,6 +59,7 @@ fn start(commissioner: Commissioner, edit tx: Tx, plan: Plan) -> Created<Bracket
   }
 
   seeded = playoffs.seeded_teams(Snapshot(stored))
+  check_field(seeded[..plan.teams], seeded[plan.teams..], stored.reports)
   _ = tx.insert_all(
     access.final_seeds_to_manage(commissioner),
     List.filled_by(seeded.size, at => FinalSeed {
@@ -67,6 +69,25 @@ fn start(commissioner: Commissioner, edit tx: Tx, plan: Plan) -> Created<Bracket
     }),
   )
   Created(load(edit tx))
+}
+
+// A team with no games is seeded above one with a losing record, but mustn't take its place.
+fn check_field(field: [Team], left_out: [Team], season: [Score]) {
+  claim succeeds
+    == ((every team in field { has_played(team.id.value, season) })
+      or (every team in left_out { not has_played(team.id.value, season) }))
+
+  played = Set.of(season
+    .filter(score => score.is_confirmed)
+    .flat_map(score => [score.reporter_id, score.opponent_id]))
+  idle = field.filter(team => not played.has(team.id.value))
+  if not idle.is_empty() and left_out.any(team => played.has(team.id.value)) {
+    names = idle.map(team => team.name).join(", ")
+    fail refusals.with_message(
+      error.conflict("A team in the field hasn't played.", code: "team_has_not_played"),
+      "These teams in the field haven't played: {names}. Remove them, or choose another size of field.",
+    )
+  }
 }
 
 // The field holds a team that hasn't played, and leaves out one that has.

@@ -255,7 +255,8 @@ test "renamed teams are seeded as if added under their new names, unless the sea
     for at, played in before.played { _ = Story { played, attempts: [] }.act_out(added, at + 1) }
     _ = set_cap(cap)
     if is_closed {
-      expect scenes.start_playoffs(4, leave_out_waiting: true).status() == 201
+      size = if model_intruders(before, 4).is_empty() { 4 } else { team_count }
+      expect scenes.start_playoffs(size, leave_out_waiting: true).status() == 201
     }
 
     var moves: List<Team> = [0, 1, 2, 3, 4, 5], rng = random.new(shuffle_seed)
