@@ -240,6 +240,23 @@ test "only the commissioner removes a confirmed score" {
   })
 }
 
+test "a removal answers with the game, and so does its repeat" {
+  with_server(() => {
+    (owls, bats) = (add_club("Owls"), add_club("Bats"))
+    (confirmed, disputed) = (owls.play(7, bats, 3), owls.report(9, bats, 0, number: 2).int_at("id"))
+    _ = bats.dispute(disputed)
+    for (client, id) in [(commissioner(), confirmed), (copy owls.captain, disputed)] {
+      shown = anonymous().get("/games/{id}").body
+      for _ in 0..2 {
+        removed = client.with_header("idempotency-key", "k").delete("/games/{id}")
+        expect removed.status() == 200 and removed.body == shown
+      }
+
+      expect client.delete("/games/{id}").status() == 404
+    }
+  })
+}
+
 test "of a confirmation and a withdrawal at once, only one succeeds" {
   with_server(() => {
     (owls, bats) = (add_club("Owls"), add_club("Bats"))
