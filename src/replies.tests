@@ -103,3 +103,13 @@ test "a report that's accepted has stored a new score or confirmed a waiting one
     }
   })
 }
+
+test "no score goes without the reply showing it as it was" (steps: [Step; 40]) {
+  set_time_limit(5m)
+  play(steps, sent => {
+    for game in sent.before {
+      if sent.after.any(each => each.id == game.id) { continue }
+      expect sent.reply.status() == 200 and sent.reply.body == json.encode(game)
+    }
+  })
+}
