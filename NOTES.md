@@ -69,7 +69,7 @@ None.
   counted by code point, and a tab or a line break is refused even at an end. A captain's bad reason
   gets 400 before the game is looked for, but a body of over 4,096 bytes gets 413, as on any route.
 - A dispute ends only when the opponent confirms the score, or the report is removed. No record of it
-  is kept, and a game that's reported afresh starts undisputed.
+  is kept, except in replies that can be repeated, and a game that's reported afresh starts undisputed.
 - Unconfirmed scores are public too, marked as such, and so are the reasons for disputes. `/seeds`
   counts a disputed season score in both `unconfirmed_games` and `disputed_games`.
 - The commissioner can't report, confirm or dispute a score, but does issue the captains' tokens, so
@@ -82,8 +82,8 @@ None.
 - A captain's token may try 1,000 writes in an hour, counting refused ones, and then gets 429. One
   that gets 413 isn't counted. Each copy of the server keeps its own count, until it restarts. The
   commissioner has no limit.
-- A report, a confirmation or a dispute that's repeated under its `idempotency-key` within a day gets
-  its first reply, even if the score has since been removed. So does starting the playoffs or a forfeit,
+- A score's report, confirmation, dispute or removal that's repeated under its `idempotency-key` within a day
+  gets its first reply, even if the score has since been removed. So does starting the playoffs or a forfeit,
   whose reply has the bracket as it was then, with the reasons for any disputes. So does adding or
   renaming a team, unless it has since been removed. A first reply keeps the names that it had.
 - `GET /healthz` says that the program is up. It doesn't ask the database.

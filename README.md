@@ -48,7 +48,7 @@ The comparison says "Owls over Bats: Owls beat Bats 7-3, a chain worth 4 runs, a
 | `POST /games` | a captain | Reports a score. Add `"number": 2` for the second game of a doubleheader, or `"match": 3` for a playoff match |
 | `POST /games/:id/confirm` | the other captain | Confirms it, which ends any dispute. So does reporting the same score while it's waiting. Send no body, or `{}` |
 | `POST /games/:id/dispute` | the other captain | Objects to an unconfirmed score, as in `{"reason": "We had 5 runs"}` |
-| `DELETE /games/:id` | the captain who reported it, or the commissioner | Drops a wrong score. Once it's confirmed, only the commissioner can |
+| `DELETE /games/:id` | the captain who reported it, or the commissioner | Drops a wrong score, and answers with the game as it was. Once it's confirmed, only the commissioner can |
 | `PUT /league` | the commissioner | Sets the cap, as in `{"cap": 7}` |
 | `POST /teams`, `DELETE /teams/:id` | the commissioner | Adds a team, or removes one that has no games |
 | `PUT /teams/:id` | the commissioner | Renames a team, even during the playoffs, as in `{"name": "Pizza Barn Bats"}` |
@@ -161,8 +161,9 @@ checks that every match's result is between its two sides.
   model, one request at a time and two at once.
 - That only the commissioner renames a team, the refusals and their order, and that the team keeps its
   id, token and scores. Renames are raced with each other, a new team, a report and the season's close.
-- That a report which is accepted has stored a new score or confirmed a waiting one. src/replies.tests sends
-  generated requests, and compares each reply with what happened to the list of games.
+- That a report which is accepted has stored a new score or confirmed a waiting one, and that a removal
+  shows the score that went. src/replies.tests sends generated requests, and compares each reply with what
+  happened to the list of games.
 - That no request confirms a score other than the one in its body. That's tried on each of a captain's routes.
 - What a dispute's reason may be, listing disputes, and the message that a second report gets.
 - That a token which has been replaced saves nothing more, and that a captain's writes are limited.

@@ -124,7 +124,7 @@ test "a season is closed, reopened and closed again, and its playoffs are played
     start([])
     expect entrant_at(bracket(), "champion") == "Crows (3)"
     expect refusal(undo_forfeit(3)) == "409 later_match_has_result"
-    expect commissioner().delete("/games/{last}").status() == 204
+    expect commissioner().delete("/games/{last}").status() == 200
     expect bracket().json_at("champion") == "null" and sides_of(4) == "Emus (5) and Crows (3)"
   })
 }

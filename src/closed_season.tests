@@ -32,8 +32,8 @@ table Write         | status: Int {
   confirm_again     | 200
   confirm_by_report | 201
   dispute           | 200
-  withdraw          | 204
-  annul             | 204
+  withdraw          | 200
+  annul             | 200
 }
 
 fn Write.send(self, clubs: [Club]) -> Reply {
@@ -160,7 +160,7 @@ test "of a start and the removal of a team's only score, which put it in the fie
     if started.status() == 201 {
       expect refusal(removed) == "409 season_closed"
     } else {
-      expect refusal(started) == "409 team_has_not_played" and removed.status() == 204
+      expect refusal(started) == "409 team_has_not_played" and removed.status() == 200
     }
   })
 }

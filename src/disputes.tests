@@ -52,7 +52,7 @@ test "a wrong score is disputed in the open, reported afresh and confirmed" {
     expect listed_ids("is_disputed=true&team_id={crows.id}").is_empty()
     expect seeds() == (1, 1, "Bats, Crows, Owls")
 
-    expect owls.captain.delete("/games/1").status() == 204
+    expect owls.captain.delete("/games/1").status() == 200
     second = owls.report(7, bats, 5, day)
     expect second.json_at("dispute") == "null" and seeds() == (1, 0, "Bats, Crows, Owls")
 
@@ -138,7 +138,7 @@ test "the opponent can't remove a report, and is told to dispute it" {
     expect not crows.captain.delete("/games/{id}").text_at("error").contains("dispute")
     expect game(id).body == standing.body
 
-    expect each(owls.captain, commissioner()).delete("/games/{id}").status() == 204
+    expect each(owls.captain, commissioner()).delete("/games/{id}").status() == 200
     confirmed = owls.play(7, bats, 3)
     expect not bats.captain.delete("/games/{confirmed}").text_at("error").contains("dispute")
   })
@@ -220,7 +220,7 @@ test "a dispute that races a correction never lands on the new report" {
       () => tasks.all(
         () => bats.dispute(id).status(),
         () => {
-          expect owls.captain.delete("/games/{id}").status() == 204
+          expect owls.captain.delete("/games/{id}").status() == 200
           owls.report(7, bats, 5).int_at("id")
         },
       ),
@@ -243,7 +243,7 @@ test "a repeated write gets its first reply and changes nothing, even once the s
     expect objector.dispute(id, "First").body == first.body
     expect game(id).text_at("dispute") == "Second"
 
-    expect owls.captain.delete("/games/{id}").status() == 204
+    expect owls.captain.delete("/games/{id}").status() == 200
     expect reporter.report(7, bats, 3).body == reported.body
     expect objector.dispute(id, "First").body == first.body
     expect anonymous().get("/games").int_at("items.size") == 0

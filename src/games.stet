@@ -49,9 +49,8 @@ pub Report is Json {
   match_number as "match"
 }
 
-// A repeated write gets its first reply, even once the score has been removed. The only reason that
-// a captain's can hold is the one that the repeat itself sends. The commissioner's reply to a
-// forfeit has the bracket, with any reasons that were public then.
+// A repeated write gets its first reply, even once the score has been removed. Any reason in it is
+// one that the repeat itself sends, or that was public then, as in a removed game or the bracket.
 pub Report is row_ids.Searchable { skip dispute }
 
 // What the seeds need of a report. They read every game for each request, so this leaves out a
@@ -239,7 +238,8 @@ fn dispute(captain: Captain, edit tx: Tx, id: Int, objection: Objection) -> Repo
     """))
 }
 
-fn remove(caller: CaptainOrCommissioner, edit tx: Tx, id: Int) {
+// Returns the game as it was, so that one which is removed by mistake can be entered again.
+fn remove(caller: CaptainOrCommissioner, edit tx: Tx, id: Int) -> Report {
   game = error.found(tx.find<Report>(access.games(), id))
   removable = access.games_to_remove(caller.official)
   if tx.find<Report>(removable, id) is none {
@@ -266,4 +266,5 @@ fn remove(caller: CaptainOrCommissioner, edit tx: Tx, id: Int) {
   }
 
   tx.must_change("delete from {removable} where id = {id}")
+  game
 }

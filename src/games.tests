@@ -101,7 +101,7 @@ test "a report that races the removal of another is told of that one, or takes i
       () => tasks.all(() => bats.report(5, owls, 7), () => owls.captain.delete("/games/{id}")),
     )
 
-    expect (second.status(), removal.status(), count_games()) is (201, 204, 1) | (409, 204, 0)
+    expect (second.status(), removal.status(), count_games()) is (201, 200, 1) | (409, 200, 0)
     expect second.status() == 201 or second.contains("as game {id}: Owls 7, Bats 3.")
   })
 }
@@ -223,7 +223,7 @@ test "the reporter can drop a wrong score, and its replacement needs its own con
     (owls, bats, crows) = (add_club("Owls"), add_club("Bats"), add_club("Crows"))
     seen = owls.report(7, bats, 3).int_at("id")
     for club in [bats, crows] { expect club.captain.delete("/games/{seen}").status() == 403 }
-    expect owls.captain.delete("/games/{seen}").status() == 204
+    expect owls.captain.delete("/games/{seen}").status() == 200
     expect owls.report(17, bats, 3).status() == 201
     expect bats.confirm(seen).status() == 404
     expect count_games("is_confirmed=true") == 0
@@ -235,7 +235,7 @@ test "only the commissioner removes a confirmed score" {
     (owls, bats) = (add_club("Owls"), add_club("Bats"))
     id = owls.play(7, bats, 3)
     for club in [owls, bats] { expect club.captain.delete("/games/{id}").status() == 403 }
-    expect commissioner().delete("/games/{id}").status() == 204
+    expect commissioner().delete("/games/{id}").status() == 200
     expect count_games() == 0
   })
 }
@@ -265,7 +265,7 @@ test "of a confirmation and a withdrawal at once, only one succeeds" {
       if at == 0 { bats.confirm(id).status() } else { owls.captain.delete("/games/{id}").status() }
     }))
 
-    expect (statuses, count_games()) is ([200, 403], 1) | ([404, 204], 0)
+    expect (statuses, count_games()) is ([200, 403], 1) | ([404, 200], 0)
   })
 }
 
@@ -282,7 +282,20 @@ test "a score that's annulled twice while it's being confirmed goes just once" {
     }))
 
     expect statuses[0] is 200 | 404
-    expect statuses[1..].sorted() == [204, 404] and count_games() == 0
+    expect statuses[1..].sorted() == [200, 404] and count_games() == 0
+  })
+}
+
+test "a score that's annulled as it's being confirmed is shown as it ended up" {
+  with_server(() => {
+    (owls, bats) = (add_club("Owls"), add_club("Bats"))
+    reported = owls.report(3, bats, 7)
+    (confirmed, removed) = simulate(
+      only: [],
+      () => tasks.all(() => bats.confirm(1), () => commissioner().delete("/games/1")),
+    )
+
+    expect removed.body == if confirmed.status() == 200 { confirmed.body } else { reported.body }
   })
 }
 
@@ -337,7 +350,7 @@ test "the database itself keeps a confirmed score, unless it's annulled" {
     (owls, bats) = (add_club("Owls"), add_club("Bats"))
     (kept, annulled) = (owls.play(7, bats, 3), owls.play(2, bats, 1, number: 2))
     _ = owls.report(5, bats, 4, number: 3)
-    expect commissioner().delete("/games/{annulled}").status() == 204
+    expect commissioner().delete("/games/{annulled}").status() == 200
     with db.Pool = db.new_pool(), db.Db = test_db.of_scene() {
       expect db.execute("delete from game where id = {kept}") fails error.Error { .. }
       expect db.execute("insert into annulment (game_id) values ({kept})") fails error.Error { .. }

@@ -138,9 +138,9 @@ test "scores are removed from the last one back, and then the bracket can be dro
     expect crows.captain.delete("/games/{first}").status() == 403
     expect crows.captain.delete("/games/{last}").status() == 403
 
-    expect owls.captain.delete("/games/{last}").status() == 204
+    expect owls.captain.delete("/games/{last}").status() == 200
     expect refusal(commissioner().delete("/playoffs")) == "409 playoffs_under_way"
-    expect commissioner().delete("/games/{first}").status() == 204
+    expect commissioner().delete("/games/{first}").status() == 200
     expect bracket().body == fresh and commissioner().delete("/playoffs").status() == 204
   })
 }
@@ -175,7 +175,7 @@ test "of a report and the removal of the win that led to it, only one succeeds" 
       ),
     )
 
-    expect (reported.status(), removed.status()) is (201, 409) | (409, 204)
+    expect (reported.status(), removed.status()) is (201, 409) | (409, 200)
     expect bracket().status() == 200
   })
 }

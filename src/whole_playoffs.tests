@@ -110,7 +110,7 @@ fn Model.report(edit self, number: Int, new: Score, sides: [Int?]) -> Text {
   "201"
 }
 
-fn Model.take_back(edit self, number: Int) -> Text {
+fn Model.take_back(edit self, number: Int, status: Str) -> Text {
   fixtures = @fixtures()
   undone = fixtures[number - 1]
   for at, next in fixtures {
@@ -123,7 +123,7 @@ fn Model.take_back(edit self, number: Int) -> Text {
   }
 
   _ = @results.swap_remove(number)
-  "204"
+  status
 }
 
 // Returns the reply's status, and its code if the rules name one.
@@ -147,7 +147,7 @@ fn Model.answer(edit self, request: Request) -> Text {
     :remove(id, team) => {
       (number, score) = @score_with(id) else return "404"
       may_remove = team == commissioner_id or (team == score.team and not score.is_confirmed)
-      if may_remove { @take_back(number) } else { "403" }
+      if may_remove { @take_back(number, "200") } else { "403" }
     }
     :forfeit(number, team) => {
       sides = (@fixtures().get(number - 1) else return "404").sides
@@ -158,7 +158,7 @@ fn Model.answer(edit self, request: Request) -> Text {
       "200"
     }
     :undo(number) => if @results.get(number) is some(:forfeit(_)) {
-      @take_back(number)
+      @take_back(number, "204")
     } else {
       "404"
     }

@@ -72,7 +72,7 @@ fn Story.act_out(self, clubs: [Club], number: Int) -> Outcome? {
       :remove(who) => {
         may_remove = who is :commissioner or (who is :reporter and not played.is_confirmed)
         status = client_of(who, clubs, played).delete("/games/{id}").status()
-        expect status == if may_remove { 204 } else { 403 }
+        expect status == if may_remove { 200 } else { 403 }
         if may_remove { return none }
       }
     }

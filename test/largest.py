@@ -85,7 +85,7 @@ def check_disputes():
         other for other in own
         if other != game and other["reporter_id"] == sides[0] and other["reporter_runs"] == 1
     )
-    call("DELETE", f"/games/{spare['id']}", None, reporter)
+    assert call("DELETE", f"/games/{spare['id']}", None, reporter) == spare
     again = {"opponent_id": sides[1], "played_on": game["played_on"], "our_runs": 2, "their_runs": 2}
     assert refusal("POST", "/games", again, reporter) == (
         409,
@@ -149,7 +149,7 @@ def check_playoffs(ids):
 
     timed("DELETE", final)
     for match in reversed(played["matches"][:-1]):
-        call("DELETE", f"/games/{match['game']['id']}")
+        assert call("DELETE", f"/games/{match['game']['id']}") == match["game"]
     assert call("GET", "/playoffs") == fresh
     timed("DELETE", "/playoffs")
 
