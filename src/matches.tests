@@ -118,6 +118,28 @@ test "a match's report neither replaces a season score that was left out, nor co
   })
 }
 
+test "a match's report that has another game's day and number is told to give another number" {
+  with_server(() => {
+    [owls, bats] = add_ladder(2) else panic("there are two")
+    _ = owls.report(7, bats, 3, "2027-02-20")
+    _ = start_playoffs(2, leave_out_waiting: true)
+    for (day, id) in [("2027-02-20", 2), ("2027-02-06", 1)] {
+      for refused in [
+        owls.report_match(1, 7, bats, 3, day),
+        bats.report_match(1, 3, owls, 7, day),
+      ] {
+        expect refusal(refused) == "409 already_reported"
+        expect refused.text_at("error")
+          == "That game has already been reported, as game {id}: Owls 7, Bats 3. If this is another game on that day, give it another number."
+      }
+    }
+
+    // No number would help once the match has its score.
+    expect owls.report_match(1, 5, bats, 1, number: 2).status() == 201
+    expect owls.report_match(1, 7, bats, 3).text_at("error").ends_with("Owls 5, Bats 1.")
+  })
+}
+
 test "a team that has used up its season's reports can still report its match" {
   with_server(() => {
     [owls, bats] = add_ladder(2) else panic("there are two")
