@@ -13,7 +13,7 @@ with keys.Keys, keys.KeyChecks = scenes.fake_keys()
 type Choice = Int where 0 <= it <= 1
 const days: List<Text> = ["2027-02-06", "2027-02-07"]
 
-data Draft { side: Choice, has_won: Bool, day: Choice, is_second_game: Bool }
+data Draft { side: Choice, has_won: Bool, day: Choice, number: Choice }
 
 // Counts back from the newest game.
 type Age = Int where 0 <= it <= 2
@@ -33,9 +33,9 @@ fn listed_games() -> List<Report> { json.decode<Listing>(anonymous().get("/games
 fn is_closed() -> Bool { scenes.bracket().status() == 200 }
 
 // In a closed season, it's a report of the final.
-fn Draft.send(self, clubs: [Club]) -> Reply {
+fn Draft.send(self, clubs: [Club], first_number: Int = 1) -> Reply {
   (ours, theirs) = if @has_won { (7, 3) } else { (3, 7) }
-  (club, opponent, number) = (clubs[@side], clubs[1 - @side], if @is_second_game { 2 } else { 1 })
+  (club, opponent, number) = (clubs[@side], clubs[1 - @side], first_number + @number)
   if is_closed() {
     return club.report_match(1, ours, opponent, theirs, days[@day], number)
   }
@@ -69,7 +69,13 @@ fn Step.send(self, clubs: [Club], listed: [Report]) -> Reply? {
 }
 
 // A request, with the games as they were listed just before it and just after.
-data Exchange { step: Step, reply: Reply, before: List<Report>, after: List<Report> }
+data Exchange {
+  clubs: List<Club>,
+  step: Step,
+  reply: Reply,
+  before: List<Report>,
+  after: List<Report>,
+}
 
 fn play(steps: [Step], check: fn(Exchange)) {
   with_server(() => {
@@ -78,7 +84,7 @@ fn play(steps: [Step], check: fn(Exchange)) {
     for step in steps {
       reply = step.send(clubs, before) else continue
       after = listed_games()
-      check(Exchange { step, reply, before, after })
+      check(Exchange { clubs, step, reply, before, after })
       before = after
     }
   })
@@ -111,5 +117,24 @@ test "no score goes without the reply showing it as it was" (steps: [Step; 40]) 
       if sent.after.any(each => each.id == game.id) { continue }
       expect sent.reply.status() == 200 and sent.reply.body == json.encode(game)
     }
+  })
+}
+
+test "a refused report is told to give another number just if that would work" (steps: [Step; 40]) {
+  set_time_limit(5m)
+  play(steps, sent => {
+    :report(draft) = sent.step else return
+    if sent.reply.status() == 201 { return }
+    renumbered = draft.send(sent.clubs, first_number: 3)
+    would_work = renumbered.status() == 201
+    if would_work {
+      expect commissioner().delete("/games/{renumbered.int_at("id")}").status() == 200
+    }
+
+    // In the season, a score that's still waiting may be the same game, and can be put right.
+    message = sent.reply.text_at("error")
+    is_about_waiting = not is_closed()
+      and sent.before.any(game => not game.is_confirmed and message.contains("as game {game.id}:"))
+    expect message.ends_with("give it another number.") == (would_work and not is_about_waiting)
   })
 }
