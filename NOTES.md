@@ -110,7 +110,8 @@ None.
   forfeited.
 - A match holds one score. While that's waiting, the opponent's report of the same runs confirms it, whatever
   its day and number. Any other gets `already_reported`, as does a first one with the day and number of
-  another game between those teams. The message names the match's score if it has one, and otherwise that game.
+  another game between those teams. The message names the match's score if it has one. Otherwise it names
+  that game, and ends with the same advice to give another number as in the season.
 - A *result* is a score, confirmed or not, or a forfeit. The bracket can't be dropped while it has one
   (409 `playoffs_under_way`).
 - A forfeit is refused with 404 and `match_not_ready` as a report is, then 400 `not_a_side`, and then 409

@@ -165,7 +165,8 @@ checks that every match's result is between its two sides.
   shows the score that went. src/replies.tests sends generated requests, and compares each reply with what
   happened to the list of games.
 - That no request confirms a score other than the one in its body. That's tried on each of a captain's routes.
-- What a dispute's reason may be, listing disputes, and the message that a second report gets.
+- What a dispute's reason may be, listing disputes, and the message that a second report gets. That includes
+  advising another `number` only where one would work.
 - That a token which has been replaced saves nothing more, and that a captain's writes are limited.
 - That names are compared without regard to case. The proofs go by the key that's stored with each name.
 - The rest of an explanation's wording, and which chain is shown of several that are as strong and as short.

@@ -167,7 +167,14 @@ fn already_reported(captain: Captain, edit tx: Tx, new: NewReport) -> error.Erro
   opponent = "{teams.name_of(edit tx, standing.opponent_id)} {standing.opponent_runs}"
   var message =
     "That game has already been reported, as game {standing.id}: {reporter}, {opponent}."
-  if new.match_number is none and standing.is_confirmed {
+
+  // A waiting season score may just be this game's, in dispute. A match can't have a second score.
+  may_be_another_game = match new.match_number {
+    none => standing.is_confirmed
+    some(number) => standing.match_number != number
+  }
+
+  if may_be_another_game {
     message += " If this is another game on that day, give it another number."
   }
 
