@@ -174,3 +174,4 @@ checks that every match's result is between its two sides.
   and that a season which an older release closed keeps its seeds through a rename.
 - test/largest.py runs the built program on the largest league allowed, of 128 teams and 32,000 games,
   with every game disputed and then confirmed, and then plays all 127 matches and renames every team.
+  It also has a field refused for 126 teams that haven't played.

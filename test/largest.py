@@ -63,6 +63,20 @@ def name_of(team_id):
     return f"{team_id - 1:03}" + "🥎" * 57
 
 
+def check_idle_teams():
+    """After one game, the largest field that's refused has all the teams that haven't played."""
+    first, last = (call("POST", f"/teams/{team}/token")["token"] for team in (1, TEAMS))
+    won = {"opponent_id": TEAMS, "played_on": "2026-06-06", "our_runs": 7, "their_runs": 3}
+    path = f"/games/{call('POST', '/games', won, first)['id']}"
+    assert refusal("POST", f"{path}/confirm", "x" * 4094, last)[0] == 400
+    assert refusal("POST", f"{path}/confirm", "x" * 4095, last)[0] == 413
+    game = call("POST", f"{path}/confirm", {}, last)
+
+    status, message = refusal("POST", "/playoffs", {"teams": TEAMS - 1}, TOKEN)
+    assert status == 409 and f": {', '.join(map(name_of, range(2, TEAMS)))}." in message
+    assert call("DELETE", path) == game
+
+
 def check_disputes():
     """Disputes every game, with the longest reason."""
     reason = "🥎" * 200
@@ -103,6 +117,7 @@ def play_match(match, tokens):
     call("POST", f"/games/{game['id']}/dispute", {"reason": "🥎" * 200}, tokens[loser])
     lost = {**day, "opponent_id": winner, "our_runs": 0, "their_runs": 999}
     assert call("POST", "/games", lost, tokens[loser]) == {**game, "is_confirmed": True}
+    assert refusal("POST", "/games", lost, tokens[loser])[0] == 409
 
 
 def try_rename(team_id, name):
@@ -158,6 +173,7 @@ def check():
     wait_until_ready()
     ids = [call("POST", "/teams", {"name": name_of(n + 1)})["id"] for n in range(TEAMS)]
     assert ids == list(range(1, TEAMS + 1))
+    check_idle_teams()
 
     # Each team routs the next, in a ring whose last link is narrower. Every other game is won by
     # one run. So each chain back goes all the way around the ring, which is the longest it can be.
