@@ -1,7 +1,8 @@
 # Notes
 
 ## Open questions about the spec
-None.
+- Should a confirmation with a score in its query string, as in `?our_runs=5`, be refused under rule 18? Here
+  it isn't, since one with no body is to work as before, and no route reads a score from there.
 
 ## Rules that must always hold
 1. My team is seeded above yours whenever our best chain to you is stronger than your best chain back.
@@ -62,7 +63,7 @@ None.
   opponent's captain gets 403, and is told to dispute it.
 - A confirmation has no body, or `{}`, with any ASCII whitespace and content type. Any other body gets 400
   `unexpected_body`, even if it gives the right score, and is told to dispute it. That comes before the game
-  is looked for. As on any route, unknown names in the query string are ignored.
+  is looked for.
 - Only the opponent's captain can dispute a score, and gets 409 `already_confirmed` once it's confirmed.
   Anyone else who's signed in gets 403, confirmed or not. Disputing again replaces the reason.
 - A reason is 1 to 200 printable characters, after spaces at the ends are dropped. As in a name, they're

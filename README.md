@@ -109,11 +109,11 @@ before those are written as JSON. src/rules.stet defines their terms.
 
 The bracket's proofs cover working it out from the field and the results, and the checks on a change to
 it. src/brackets.stet defines their terms. The draw, which says who meets whom, is only tested. It's also
-only tested that the routes show this bracket and make these checks.
+only tested that the routes show this bracket and make the checks on its results.
 - The list of teams that the field is taken from is in the order of `/seeds`. Taking its top teams is
   only tested.
 - Starting the playoffs never stores a field that holds a team with no confirmed score, and leaves out one
-  that has, going by the scores that it read. The check for that refuses no other field.
+  that has, going by the scores that it read. That it refuses no other field for this is only tested.
 - Each side of a match is what the draw calls for: a seed, or the winner of an earlier match. The
   champion is the winner of the last match.
 - A match has a winner just if it has a confirmed score or a forfeit. It's the side with more runs, or
