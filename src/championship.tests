@@ -2,17 +2,12 @@
 import keys
 import server/scenarios { anonymous, kill, start }
 import ./scenes {
-  Club, add_club, add_ladder, bracket, commissioner, entrant_at, forfeit, refusal, sides_of,
-  start_playoffs, undo_forfeit, with_server,
+  Club, add_club, add_ladder, bracket, commissioner, entrant_at, forfeit, refusal, seeded_names,
+  sides_of, start_playoffs, undo_forfeit, with_server,
 }
 
 with scenarios
 with keys.Keys, keys.KeyChecks = scenes.fake_keys()
-
-fn seeded_names() -> Text {
-  seeds = anonymous().get("/seeds")
-  List.filled_by(6, at => seeds.text_at("seeds.{at}.team.name")).join(", ")
-}
 
 fn expect_fresh_bracket(top_seed: Str) {
   shown = bracket()
@@ -52,14 +47,15 @@ fn close_the_season_twice(old_owls: Club, bats: Club, foxes: Club) -> Club {
   }
 
   replaced = commissioner().post("/teams/{old_owls.id}/token", "")
-  expect replaced.status() == 201 and seeded_names() == "Owls, Bats, Crows, Doves, Emus, Foxes"
+  expect replaced.status() == 201
+  expect seeded_names() == ["Owls", "Bats", "Crows", "Doves", "Emus", "Foxes"]
   seeds = anonymous().get("/seeds")
   expect seeds.json_at("is_final") == "true" and seeds.int_at("unconfirmed_games") == 1
 
   owls = Club { id: old_owls.id, captain: scenes.with_token("Owls", replaced.text_at("token")) }
   expect commissioner().delete("/playoffs").status() == 204 and owls.confirm(rout).status() == 200
   expect anonymous().get("/seeds").json_at("is_final") == "false"
-  expect seeded_names() == "Foxes, Bats, Crows, Doves, Emus, Owls"
+  expect seeded_names() == ["Foxes", "Bats", "Crows", "Doves", "Emus", "Owls"]
   expect anonymous().get("/makeups").int_at("items.size") == 14
   expect start_playoffs(5).status() == 201
   expect_fresh_bracket("Foxes")

@@ -8,8 +8,8 @@ import server/db
 import server/scenarios { Reply, anonymous }
 import server/test_db
 import ./scenes {
-  Club, add_club, add_ladder, bracket, commissioner, post_team, refusal, set_cap, start_playoffs,
-  with_server,
+  Club, add_club, add_ladder, bracket, commissioner, post_team, refusal, seeded_names, set_cap,
+  start_playoffs, with_server,
 }
 
 with scenarios
@@ -131,8 +131,8 @@ test "a write that arrives as the season closes is either in the bracket, or ref
 
     expect started.status() == 201 and started.body == bracket().body
     expect written.status() == write.status or written.text_at("code") == "season_closed"
-    seeds = anonymous().get("/seeds")
-    expect entrants() == List.filled_by(3, at => (at + 1, seeds.text_at("seeds.{at}.team.name")))
+    seeded = seeded_names()
+    expect entrants() == List.filled_by(3, at => (at + 1, seeded[at]))
   })
 }
 

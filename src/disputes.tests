@@ -6,7 +6,7 @@ import tasks
 import server/db
 import server/scenarios { Reply, anonymous }
 import server/test_db
-import ./scenes { Club, add_club, commissioner, with_server }
+import ./scenes { Club, add_club, commissioner, count_games, seeded_names, with_server }
 
 with scenarios
 with keys.Keys, keys.KeyChecks = scenes.fake_keys()
@@ -16,8 +16,7 @@ fn game(id: Int) -> Reply { anonymous().get("/games/{id}") }
 // Returns the counts of unconfirmed and of disputed games, and the teams in order.
 fn seeds() -> (Int, Int, Text) {
   reply = anonymous().get("/seeds")
-  names = List.filled_by(reply.int_at("seeds.size"), at => reply.text_at("seeds.{at}.team.name"))
-  (reply.int_at("unconfirmed_games"), reply.int_at("disputed_games"), names.join(", "))
+  (reply.int_at("unconfirmed_games"), reply.int_at("disputed_games"), seeded_names().join(", "))
 }
 
 test "a wrong score is disputed in the open, reported afresh and confirmed" {
@@ -246,7 +245,7 @@ test "a repeated write gets its first reply and changes nothing, even once the s
     expect owls.captain.delete("/games/{id}").status() == 200
     expect reporter.report(7, bats, 3).body == reported.body
     expect objector.dispute(id, "First").body == first.body
-    expect anonymous().get("/games").int_at("items.size") == 0
+    expect count_games() == 0
   })
 }
 

@@ -5,12 +5,10 @@ import server/scenarios { anonymous }
 import server/test_db
 import ./database
 import ./main
-import ./scenes { Club, add_club, commissioner, with_server }
+import ./scenes { Club, add_club, commissioner, count_games, seeded_names, with_server }
 
 with scenarios
 with keys.Keys, keys.KeyChecks = scenes.fake_keys()
-
-fn count_games(filter: Str = "") -> Int { anonymous().get("/games?{filter}").int_at("items.size") }
 
 test "a captain's report is public, and starts unconfirmed" {
   with_server(() => {
@@ -413,7 +411,7 @@ test "scores that the first release stored count just as they did" {
   test_db.run(main.main, database.Migrations.steps[..7], inserts: first_release_rows, () => {
     expect count_games() == 2 and count_games("is_confirmed=true") == 1
     expect test_db.rows("select id from game where confirmed_by = opponent_id").size == 1
-    expect anonymous().get("/seeds").text_at("seeds.0.team.name") == "Owls"
+    expect seeded_names() == ["Owls", "Bats"]
     expect anonymous().get("/seeds").json_at("is_final") == "false"
     for id in [1, 2] {
       game = anonymous().get("/games/{id}")

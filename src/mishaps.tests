@@ -2,15 +2,14 @@
 import keys
 import server/scenarios { Reply, anonymous }
 import ./scenes {
-  Club, add_club, bracket, commissioner, entrant_at, refusal, sides_of, start_playoffs, with_server,
+  Club, add_club, bracket, commissioner, count_games, entrant_at, refusal, seeded_names, sides_of,
+  start_playoffs, with_server,
 }
 
 with scenarios
 with keys.Keys, keys.KeyChecks = scenes.fake_keys()
 
 const advice: Str = "If this is another game on that day, give it another number."
-
-fn count_games() -> Int { anonymous().get("/games").int_at("items.size") }
 
 fn is_already_reported(reply: Reply, ending: Str) -> Bool {
   refusal(reply) == "409 already_reported" and reply.text_at("error").ends_with(ending)
@@ -79,9 +78,7 @@ fn start_with_an_idle_team(bats: Club, crows: Club, doves: Club, zebras: Club) {
     expect loser.confirm(winner.report(7, loser, 3, "2026-06-06").int_at("id")).status() == 200
   }
 
-  seeds = anonymous().get("/seeds")
-  expect List.filled_by(5, at => seeds.text_at("seeds.{at}.team.name"))
-    == ["Owls", "Bats", "Zebras", "Crows", "Doves"]
+  expect seeded_names() == ["Owls", "Bats", "Zebras", "Crows", "Doves"]
   for size in [3, 4] {
     refused = start_playoffs(size)
     expect refusal(refused) == "409 team_has_not_played" and refused.contains("Zebras")

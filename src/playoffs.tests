@@ -1,14 +1,9 @@
 import keys
 import server/scenarios { anonymous }
-import ./scenes { add_club, commissioner, set_cap, with_server }
+import ./scenes { add_club, commissioner, seeded_names, set_cap, with_server }
 
 with scenarios
 with keys.Keys, keys.KeyChecks = scenes.fake_keys()
-
-fn seeded_names() -> List<Text> {
-  reply = anonymous().get("/seeds")
-  List.filled_by(reply.int_at("seeds.size"), at => reply.text_at("seeds.{at}.team.name"))
-}
 
 test "a score moves the seeds only while it's confirmed" {
   with_server(() => {
@@ -61,8 +56,7 @@ test "the order in which teams and scores are entered doesn't matter" {
 }
 
 fn explanations_given() -> List<Text> {
-  reply = anonymous().get("/seeds")
-  List.filled_by(reply.int_at("seeds.size"), at => reply.text_at("seeds.{at}.why.explanation"))
+  scenes.from_seeds((seeds, placing) => seeds.text_at("{placing}.why.explanation"))
 }
 
 test "each placing comes with the chains behind it" {

@@ -10,7 +10,7 @@ import ./database
 import ./main
 import ./scenes {
   Club, add_club, add_ladder, bracket, commissioner, entrant_at, post_team, refusal, rename,
-  start_playoffs, with_server,
+  seeded_ids, start_playoffs, with_server,
 }
 
 with scenarios
@@ -133,11 +133,6 @@ test "a repeated request gets its first reply, with the old name, and renames no
 }
 
 // ## Level teams
-
-fn seeded_ids() -> List<Int> {
-  seeds = anonymous().get("/seeds")
-  List.filled_by(seeds.int_at("seeds.size"), at => seeds.int_at("seeds.{at}.team.id"))
-}
 
 test "a rename reorders level teams only while the season is open, in the field or out of it" {
   with_server(() => {

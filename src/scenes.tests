@@ -63,6 +63,25 @@ pub fn Club.play(self, ours: Int, opponent: Club, theirs: Int, number: Int = 1) 
   id
 }
 
+// `filter` is a query string, such as "is_confirmed=true".
+pub fn count_games(filter: Str = "") -> Int {
+  anonymous().get("/games?{filter}").int_at("items.size")
+}
+
+// Reads one field of each placing in /seeds, from the top seed down.
+pub fn from_seeds<T: Owned>(field: fn(Reply, Str) -> T) -> List<T> {
+  seeds = anonymous().get("/seeds")
+  List.filled_by(seeds.int_at("seeds.size"), at => field(seeds, "seeds.{at}"))
+}
+
+pub fn seeded_names() -> List<Text> {
+  from_seeds((seeds, placing) => seeds.text_at("{placing}.team.name"))
+}
+
+pub fn seeded_ids() -> List<Int> {
+  from_seeds((seeds, placing) => seeds.int_at("{placing}.team.id"))
+}
+
 pub fn set_cap(cap: Int) -> Reply {
   commissioner().put("/league", json.object().put("cap", cap).finish())
 }
