@@ -5,7 +5,9 @@ import server/scenarios { anonymous }
 import server/test_db
 import ./database
 import ./main
-import ./scenes { Club, add_club, commissioner, count_games, seeded_names, with_server }
+import ./scenes {
+  Club, add_club, add_four_clubs, commissioner, count_games, seeded_names, with_server,
+}
 
 with scenarios
 with keys.Keys, keys.KeyChecks = scenes.fake_keys()
@@ -38,6 +40,19 @@ test "a report needs a captain, another team, a real day and whole runs" {
     }
 
     expect count_games() == 0
+  })
+}
+
+test "a day is in the years 0001 to 9999, and a game's number is 1 to 99" {
+  with_server(() => {
+    (owls, bats, _, _) = add_four_clubs()
+    for (day, status) in [("0001-01-01", 201), ("9999-12-31", 201), ("10000-01-01", 400)] {
+      expect owls.report(7, bats, 3, day).status() == status
+    }
+
+    for (number, status) in [(99, 201), (0, 400), (100, 400)] {
+      expect owls.report(7, bats, 3, "2026-06-06", number).status() == status
+    }
   })
 }
 
@@ -173,6 +188,18 @@ test "a confirmation may have no body or an empty object, with any whitespace an
       confirmed = bats.captain.post("/games/{id}/confirm", body, body_type)
       expect confirmed.status() == 200 and confirmed.json_at("is_confirmed") == "true"
     }
+  })
+}
+
+test "a confirmation's query string is ignored, even if it gives another score" {
+  with_server(() => {
+    (owls, bats, _, _) = add_four_clubs()
+    _ = owls.report(4, bats, 3, "2026-06-06")
+    confirmed = bats.captain.post("/games/1/confirm?our_runs=5&their_runs=4", "")
+    expect confirmed.status() == 200 and confirmed.json_at("is_confirmed") == "true"
+    expect confirmed.int_at("reporter_runs") == 4 and confirmed.int_at("opponent_runs") == 3
+    expect anonymous().get("/teams/{owls.id}/versus/{bats.id}").text_at("explanation")
+      == "Owls over Bats: Owls beat Bats 4-3, a chain worth 1 run, and there's no chain back."
   })
 }
 

@@ -1,6 +1,6 @@
 import keys
 import server/scenarios { anonymous }
-import ./scenes { add_club, commissioner, seeded_names, set_cap, with_server }
+import ./scenes { add_club, add_four_clubs, commissioner, seeded_names, set_cap, with_server }
 
 with scenarios
 with keys.Keys, keys.KeyChecks = scenes.fake_keys()
@@ -52,6 +52,33 @@ test "the order in which teams and scores are entered doesn't matter" {
     }
 
     expect seeded_names() == ["Crows", "Owls", "Aces", "Émus", "bats", "Dingoes"]
+  })
+}
+
+test "a game that's confirmed under two dates counts twice in run difference" {
+  with_server(() => {
+    (owls, bats, crows, _) = add_four_clubs()
+    _ = [bats.play(7, crows, 1, "2026-06-06"), owls.play(7, crows, 3, "2026-06-06")]
+    expect seeded_names() == ["Bats", "Owls", "Doves", "Crows"]
+
+    _ = crows.play(3, owls, 7, "2026-06-07")
+    expect seeded_names() == ["Owls", "Bats", "Doves", "Crows"]
+    expect scenes.from_seeds((seeds, placing) => seeds.int_at("{placing}.run_difference"))
+      == [8, 6, 0, -14]
+  })
+}
+
+// The win gives the Crows a chain to the Doves, which levels their chain record with the Owls'.
+test "the tiebreaks can let a win lower the winner's seed" {
+  with_server(() => {
+    (owls, bats, crows, doves) = add_four_clubs()
+    day = "2026-06-06"
+    _ = [owls.play(5, bats, 3, day), bats.play(4, crows, 3, day)]
+    _ = [crows.play(4, owls, 3, day), doves.play(8, owls, 3, day)]
+    expect seeded_names() == ["Doves", "Owls", "Crows", "Bats"]
+
+    _ = owls.play(6, doves, 3, "2026-06-13")
+    expect seeded_names() == ["Doves", "Crows", "Owls", "Bats"]
   })
 }
 

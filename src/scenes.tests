@@ -34,6 +34,11 @@ pub fn add_club(name: Str) -> Club {
   Club { id, captain: with_token(name, token) }
 }
 
+// Adds the Owls, Bats, Crows and Doves, in that order.
+pub fn add_four_clubs() -> (Club, Club, Club, Club) {
+  (add_club("Owls"), add_club("Bats"), add_club("Crows"), add_club("Doves"))
+}
+
 pub fn rename(team_id: Int, name: Str, by: TestClient = commissioner()) -> Reply {
   by.put("/teams/{team_id}", json.object().put("name", name).finish())
 }
@@ -57,8 +62,15 @@ pub fn Club.dispute(self, game_id: Int, reason: Str = "Wrong score") -> Reply {
 }
 
 // Reports a score and confirms it, and returns the game's id.
-pub fn Club.play(self, ours: Int, opponent: Club, theirs: Int, number: Int = 1) -> Int {
-  id = @report(ours, opponent, theirs, number: number).int_at("id")
+pub fn Club.play(
+  self,
+  ours: Int,
+  opponent: Club,
+  theirs: Int,
+  on: Str = "2027-02-06",
+  number: Int = 1,
+) -> Int {
+  id = @report(ours, opponent, theirs, on, number).int_at("id")
   expect opponent.confirm(id).status() == 200
   id
 }
@@ -89,10 +101,7 @@ pub fn set_cap(cap: Int) -> Reply {
 // Adds up to six teams, in order of seed. Each has beaten the next 7-3.
 pub fn add_ladder(size: Size, on: Str = "2027-02-06") -> List<Club> {
   clubs = ["Owls", "Bats", "Crows", "Doves", "Emus", "Foxes"][..size].map(name => add_club(name))
-  for at in 1..size {
-    expect clubs[at].confirm(clubs[at - 1].report(7, clubs[at], 3, on).int_at("id")).status() == 200
-  }
-
+  for at in 1..size { _ = clubs[at - 1].play(7, clubs[at], 3, on) }
   clubs
 }
 

@@ -2,7 +2,9 @@ import keys
 import tasks
 import server/scenarios { anonymous }
 import server/test_db
-import ./scenes { add_club, commissioner, post_team, with_server, with_token }
+import ./scenes {
+  add_club, add_four_clubs, commissioner, post_team, seeded_names, with_server, with_token,
+}
 
 with scenarios
 with Keys, keys.KeyChecks = scenes.fake_keys()
@@ -60,6 +62,17 @@ test "a token ends when it's replaced, or its team is removed" {
     }
 
     expect commissioner().post("/teams/{bats.id}/token", "").status() == 404
+  })
+}
+
+test "a replaced token's waiting report stands, and can still be confirmed" {
+  with_server(() => {
+    (owls, bats, _, _) = add_four_clubs()
+    id = owls.report(0, bats, 10, "2026-06-06").int_at("id")
+    expect commissioner().post("/teams/{owls.id}/token", "").status() == 201
+    expect owls.captain.delete("/games/{id}").status() == 401
+    expect bats.confirm(id).status() == 200
+    expect seeded_names() == ["Bats", "Crows", "Doves", "Owls"]
   })
 }
 

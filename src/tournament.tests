@@ -117,6 +117,24 @@ test "the seeds are final, and there are no makeup games, just while there's a b
   })
 }
 
+test "a repeated start draws nothing, and gets its first reply until a team in it is removed" {
+  with_server(() => {
+    (_, bats, _, _) = scenes.add_four_clubs()
+    request = commissioner()
+      .with_header("idempotency-key", "k")
+      .new_request("POST", "/playoffs", `{"teams":2}`)
+    first = request.send()
+    expect first.status() == 201 and scenes.sides_of(1) == "Bats (1) and Crows (2)"
+
+    expect commissioner().delete("/playoffs").status() == 204
+    repeated = request.send()
+    expect repeated.status() == 201 and repeated.body == first.body and bracket().status() == 404
+
+    expect commissioner().delete("/teams/{bats.id}").status() == 204
+    expect scenes.refusal(request.send()) == "409 already_done" and bracket().status() == 404
+  })
+}
+
 // The Owls beat the Bats, who were left out for the Crows.
 const unfair_bracket_rows: [Sql] = [
   "insert into team (name, name_key) values ('Owls', 'owls'), ('Bats', 'bats'), ('Crows', 'crows')",
