@@ -9,8 +9,8 @@ import ./access { Commissioner }
 import ./brackets { Bracket, Forfeit }
 import ./games { Score }
 import ./league
-import ./playoffs
 import ./refusals
+import ./seeds
 import ./snapshots { Snapshot }
 import ./teams { Team }
 
@@ -41,8 +41,8 @@ data FinalSeed is Row { seed: Int, team_id: Int, is_in_field: Bool }
 // The season is read in the transaction that closes it. So a write that arrives meanwhile is either
 // counted in the field, or refused.
 fn start(commissioner: Commissioner, edit tx: Tx, plan: Plan) -> Created<Bracket> {
-  claim before Tx.insert_all<access.FinalSeeds, sql.Everyone, FinalSeed>(_, _, seeds, _) {
-    last snapshots.read_rows(_) returned rows and not passes_over_a_team(seeds, rows.reports)
+  claim before Tx.insert_all<access.FinalSeeds, sql.Everyone, FinalSeed>(_, _, final_seeds, _) {
+    last snapshots.read_rows(_) returned rows and not passes_over_a_team(final_seeds, rows.reports)
   }
 
   league.require_open(edit tx)
@@ -58,7 +58,7 @@ fn start(commissioner: Commissioner, edit tx: Tx, plan: Plan) -> Created<Bracket
     )
   }
 
-  seeded = playoffs.seeded_teams(Snapshot(stored))
+  seeded = seeds.seeded_teams(Snapshot(stored))
   check_field(seeded[..plan.teams], seeded[plan.teams..], stored.reports)
   _ = tx.insert_all(
     access.final_seeds_to_manage(commissioner),
@@ -91,9 +91,9 @@ fn check_field(field: [Team], left_out: [Team], season: [Score]) {
 }
 
 // The field holds a team that hasn't played, and leaves out one that has.
-spec fn passes_over_a_team(seeds: [FinalSeed], season: [Score]) -> Bool {
-  (any seed in seeds { seed.is_in_field and not has_played(seed.team_id, season) })
-    and (any seed in seeds { not seed.is_in_field and has_played(seed.team_id, season) })
+spec fn passes_over_a_team(final_seeds: [FinalSeed], season: [Score]) -> Bool {
+  (any seed in final_seeds { seed.is_in_field and not has_played(seed.team_id, season) })
+    and (any seed in final_seeds { not seed.is_in_field and has_played(seed.team_id, season) })
 }
 
 spec fn has_played(team_id: Int, season: [Score]) -> Bool {
