@@ -12,10 +12,10 @@ import server/row_ids
 import server/verbs { Verbs }
 import ./access { Captain, CaptainOrCommissioner }
 import ./league
+import ./playoffs
 import ./refusals
 import ./season { Runs }
 import ./teams
-import ./tournament
 
 pub fn add_routes(edit router: http.Router<access.Login>) {
   router.read("GET /games", list_games)
@@ -113,7 +113,7 @@ NewReport is Json { match_number as "match" }
 
 fn report(captain: Captain, edit tx: Tx, new: NewReport) -> Created<Report> {
   if new.match_number is some(number) {
-    played = tournament.load(edit tx).find_ready(number)
+    played = playoffs.load(edit tx).find_ready(number)
     played.check_report(captain.team_id, new.opponent_id, is_tied: new.our_runs == new.their_runs)
   } else {
     league.require_open(edit tx)
@@ -262,7 +262,7 @@ fn remove(caller: CaptainOrCommissioner, edit tx: Tx, id: Int) -> Report {
   }
 
   match game.match_number {
-    some(number) => tournament.load(edit tx).check_removal(number)
+    some(number) => playoffs.load(edit tx).check_removal(number)
     none => league.require_open(edit tx)
   }
 

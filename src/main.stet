@@ -12,17 +12,17 @@ import ./access { Role }
 import ./database
 import ./games
 import ./league
+import ./playoffs
 import ./refusals
 import ./seeds
 import ./teams
-import ./tournament
 
 fn add_routes(edit router: http.Router<access.Login>) {
   teams.add_routes(edit router)
   games.add_routes(edit router)
   league.add_routes(edit router)
   seeds.add_routes(edit router)
-  tournament.add_routes(edit router)
+  playoffs.add_routes(edit router)
   router.health("/healthz", () => true)
 }
 
