@@ -3,7 +3,7 @@ import error
 import json { Json }
 import sql { Row }
 import ./draw { Pairing, Source }
-import ./games { Report }
+import ./game_rows { Report }
 import ./teams { Team }
 
 pub data Entrant { seed: Int, team: Team }

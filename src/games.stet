@@ -1,16 +1,16 @@
 // Captains report the scores of their games, and confirm or dispute each other's.
 import error
 import json { Json }
-import sql { Row }
+import sql
 import time { Date }
 import unicode
 import server/db { Page, Tx }
 import server/http { Anyone, Created }
 import server/owned
 import server/row
-import server/row_ids
 import server/verbs { Verbs }
 import ./access { Captain, CaptainOrCommissioner }
+import ./game_rows { Report }
 import ./league
 import ./playoffs
 import ./refusals
@@ -29,53 +29,6 @@ pub fn add_routes(edit router: http.Router<access.Login>) {
 // Only a team's own reports count towards this, so no captain can use up another's. It's a limit
 // on the season, since the bracket has one of its own.
 const max_reports = 250
-
-// A game is told from others by its two teams, its day, and its number in a doubleheader.
-pub data Report is Row {
-  id: Int,
-  played_on: Date,
-  number: Int,
-  reporter_id: Int,
-  reporter_runs: Runs,
-  opponent_id: Int,
-  opponent_runs: Runs,
-  is_confirmed: Bool,
-  dispute: Text?,
-  match_number: Int?,  // A season score has none.
-}
-
-pub Report is Json {
-  writes_null = true
-  match_number as "match"
-}
-
-// A repeated write gets its first reply, even once the score has been removed. Any reason in it is
-// one that the repeat itself sends, or that was public then, as in a removed game or the bracket.
-pub Report is row_ids.Searchable { skip dispute }
-
-// What the seeds need of a report. They read every game for each request, so this leaves out a
-// dispute's reason, which can be many times the size of the rest.
-pub data Score is Row {
-  id: Int,
-  reporter_id: Int,
-  reporter_runs: Runs,
-  opponent_id: Int,
-  opponent_runs: Runs,
-  is_confirmed: Bool,
-  is_disputed: Bool,
-}
-
-pub fn season_in_order_played(edit tx: Tx) -> List<Score> {
-  tx.all<Score>("""
-    select id, reporter_id, reporter_runs, opponent_id, opponent_runs, is_confirmed,
-      dispute is not null as is_disputed
-    from {access.games()} where match_number is null order by played_on, number
-    """)
-}
-
-pub fn of_playoffs(edit tx: Tx) -> List<Report> {
-  tx.all<Report>("select * from {access.games()} where match_number is not null")
-}
 
 data Filter is http.Query {
   team_id: Int? = none,

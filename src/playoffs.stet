@@ -7,7 +7,7 @@ import server/http { Anyone, Created }
 import server/verbs { Verbs }
 import ./access { Commissioner }
 import ./brackets { Bracket, Forfeit }
-import ./games { Score }
+import ./game_rows { Score }
 import ./league
 import ./refusals
 import ./seeds
@@ -30,7 +30,8 @@ pub fn load(edit tx: Tx) -> Bracket {
     where final_seed.is_in_field order by final_seed.seed
     """)
   if field.is_empty() { fail error.not_found("The playoffs haven't started.") }
-  Bracket(field, games.of_playoffs(edit tx), tx.all<Forfeit>("select * from {access.forfeits()}"))
+  played = game_rows.of_playoffs(edit tx)
+  Bracket(field, played, tx.all<Forfeit>("select * from {access.forfeits()}"))
 }
 
 fn show_bracket(_: Anyone, edit tx: Tx) -> Bracket { load(edit tx) }

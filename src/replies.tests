@@ -3,7 +3,7 @@
 import json { Json }
 import keys
 import server/scenarios { Reply, anonymous }
-import ./games { Report }
+import ./game_rows { Report }
 import ./scenes { Club, add_ladder, commissioner, start_playoffs, with_server }
 
 with scenarios

@@ -1,7 +1,7 @@
 // Turns the stored teams and scores into the season that's seeded.
 import server/db { Tx }
 import ./chains { Chains }
-import ./games { Score }
+import ./game_rows { Score }
 import ./league
 import ./rules
 import ./season { Cap, Game, Season, Side }
@@ -22,7 +22,7 @@ pub fn Stored.is_closed(self) -> Bool { not @final_order.is_empty() }
 pub fn read_rows(edit tx: Tx) -> Stored {
   Stored {
     entries: teams.entries(edit tx),
-    reports: games.season_in_order_played(edit tx),
+    reports: game_rows.season_in_order_played(edit tx),
     cap: league.cap(edit tx),
     final_order: league.final_order(edit tx),
   }
