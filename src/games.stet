@@ -26,9 +26,7 @@ pub fn add_routes(edit router: http.Router<access.Login>) {
   router.change("DELETE /games/:id", remove)
 }
 
-// Only a team's own reports count towards this, so no captain can use up another's. It's a limit
-// on the season, since the bracket has one of its own.
-const max_reports = 250
+// ## Listing
 
 data Filter is http.Query {
   team_id: Int? = none,
@@ -51,6 +49,8 @@ fn show_game(_: Anyone, edit tx: Tx, id: Int) -> Report {
   error.found(tx.find<Report>(access.games(), id))
 }
 
+// ## Reporting
+
 type GameNumber = Int where 1 <= it <= 99
 
 data NewReport {
@@ -65,38 +65,72 @@ data NewReport {
 NewReport is Json { match_number as "match" }
 
 fn report(captain: Captain, edit tx: Tx, new: NewReport) -> Created<Report> {
-  if new.match_number is some(number) {
-    played = playoffs.load(edit tx).find_ready(number)
-    played.check_report(captain.team_id, new.opponent_id, is_tied: new.our_runs == new.their_runs)
-  } else {
-    league.require_open(edit tx)
-  }
-
-  if confirm_matching(captain, edit tx, new) is some(agreed) { return Created(agreed) }
-  if new.match_number is none { check_season_report(captain, edit tx, new) }
-
-  Created(
-    tx.execute_one<Report>("""
-      insert into {access.own_reports(captain)}
-        (played_on, number, reporter_id, reporter_runs, opponent_id, opponent_runs, match_number)
-      values (
-        {new.played_on}, {new.number}, {captain.team_id}, {new.our_runs},
-        {new.opponent_id}, {new.their_runs}, {new.match_number})
-      on conflict do nothing returning *
-      """)
-      else fail already_reported(captain, edit tx, new)
-  )
+  Created(match new.match_number {
+    none => report_season_game(captain, edit tx, new)
+    some(number) => report_match(captain, edit tx, new, number)
+  })
 }
 
-fn check_season_report(captain: Captain, edit tx: Tx, new: NewReport) {
-  if new.opponent_id == captain.team_id {
+fn report_season_game(captain: Captain, edit tx: Tx, new: NewReport) -> Report {
+  league.require_open(edit tx)
+  same_game: sql.Where<access.Games> = "played_on = {new.played_on} and number = {new.number}"
+  if confirm_if_agreed(captain, edit tx, new, same_game) is some(agreed) { return agreed }
+
+  check_opponent(captain, edit tx, new.opponent_id)
+  check_reports_left(captain, edit tx)
+  if insert_if_new(captain, edit tx, new) is some(added) { return added }
+
+  // A score that's still waiting may just be this game's, in dispute.
+  standing = game_with_same_day_and_number(captain, edit tx, new)
+  fail already_reported(edit tx, standing, may_be_another_game: standing.is_confirmed)
+}
+
+fn report_match(captain: Captain, edit tx: Tx, new: NewReport, match_number: Int) -> Report {
+  played = playoffs.load(edit tx).find_ready(match_number)
+  played.check_report(captain.team_id, new.opponent_id, is_tied: new.our_runs == new.their_runs)
+  same_game: sql.Where<access.Games> = "match_number = {match_number}"
+  if confirm_if_agreed(captain, edit tx, new, same_game) is some(agreed) { return agreed }
+  if insert_if_new(captain, edit tx, new) is some(added) { return added }
+
+  // A match can't have a second score, so another number only helps if it has none.
+  if played.game is some(standing) {
+    fail already_reported(edit tx, standing, may_be_another_game: false)
+  }
+
+  standing = game_with_same_day_and_number(captain, edit tx, new)
+  fail already_reported(edit tx, standing, may_be_another_game: true)
+}
+
+// If the other captain's report of the same score is waiting, then both sides have vouched for it.
+fn confirm_if_agreed(
+  captain: Captain,
+  edit tx: Tx,
+  new: NewReport,
+  same_game: sql.Where<access.Games>,
+) -> Report? {
+  tx.execute_one<Report>("""
+    update {access.games_to_answer(captain).where(same_game)} set {confirmation(captain)}
+    where not is_confirmed and reporter_id = {new.opponent_id}
+      and reporter_runs = {new.their_runs} and opponent_runs = {new.our_runs}
+    returning *
+    """)
+}
+
+fn check_opponent(captain: Captain, edit tx: Tx, opponent_id: Int) {
+  if opponent_id == captain.team_id {
     fail error.bad_request("A team can't play itself.", code: "same_team")
   }
 
-  if tx.one<Int>("select id from {access.teams()} where id = {new.opponent_id}") is none {
+  if tx.one<Int>("select id from {access.teams()} where id = {opponent_id}") is none {
     fail error.bad_request("No team has that opponent_id.", code: "no_such_team")
   }
+}
 
+// Only a team's own reports count towards this, so no captain can use up another's. It's a limit
+// on the season, since the bracket has one of its own.
+const max_reports = 250
+
+fn check_reports_left(captain: Captain, edit tx: Tx) {
   reported = row.required(
     tx.one<Int>("select count(*) from {access.games()} where reporter_id = {captain.team_id}")
   )
@@ -105,28 +139,34 @@ fn check_season_report(captain: Captain, edit tx: Tx, new: NewReport) {
   }
 }
 
-// Describes the report that stands, which may be either side's. A match's own score comes first.
-fn already_reported(captain: Captain, edit tx: Tx, new: NewReport) -> error.Error {
-  // These terms are those of the two unique indexes, so that no other rows are read.
-  standing = row.required(tx.one<Report>("""
+// Returns none if the match has a score, or the two teams have a game with that day and number.
+fn insert_if_new(captain: Captain, edit tx: Tx, new: NewReport) -> Report? {
+  tx.execute_one<Report>("""
+    insert into {access.own_reports(captain)}
+      (played_on, number, reporter_id, reporter_runs, opponent_id, opponent_runs, match_number)
+    values (
+      {new.played_on}, {new.number}, {captain.team_id}, {new.our_runs},
+      {new.opponent_id}, {new.their_runs}, {new.match_number})
+    on conflict do nothing returning *
+    """)
+}
+
+// Finds the game that kept a report from being inserted, which either side may have reported.
+fn game_with_same_day_and_number(captain: Captain, edit tx: Tx, new: NewReport) -> Report {
+  // These terms are those of the unique index, so that no other rows are read.
+  row.required(tx.one<Report>("""
     select * from {access.games()}
-    where match_number = {new.match_number} or (
-      played_on = {new.played_on} and number = {new.number}
+    where played_on = {new.played_on} and number = {new.number}
       and least(reporter_id, opponent_id) = {min(captain.team_id, new.opponent_id)}
-      and greatest(reporter_id, opponent_id) = {max(captain.team_id, new.opponent_id)})
-    order by match_number nulls last limit 1
+      and greatest(reporter_id, opponent_id) = {max(captain.team_id, new.opponent_id)}
     """))
+}
+
+fn already_reported(edit tx: Tx, standing: Report, may_be_another_game: Bool) -> error.Error {
   reporter = "{teams.name_of(edit tx, standing.reporter_id)} {standing.reporter_runs}"
   opponent = "{teams.name_of(edit tx, standing.opponent_id)} {standing.opponent_runs}"
   var message =
     "That game has already been reported, as game {standing.id}: {reporter}, {opponent}."
-
-  // A waiting season score may just be this game's, in dispute. A match can't have a second score.
-  may_be_another_game = match new.match_number {
-    none => standing.is_confirmed
-    some(number) => standing.match_number != number
-  }
-
   if may_be_another_game {
     message += " If this is another game on that day, give it another number."
   }
@@ -137,20 +177,7 @@ fn already_reported(captain: Captain, edit tx: Tx, new: NewReport) -> error.Erro
   )
 }
 
-// If the other captain's report of the same score is waiting, then both sides have vouched for it.
-fn confirm_matching(captain: Captain, edit tx: Tx, new: NewReport) -> Report? {
-  same_game: sql.Where<access.Games> = match new.match_number {
-    some(number) => "match_number = {number}"
-    none => "played_on = {new.played_on} and number = {new.number}"
-  }
-
-  tx.execute_one<Report>("""
-    update {access.games_to_answer(captain).where(same_game)} set {confirmation(captain)}
-    where not is_confirmed and reporter_id = {new.opponent_id}
-      and reporter_runs = {new.their_runs} and opponent_runs = {new.our_runs}
-    returning *
-    """)
-}
+// ## Confirming and disputing
 
 // A captain who sends a body may be giving another score, and a confirmation can't be taken back.
 fn confirm(captain: Captain, edit tx: Tx, id: Int, body: http.Body) -> Report {
@@ -197,6 +224,8 @@ fn dispute(captain: Captain, edit tx: Tx, id: Int, objection: Objection) -> Repo
     where id = {id} returning *
     """))
 }
+
+// ## Removing
 
 // Returns the game as it was, so that one which is removed by mistake can be entered again.
 fn remove(caller: CaptainOrCommissioner, edit tx: Tx, id: Int) -> Report {
