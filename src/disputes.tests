@@ -78,6 +78,8 @@ test "only the other captain disputes a score, and only until it's confirmed" {
       }
     }
 
+    expect owls.dispute(waiting).text_at("error")
+      == "Only the opponent's captain can dispute a score."
     late = bats.dispute(confirmed)
     expect late.status() == 409 and late.text_at("code") == "already_confirmed"
     for id in [waiting, confirmed] { expect game(id).json_at("dispute") == "null" }

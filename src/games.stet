@@ -16,6 +16,7 @@ import ./playoffs
 import ./refusals
 import ./season { Runs }
 import ./teams
+import ./texts
 
 pub fn add_routes(edit router: http.Router<access.Login>) {
   router.read("GET /games", list_games)
@@ -179,6 +180,17 @@ fn already_reported(edit tx: Tx, standing: Report, may_be_another_game: Bool) ->
 
 // ## Confirming and disputing
 
+type Answer = confirm | dispute
+
+// Fails unless the game is there, the captain is its opponent, and its score can still be answered.
+fn find_to_answer(captain: Captain, edit tx: Tx, id: Int, answer: Answer) -> Report {
+  _ = error.found(tx.find<Report>(access.games(), id))
+  game = tx.find<Report>(access.games_to_answer(captain), id)
+    else fail error.forbidden("Only the opponent's captain can {answer} a score.")
+  if game.match_number is none { league.require_open(edit tx) }
+  game
+}
+
 // A captain who sends a body may be giving another score, and a confirmation can't be taken back.
 fn confirm(captain: Captain, edit tx: Tx, id: Int, body: http.Body) -> Report {
   sent = body.bytes.filter(byte => not byte.is_space())
@@ -189,14 +201,9 @@ fn confirm(captain: Captain, edit tx: Tx, id: Int, body: http.Body) -> Report {
     )
   }
 
-  _ = error.found(tx.find<Report>(access.games(), id))
-  answerable = access.games_to_answer(captain)
-  game = tx.find<Report>(answerable, id)
-    else fail error.forbidden("Only the opponent's captain can confirm a score.")
-  if game.match_number is none { league.require_open(edit tx) }
-
+  _ = find_to_answer(captain, edit tx, id, :confirm)
   row.required(tx.execute_one<Report>("""
-    update {answerable} set {confirmation(captain)} where id = {id} returning *
+    update {access.games_to_answer(captain)} set {confirmation(captain)} where id = {id} returning *
     """))
 }
 
@@ -205,22 +212,17 @@ fn confirmation(captain: Captain) -> sql.Assign<access.Games, sql.Everyone> {
   "is_confirmed = true, confirmed_by = {captain.team_id}, dispute = null"
 }
 
-type Reason = Text where teams.is_printable(it, 200), "must be 1 to 200 printable characters"
+type Reason = Text where texts.is_printable(it, 200), "must be 1 to 200 printable characters"
 
 data Objection is Json { reason: Reason }
 
 fn dispute(captain: Captain, edit tx: Tx, id: Int, objection: Objection) -> Report {
-  _ = error.found(tx.find<Report>(access.games(), id))
-  answerable = access.games_to_answer(captain)
-  game = tx.find<Report>(answerable, id)
-    else fail error.forbidden("Only the opponent's captain can dispute a score.")
-  if game.match_number is none { league.require_open(edit tx) }
-  if game.is_confirmed {
+  if find_to_answer(captain, edit tx, id, :dispute).is_confirmed {
     fail error.conflict("That score has already been confirmed.", code: "already_confirmed")
   }
 
   row.required(tx.execute_one<Report>("""
-    update {answerable} set dispute = {unicode.trim(objection.reason)}
+    update {access.games_to_answer(captain)} set dispute = {unicode.trim(objection.reason)}
     where id = {id} returning *
     """))
 }

@@ -144,6 +144,7 @@ test "only the other captain confirms a score" {
       expect client.post("/games/{id}/confirm", "").status() == 403
     }
 
+    expect owls.confirm(id).text_at("error") == "Only the opponent's captain can confirm a score."
     expect crows.report(3, owls, 7).json_at("is_confirmed") == "false"
     expect count_games("is_confirmed=true") == 0
     for _ in 0..2 { expect bats.confirm(id).json_at("is_confirmed") == "true" }

@@ -11,6 +11,7 @@ import server/row_ids { Id }
 import server/verbs { Verbs }
 import ./access { Commissioner, Teams }
 import ./league
+import ./texts
 
 pub fn add_routes(edit router: http.Router<access.Login>) {
   router.query("GET /teams", list_teams)
@@ -55,13 +56,7 @@ fn list_teams(_: Anyone, edit tx: Tx) -> TeamList {
   TeamList { items: in_name_order(entries(edit tx)).map(entry => entry.team) }
 }
 
-type Name = Text where is_printable(it, 60), "must be 1 to 60 printable characters"
-
-// Spaces at the ends don't count, since they aren't stored.
-pub fn is_printable(text: Str, max_chars: Int) -> Bool {
-  1 <= unicode.trim(text).char_count() <= max_chars
-    and not text.char_list().any(c => c.is_unsafe_to_print())
-}
+type Name = Text where texts.is_printable(it, 60), "must be 1 to 60 printable characters"
 
 data Naming is Json { name: Name }
 
