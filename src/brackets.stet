@@ -3,7 +3,7 @@ import error
 import json { Json }
 import sql { Row }
 import ./draw { Pairing, Source }
-import ./game_rows { Report }
+import ./game_rows { Game }
 import ./teams { Team }
 
 pub data Entrant { seed: Int, team: Team }
@@ -16,7 +16,7 @@ pub type Match {
   pub readonly number: Int,
   pub readonly round: Int,
   pub readonly sides: [Entrant?; 2],
-  pub readonly game: Report? = none,
+  pub readonly game: Game? = none,
   pub readonly forfeited_by: Entrant? = none,
   pub readonly winner: Entrant? = none,
 }
@@ -78,7 +78,7 @@ pub fn Match.check_forfeit(self, absent_id: Int) -> Forfeit {
   Forfeit { match_number: @number, absent_id, winner_id }
 }
 
-fn Match.add_score(edit self, game: Report) {
+fn Match.add_score(edit self, game: Game) {
   require game.reporter_runs != game.opponent_runs
 
   (reporter, opponent) =
@@ -107,12 +107,12 @@ pub type Bracket {
 pub Bracket is Json { writes_null = true }
 
 // The field is in order of seed.
-pub fn Bracket.new(field: [Team], scores: [Report], forfeits: [Forfeit]) -> Bracket {
+pub fn Bracket.new(field: [Team], games: [Game], forfeits: [Forfeit]) -> Bracket {
   spec drawn = draw.pairings(field.size)
   claim result.teams == field.size and result.matches.size == drawn.size
   claim result.champion == result.matches[drawn.size - 1].winner
   claim every at in 0..drawn.size { is_as_drawn(result.matches, at, drawn[at], field) }
-  claim every each in result.matches { has_stored_result(each, scores, forfeits) }
+  claim every each in result.matches { has_stored_result(each, games, forfeits) }
   claim every each in result.matches { has_rightful_winner(each) }
 
   var matches = List<Match>()
@@ -120,7 +120,7 @@ pub fn Bracket.new(field: [Team], scores: [Report], forfeits: [Forfeit]) -> Brac
     [upper, lower] = pairing.sources
     sides = [side_from(upper, field, matches), side_from(lower, field, matches)]
     var next = Match { number: at + 1, round: pairing.round, sides }
-    if scores.first_where(game => game.match_number == at + 1) is some(game) {
+    if games.first_where(game => game.match_number == at + 1) is some(game) {
       next.add_score(game)
     } else if forfeits.first_where(each => each.match_number == at + 1) is some(forfeit) {
       next.add_forfeit(forfeit)
@@ -193,10 +193,10 @@ spec fn comes_from(side: Entrant?, source: Source, field: [Team], earlier: [Matc
 }
 
 // A result is shown just if one is stored for that match, and it's between the match's two sides.
-spec fn has_stored_result(played: Match, scores: [Report], forfeits: [Forfeit]) -> Bool {
+spec fn has_stored_result(played: Match, games: [Game], forfeits: [Forfeit]) -> Bool {
   if played.game is some(game) {
     return played.forfeited_by is none
-      and scores.has(game)
+      and games.has(game)
       and game.match_number == played.number
       and is_between(played, game.reporter_id, game.opponent_id)
   }
@@ -209,7 +209,7 @@ spec fn has_stored_result(played: Match, scores: [Report], forfeits: [Forfeit]) 
     }
   }
 
-  (every game in scores { game.match_number != played.number })
+  (every game in games { game.match_number != played.number })
     and (every forfeit in forfeits { forfeit.match_number != played.number })
 }
 
@@ -230,11 +230,11 @@ spec fn has_rightful_winner(played: Match) -> Bool {
 // No result is left in a match that has just lost one of its sides.
 pub proof fn removal_strands_no_result(
   field: [Team],
-  scores: [Report],
+  games: [Game],
   forfeits: [Forfeit],
   number: Int,
 ) {
-  claim if Bracket(field, scores, forfeits) returns bracket
+  claim if Bracket(field, games, forfeits) returns bracket
       and bracket.check_removal(number) returns _ {
     every at, pairing in draw.pairings(field.size) {
       if pairing.sources[0] == :winner_of(number) or pairing.sources[1] == :winner_of(number) {

@@ -1,6 +1,6 @@
 // Chains of victories: we beat who beat you. A chain is as strong as its narrowest margin.
 import ./rules { beaten, best_chain, counted, is_chain, victor }
-import ./season { Cap, Game, Runs, Season }
+import ./season { Cap, IndexedGame, Runs, Season }
 
 part proofs/chains, proofs/search
 
@@ -8,7 +8,7 @@ part proofs/chains, proofs/search
 type Grid<T> = List<List<T>>
 
 // The strongest chain between every two teams of a season.
-pub type Chains { pub readonly season: Season, wins: Grid<Game?>, strengths: Grid<Runs> }
+pub type Chains { pub readonly season: Season, wins: Grid<IndexedGame?>, strengths: Grid<Runs> }
   claim are_real_wins(@season, @wins)
   claim are_as_wide_as(@season.games, @season.cap, @wins)
   claim are_best(@season, @strengths)
@@ -50,7 +50,7 @@ pub fn Chains.outranks(self, team: Size, other: Size) -> Bool {
 
 // Returns the wins of the best chain, or nothing if there's no chain. The search is breadth first,
 // so of the chains that are equally strong it finds the shortest, and then the first by name.
-pub fn Chains.best(self, from: Size, to: Size) -> List<Game> {
+pub fn Chains.best(self, from: Size, to: Size) -> List<IndexedGame> {
   require from < @season.team_count, to < @season.team_count
   claim never panics
   claim terminates
@@ -92,7 +92,7 @@ pub fn Chains.best(self, from: Size, to: Size) -> List<Game> {
   panic("a strength above 0 is that of some chain")
 }
 
-data Route { end: Size, wins: List<Game> }
+data Route { end: Size, wins: List<IndexedGame> }
 
 // Extends the routes by each win of at least `runs` over a team that hasn't been reached yet.
 fn Chains.one_game_longer(
@@ -128,11 +128,11 @@ fn Chains.one_game_longer(
 }
 
 // Finds each team's widest win over each other team. Of equal wins, it keeps the first.
-fn widest_wins(season: Season) -> Grid<Game?> {
+fn widest_wins(season: Season) -> Grid<IndexedGame?> {
   claim are_real_wins(season, result)
   claim are_as_wide_as(season.games, season.cap, result)
 
-  no_wins: List<Game?> = List.filled(season.team_count, none)
+  no_wins: List<IndexedGame?> = List.filled(season.team_count, none)
   var wins = List.filled(season.team_count, no_wins)
   for game in season.games {
     (winner, loser) = (game.winner().team, game.loser().team)
@@ -144,7 +144,7 @@ fn widest_wins(season: Season) -> Grid<Game?> {
   wins
 }
 
-fn margin_of(win: Game?, cap: Cap) -> Runs {
+fn margin_of(win: IndexedGame?, cap: Cap) -> Runs {
   if win is some(game) { game.margin(cap) } else { 0 }
 }
 

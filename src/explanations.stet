@@ -2,7 +2,7 @@
 import json { Json }
 import ./chains { Chains }
 import ./rules
-import ./season { Game, Runs }
+import ./season { IndexedGame, Runs }
 import ./seeding { Reason, Standing }
 import ./teams { Team }
 
@@ -102,7 +102,7 @@ fn best_chain(roster: [Team], found: Chains, from: Size, to: Size) -> Chain {
   Chain { strength: found.strength(from, to), wins }
 }
 
-spec fn shows(win: Win, game: Game, roster: [Team], cap: Int) -> Bool {
+spec fn shows(win: Win, game: IndexedGame, roster: [Team], cap: Int) -> Bool {
   win.game_id == game.id
     and roster.get(rules.victor(game))?.name == win.winner
     and roster.get(rules.beaten(game))?.name == win.loser

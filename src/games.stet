@@ -10,7 +10,7 @@ import server/owned
 import server/row
 import server/verbs { Verbs }
 import ./access { Captain, CaptainOrCommissioner }
-import ./game_rows { Report }
+import ./game_rows { Game }
 import ./league
 import ./playoffs
 import ./refusals
@@ -35,7 +35,7 @@ data Filter is http.Query {
   is_disputed: Bool? = none,
 }
 
-fn list_games(_: Anyone, filter: Filter, paging: owned.Wanted<200>) -> Page<Report> {
+fn list_games(_: Anyone, filter: Filter, paging: owned.Wanted<200>) -> Page<Game> {
   var rows = access.games()
   if filter.team_id is some(id) {
     rows = rows.where("(reporter_id = {id} or opponent_id = {id})")
@@ -43,18 +43,19 @@ fn list_games(_: Anyone, filter: Filter, paging: owned.Wanted<200>) -> Page<Repo
 
   if filter.is_confirmed is some(wanted) { rows = rows.where("is_confirmed = {wanted}") }
   if filter.is_disputed is some(wanted) { rows = rows.where("(dispute is not null) = {wanted}") }
-  db.page<Report>(rows, "id", paging.page())
+  db.page<Game>(rows, "id", paging.page())
 }
 
-fn show_game(_: Anyone, edit tx: Tx, id: Int) -> Report {
-  error.found(tx.find<Report>(access.games(), id))
+fn show_game(_: Anyone, edit tx: Tx, id: Int) -> Game {
+  error.found(tx.find<Game>(access.games(), id))
 }
 
 // ## Reporting
 
 type GameNumber = Int where 1 <= it <= 99
 
-data NewReport {
+// What a captain sends, from their own team's side. It's stored as a Game, or confirms one.
+data Report {
   opponent_id: Int,
   played_on: Date,
   number: GameNumber = 1,
@@ -63,16 +64,16 @@ data NewReport {
   match_number: Int? = none,
 }
 
-NewReport is Json { match_number as "match" }
+Report is Json { match_number as "match" }
 
-fn report(captain: Captain, edit tx: Tx, new: NewReport) -> Created<Report> {
+fn report(captain: Captain, edit tx: Tx, new: Report) -> Created<Game> {
   Created(match new.match_number {
     none => report_season_game(captain, edit tx, new)
     some(number) => report_match(captain, edit tx, new, number)
   })
 }
 
-fn report_season_game(captain: Captain, edit tx: Tx, new: NewReport) -> Report {
+fn report_season_game(captain: Captain, edit tx: Tx, new: Report) -> Game {
   league.require_open(edit tx)
   same_game: sql.Where<access.Games> = "played_on = {new.played_on} and number = {new.number}"
   if confirm_if_agreed(captain, edit tx, new, same_game) is some(agreed) { return agreed }
@@ -86,7 +87,7 @@ fn report_season_game(captain: Captain, edit tx: Tx, new: NewReport) -> Report {
   fail already_reported(edit tx, standing, may_be_another_game: standing.is_confirmed)
 }
 
-fn report_match(captain: Captain, edit tx: Tx, new: NewReport, match_number: Int) -> Report {
+fn report_match(captain: Captain, edit tx: Tx, new: Report, match_number: Int) -> Game {
   played = playoffs.load(edit tx).find_ready(match_number)
   played.check_report(captain.team_id, new.opponent_id, is_tied: new.our_runs == new.their_runs)
   same_game: sql.Where<access.Games> = "match_number = {match_number}"
@@ -106,10 +107,10 @@ fn report_match(captain: Captain, edit tx: Tx, new: NewReport, match_number: Int
 fn confirm_if_agreed(
   captain: Captain,
   edit tx: Tx,
-  new: NewReport,
+  new: Report,
   same_game: sql.Where<access.Games>,
-) -> Report? {
-  tx.execute_one<Report>("""
+) -> Game? {
+  tx.execute_one<Game>("""
     update {access.games_to_answer(captain).where(same_game)} set {confirmation(captain)}
     where not is_confirmed and reporter_id = {new.opponent_id}
       and reporter_runs = {new.their_runs} and opponent_runs = {new.our_runs}
@@ -141,8 +142,8 @@ fn check_reports_left(captain: Captain, edit tx: Tx) {
 }
 
 // Returns none if the match has a score, or the two teams have a game with that day and number.
-fn insert_if_new(captain: Captain, edit tx: Tx, new: NewReport) -> Report? {
-  tx.execute_one<Report>("""
+fn insert_if_new(captain: Captain, edit tx: Tx, new: Report) -> Game? {
+  tx.execute_one<Game>("""
     insert into {access.own_reports(captain)}
       (played_on, number, reporter_id, reporter_runs, opponent_id, opponent_runs, match_number)
     values (
@@ -153,9 +154,9 @@ fn insert_if_new(captain: Captain, edit tx: Tx, new: NewReport) -> Report? {
 }
 
 // Finds the game that kept a report from being inserted, which either side may have reported.
-fn game_with_same_day_and_number(captain: Captain, edit tx: Tx, new: NewReport) -> Report {
+fn game_with_same_day_and_number(captain: Captain, edit tx: Tx, new: Report) -> Game {
   // These terms are those of the unique index, so that no other rows are read.
-  row.required(tx.one<Report>("""
+  row.required(tx.one<Game>("""
     select * from {access.games()}
     where played_on = {new.played_on} and number = {new.number}
       and least(reporter_id, opponent_id) = {min(captain.team_id, new.opponent_id)}
@@ -163,7 +164,7 @@ fn game_with_same_day_and_number(captain: Captain, edit tx: Tx, new: NewReport) 
     """))
 }
 
-fn already_reported(edit tx: Tx, standing: Report, may_be_another_game: Bool) -> error.Error {
+fn already_reported(edit tx: Tx, standing: Game, may_be_another_game: Bool) -> error.Error {
   reporter = "{teams.name_of(edit tx, standing.reporter_id)} {standing.reporter_runs}"
   opponent = "{teams.name_of(edit tx, standing.opponent_id)} {standing.opponent_runs}"
   var message =
@@ -183,16 +184,16 @@ fn already_reported(edit tx: Tx, standing: Report, may_be_another_game: Bool) ->
 type Answer = confirm | dispute
 
 // Fails unless the game is there, the captain is its opponent, and its score can still be answered.
-fn find_to_answer(captain: Captain, edit tx: Tx, id: Int, answer: Answer) -> Report {
-  _ = error.found(tx.find<Report>(access.games(), id))
-  game = tx.find<Report>(access.games_to_answer(captain), id)
+fn find_to_answer(captain: Captain, edit tx: Tx, id: Int, answer: Answer) -> Game {
+  _ = error.found(tx.find<Game>(access.games(), id))
+  game = tx.find<Game>(access.games_to_answer(captain), id)
     else fail error.forbidden("Only the opponent's captain can {answer} a score.")
   if game.match_number is none { league.require_open(edit tx) }
   game
 }
 
 // A captain who sends a body may be giving another score, and a confirmation can't be taken back.
-fn confirm(captain: Captain, edit tx: Tx, id: Int, body: http.Body) -> Report {
+fn confirm(captain: Captain, edit tx: Tx, id: Int, body: http.Body) -> Game {
   sent = body.bytes.filter(byte => not byte.is_space())
   if not (sent.is_empty() or sent == `{}`.bytes) {
     fail error.bad_request(
@@ -202,7 +203,7 @@ fn confirm(captain: Captain, edit tx: Tx, id: Int, body: http.Body) -> Report {
   }
 
   _ = find_to_answer(captain, edit tx, id, :confirm)
-  row.required(tx.execute_one<Report>("""
+  row.required(tx.execute_one<Game>("""
     update {access.games_to_answer(captain)} set {confirmation(captain)} where id = {id} returning *
     """))
 }
@@ -212,16 +213,16 @@ fn confirmation(captain: Captain) -> sql.Assign<access.Games, sql.Everyone> {
   "is_confirmed = true, confirmed_by = {captain.team_id}, dispute = null"
 }
 
-type Reason = Text where texts.is_printable(it, 200), "must be 1 to 200 printable characters"
+type DisputeReason = Text where texts.is_printable(it, 200), "must be 1 to 200 printable characters"
 
-data Objection is Json { reason: Reason }
+data Objection is Json { reason: DisputeReason }
 
-fn dispute(captain: Captain, edit tx: Tx, id: Int, objection: Objection) -> Report {
+fn dispute(captain: Captain, edit tx: Tx, id: Int, objection: Objection) -> Game {
   if find_to_answer(captain, edit tx, id, :dispute).is_confirmed {
     fail error.conflict("That score has already been confirmed.", code: "already_confirmed")
   }
 
-  row.required(tx.execute_one<Report>("""
+  row.required(tx.execute_one<Game>("""
     update {access.games_to_answer(captain)} set dispute = {unicode.trim(objection.reason)}
     where id = {id} returning *
     """))
@@ -230,10 +231,10 @@ fn dispute(captain: Captain, edit tx: Tx, id: Int, objection: Objection) -> Repo
 // ## Removing
 
 // Returns the game as it was, so that one which is removed by mistake can be entered again.
-fn remove(caller: CaptainOrCommissioner, edit tx: Tx, id: Int) -> Report {
-  game = error.found(tx.find<Report>(access.games(), id))
+fn remove(caller: CaptainOrCommissioner, edit tx: Tx, id: Int) -> Game {
+  game = error.found(tx.find<Game>(access.games(), id))
   removable = access.games_to_remove(caller.official)
-  if tx.find<Report>(removable, id) is none {
+  if tx.find<Game>(removable, id) is none {
     if caller.official is :captain(captain)
         and captain.team_id == game.opponent_id
         and not game.is_confirmed {

@@ -1,7 +1,7 @@
 // Makeup games, for teams that the chains can't compare.
 import ./chains { Chains }
 import ./rules { beaten, best_chain, counted, is_stronger, victor }
-import ./season { Game, Season }
+import ./season { IndexedGame, Season }
 import ./seeding { Standing }
 
 part proofs/makeups
@@ -25,7 +25,13 @@ pub spec fn can_be_settled(league: Season, team: Int, other: Int) -> Bool {
 // Nobody plays a makeup game for nothing: whichever team wins by the margin outranks the other.
 // The win may be anywhere among the games, as it is if it's given the date of the rainout, and
 // scores that don't count may come and go.
-pub proof fn winning_settles_it(found: Chains, team: Size, other: Size, game: Game, after: Season) {
+pub proof fn winning_settles_it(
+  found: Chains,
+  team: Size,
+  other: Size,
+  game: IndexedGame,
+  after: Season,
+) {
   require team < found.season.team_count, other < found.season.team_count
   require team != other, game.is_confirmed, found.season.games.size < Size.max_items()
   require (victor(game), beaten(game)) == (team, other)

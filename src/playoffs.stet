@@ -7,7 +7,7 @@ import server/http { Anyone, Created }
 import server/verbs { Verbs }
 import ./access { Commissioner }
 import ./brackets { Bracket, Forfeit }
-import ./game_rows { Score }
+import ./game_rows { GameSummary }
 import ./league
 import ./refusals
 import ./seeds
@@ -43,7 +43,7 @@ data FinalSeed is Row { seed: Int, team_id: Int, is_in_field: Bool }
 // counted in the field, or refused.
 fn start(commissioner: Commissioner, edit tx: Tx, plan: Plan) -> Created<Bracket> {
   claim before Tx.insert_all<access.FinalSeeds, sql.Everyone, FinalSeed>(_, _, final_seeds, _) {
-    last snapshots.read_rows(_) returned rows and not passes_over_a_team(final_seeds, rows.reports)
+    last snapshots.read_rows(_) returned rows and not passes_over_a_team(final_seeds, rows.games)
   }
 
   league.require_open(edit tx)
@@ -52,7 +52,7 @@ fn start(commissioner: Commissioner, edit tx: Tx, plan: Plan) -> Created<Bracket
     fail error.bad_request("teams must be from 2 to the league's size.", code: "bad_field_size")
   }
 
-  if not plan.leave_out_waiting and stored.reports.any(report => not report.is_confirmed) {
+  if not plan.leave_out_waiting and stored.games.any(game => not game.is_confirmed) {
     fail error.conflict(
       "Some scores aren't confirmed. To start without them, set leave_out_waiting.",
       code: "scores_waiting",
@@ -60,7 +60,7 @@ fn start(commissioner: Commissioner, edit tx: Tx, plan: Plan) -> Created<Bracket
   }
 
   seeded = seeds.seeded_teams(Snapshot(stored))
-  check_field(seeded[..plan.teams], seeded[plan.teams..], stored.reports)
+  check_field(seeded[..plan.teams], seeded[plan.teams..], stored.games)
   _ = tx.insert_all(
     access.final_seeds_to_manage(commissioner),
     List.filled_by(seeded.size, at => FinalSeed {
@@ -73,14 +73,14 @@ fn start(commissioner: Commissioner, edit tx: Tx, plan: Plan) -> Created<Bracket
 }
 
 // A team with no games is seeded above one with a losing record, but mustn't take its place.
-fn check_field(field: [Team], left_out: [Team], season: [Score]) {
+fn check_field(field: [Team], left_out: [Team], games: [GameSummary]) {
   claim succeeds
-    == ((every team in field { has_played(team.id.value, season) })
-      or (every team in left_out { not has_played(team.id.value, season) }))
+    == ((every team in field { has_played(team.id.value, games) })
+      or (every team in left_out { not has_played(team.id.value, games) }))
 
-  played = Set.of(season
-    .filter(score => score.is_confirmed)
-    .flat_map(score => [score.reporter_id, score.opponent_id]))
+  played = Set.of(games
+    .filter(game => game.is_confirmed)
+    .flat_map(game => [game.reporter_id, game.opponent_id]))
   idle = field.filter(team => not played.has(team.id.value))
   if not idle.is_empty() and left_out.any(team => played.has(team.id.value)) {
     names = idle.map(team => team.name).join(", ")
@@ -92,14 +92,14 @@ fn check_field(field: [Team], left_out: [Team], season: [Score]) {
 }
 
 // The field holds a team that hasn't played, and leaves out one that has.
-spec fn passes_over_a_team(final_seeds: [FinalSeed], season: [Score]) -> Bool {
-  (any seed in final_seeds { seed.is_in_field and not has_played(seed.team_id, season) })
-    and (any seed in final_seeds { not seed.is_in_field and has_played(seed.team_id, season) })
+spec fn passes_over_a_team(final_seeds: [FinalSeed], games: [GameSummary]) -> Bool {
+  (any seed in final_seeds { seed.is_in_field and not has_played(seed.team_id, games) })
+    and (any seed in final_seeds { not seed.is_in_field and has_played(seed.team_id, games) })
 }
 
-spec fn has_played(team_id: Int, season: [Score]) -> Bool {
-  any score in season {
-    score.is_confirmed and (score.reporter_id == team_id or score.opponent_id == team_id)
+spec fn has_played(team_id: Int, games: [GameSummary]) -> Bool {
+  any game in games {
+    game.is_confirmed and (game.reporter_id == team_id or game.opponent_id == team_id)
   }
 }
 

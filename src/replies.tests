@@ -3,7 +3,7 @@
 import json { Json }
 import keys
 import server/scenarios { Reply, anonymous }
-import ./game_rows { Report }
+import ./game_rows { Game }
 import ./scenes { Club, add_ladder, commissioner, start_playoffs, with_server }
 
 with scenarios
@@ -26,9 +26,9 @@ type Step =
   | annul(Age)
   | close_or_reopen
 
-data Listing is Json { items: List<Report> }
+data Listing is Json { items: List<Game> }
 
-fn listed_games() -> List<Report> { json.decode<Listing>(anonymous().get("/games").body).items }
+fn listed_games() -> List<Game> { json.decode<Listing>(anonymous().get("/games").body).items }
 
 fn is_closed() -> Bool { scenes.bracket().status() == 200 }
 
@@ -44,7 +44,7 @@ fn Draft.send(self, clubs: [Club], first_number: Int = 1) -> Reply {
 }
 
 // Returns none if the step is for a game that isn't there.
-fn Step.send(self, clubs: [Club], listed: [Report]) -> Reply? {
+fn Step.send(self, clubs: [Club], listed: [Game]) -> Reply? {
   match self {
     :report(draft) => draft.send(clubs)
     :confirm(age) => {
@@ -69,13 +69,7 @@ fn Step.send(self, clubs: [Club], listed: [Report]) -> Reply? {
 }
 
 // A request, with the games as they were listed just before it and just after.
-data Exchange {
-  clubs: List<Club>,
-  step: Step,
-  reply: Reply,
-  before: List<Report>,
-  after: List<Report>,
-}
+data Exchange { clubs: List<Club>, step: Step, reply: Reply, before: List<Game>, after: List<Game> }
 
 fn play(steps: [Step], check: fn(Exchange)) {
   with_server(() => {
@@ -101,7 +95,7 @@ test "a report that's accepted has stored a new score or confirmed a waiting one
       return
     }
 
-    game = json.decode<Report>(sent.reply.body)
+    game = json.decode<Game>(sent.reply.body)
     expect sent.after.filter(each => not sent.before.has(each)) == [game]
     match sent.before.first_where(each => each.id == game.id) {
       some(earlier) => expect game.is_confirmed and not earlier.is_confirmed

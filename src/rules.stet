@@ -1,26 +1,26 @@
 // SPEC.md's words as definitions, for claims to use. They call nothing of the program's, so a slip
 // in the code can't change what the claims mean.
-import ./season { Game, Season }
+import ./season { IndexedGame, Season }
 
 part proofs/rules
 
-pub spec fn lead(game: Game) -> Int { game.reporter.runs - game.opponent.runs }
+pub spec fn lead(game: IndexedGame) -> Int { game.reporter.runs - game.opponent.runs }
 
-pub spec fn victor(game: Game) -> Int {
+pub spec fn victor(game: IndexedGame) -> Int {
   if lead(game) > 0 { game.reporter.team } else { game.opponent.team }
 }
 
-pub spec fn beaten(game: Game) -> Int {
+pub spec fn beaten(game: IndexedGame) -> Int {
   if lead(game) > 0 { game.opponent.team } else { game.reporter.team }
 }
 
 // "Only scores confirmed by both sides count, in whole runs up to the cap."
-pub spec fn counted(game: Game, cap: Int) -> Int {
+pub spec fn counted(game: IndexedGame, cap: Int) -> Int {
   if game.is_confirmed { min(max(lead(game), -lead(game)), cap) } else { 0 }
 }
 
 // "A chain is only as strong as its narrowest margin." This one is worth at least `runs`.
-pub spec fn is_chain(league: Season, wins: [Game], from: Int, to: Int, runs: Int) -> Bool {
+pub spec fn is_chain(league: Season, wins: [IndexedGame], from: Int, to: Int, runs: Int) -> Bool {
   runs >= 1
     and wins.size >= 1
     and victor(wins[0]) == from
@@ -29,7 +29,7 @@ pub spec fn is_chain(league: Season, wins: [Game], from: Int, to: Int, runs: Int
     and (every win in wins { league.games.has(win) and counted(win, league.cap) >= runs })
 }
 
-pub spec data AnyGames { games: List<Game> }
+pub spec data AnyGames { games: List<IndexedGame> }
 
 pub spec fn has_chain(league: Season, from: Int, to: Int, runs: Int) -> Bool {
   opaque
@@ -63,11 +63,11 @@ pub spec fn is_stronger(league: Season, team: Int, other: Int) -> Bool {
 // All that's meant to matter about a game. It has no id, and doesn't say who reported it.
 pub spec data Victory { winner: Int, loser: Int, runs: Int }
 
-pub spec fn victory(game: Game, cap: Int) -> Victory {
+pub spec fn victory(game: IndexedGame, cap: Int) -> Victory {
   Victory { winner: victor(game), loser: beaten(game), runs: counted(game, cap) }
 }
 
-pub spec fn victories(games: [Game], cap: Int) -> [Victory] {
+pub spec fn victories(games: [IndexedGame], cap: Int) -> [Victory] {
   games.filter(game => counted(game, cap) > 0).map(game => victory(game, cap))
 }
 

@@ -1,11 +1,11 @@
 // Seasons for tests, and a slow model of the spec that shares no code with the program.
-import ./season { Cap, Game, Runs, Season, Side }
+import ./season { Cap, IndexedGame, Runs, Season, Side }
 
 // Each score is a team, its runs, the other team and its runs. All of them are confirmed.
 pub fn season_of(teams: Size, cap: Cap, scores: [(Size, Runs, Size, Runs)]) -> Season {
   games = List.filled_by(scores.size, id => {
     (team, runs, other, other_runs) = scores[id]
-    Game {
+    IndexedGame {
       id,
       reporter: Side { team, runs },
       opponent: Side { team: other, runs: other_runs },
@@ -30,7 +30,7 @@ pub data Sample { cap: SmallCap, played: List<Played> }
 pub fn Sample.season(self) -> Season {
   games = List.filled_by(@played.size, id => {
     played = @played[id]
-    Game {
+    IndexedGame {
       id,
       reporter: Side { team: played.team, runs: played.runs },
       opponent: Side { team: played.other, runs: played.other_runs },

@@ -2,7 +2,7 @@
 import json { Json }
 import ./chains { Chains }
 import ./rules { gain, is_stronger, victories }
-import ./season { Cap, Game, Season }
+import ./season { Cap, IndexedGame, Season }
 
 part proofs/seeding, proofs/renames
 
@@ -169,7 +169,7 @@ fn standing_of(chains: Chains, team: Size, final_place: FinalPlace) -> Standing 
   }
 }
 
-fn runs_gained(game: Game, team: Size, cap: Cap) -> Int {
+fn runs_gained(game: IndexedGame, team: Size, cap: Cap) -> Int {
   claim result == gain(rules.victory(game, cap), team)
 
   if game.winner().team == team { return game.margin(cap) }

@@ -1,17 +1,17 @@
 // Turns the stored teams and scores into the season that's seeded.
 import server/db { Tx }
 import ./chains { Chains }
-import ./game_rows { Score }
+import ./game_rows { GameSummary }
 import ./league
 import ./rules
-import ./season { Cap, Game, Season, Side }
+import ./season { Cap, IndexedGame, Season, Side }
 import ./seeding { FinalPlace, Standing }
 import ./teams { Entry, Team }
 
 part proofs/snapshots
 
 // The database's rows, with the teams in any order. Its unique keys keep this condition true.
-pub data Stored { entries: List<Entry>, reports: List<Score>, cap: Cap, final_order: List<Int> }
+pub data Stored { entries: List<Entry>, games: List<GameSummary>, cap: Cap, final_order: List<Int> }
   where every second in 0..entries.size, first in 0..second {
     entries[first].team.id != entries[second].team.id
       and entries[first].name_key != entries[second].name_key
@@ -22,7 +22,7 @@ pub fn Stored.is_closed(self) -> Bool { not @final_order.is_empty() }
 pub fn read_rows(edit tx: Tx) -> Stored {
   Stored {
     entries: teams.entries(edit tx),
-    reports: game_rows.season_in_order_played(edit tx),
+    games: game_rows.season_in_order_played(edit tx),
     cap: league.cap(edit tx),
     final_order: league.final_order(edit tx),
   }
@@ -49,18 +49,18 @@ pub fn Snapshot.new(stored: Stored) -> Snapshot {
   roster = teams.in_name_order(stored.entries).map(entry => entry.team)
   final_places = roster.map(team => stored.final_order.find(team.id.value))
   positions = positions_by_id(roster)
-  played = stored.reports.map(report => Game {
-    id: report.id,
-    reporter: Side { team: positions[report.reporter_id], runs: report.reporter_runs },
-    opponent: Side { team: positions[report.opponent_id], runs: report.opponent_runs },
-    is_confirmed: report.is_confirmed,
+  played = stored.games.map(summary => IndexedGame {
+    id: summary.id,
+    reporter: Side { team: positions[summary.reporter_id], runs: summary.reporter_runs },
+    opponent: Side { team: positions[summary.opponent_id], runs: summary.opponent_runs },
+    is_confirmed: summary.is_confirmed,
   })
 
   Snapshot {
     roster,
     // allow(slow-guard): this checks the games once, as they come from the database.
     chains: Chains(Season { team_count: roster.size, cap: stored.cap, games: played }),
-    disputed_games: stored.reports.count(report => report.is_disputed),
+    disputed_games: stored.games.count(summary => summary.is_disputed),
     is_closed: stored.is_closed(),
     final_places,
   }
@@ -75,23 +75,23 @@ pub fn Snapshot.standings(self) -> List<Standing> {
 pub spec fn is_snapshot_of(snapshot: Snapshot, stored: Stored) -> Bool {
   snapshot.roster == teams.in_name_order(stored.entries).map(entry => entry.team)
     and snapshot.chains.season.cap == stored.cap
-    and are_games_of(snapshot.chains.season.games, stored.reports, snapshot.roster)
-    and snapshot.disputed_games == stored.reports.count(report => report.is_disputed)
+    and are_games_of(snapshot.chains.season.games, stored.games, snapshot.roster)
+    and snapshot.disputed_games == stored.games.count(summary => summary.is_disputed)
     and snapshot.is_closed == (stored.final_order.size > 0)
     and snapshot.final_places == snapshot.roster.map(team => stored.final_order.find(team.id.value))
 }
 
-// Each stored score is one game, and there are no others.
-spec fn are_games_of(played: [Game], reports: [Score], roster: [Team]) -> Bool {
-  played.size == reports.size
-    and every at, report in reports { is_game_of(played[at], report, roster) }
+// There is one game for each summary, and there are no others.
+spec fn are_games_of(played: [IndexedGame], summaries: [GameSummary], roster: [Team]) -> Bool {
+  played.size == summaries.size
+    and every at, summary in summaries { is_game_of(played[at], summary, roster) }
 }
 
-spec fn is_game_of(game: Game, report: Score, roster: [Team]) -> Bool {
-  game.id == report.id
-    and game.is_confirmed == report.is_confirmed
-    and is_side_of(game.reporter, report.reporter_id, report.reporter_runs, roster)
-    and is_side_of(game.opponent, report.opponent_id, report.opponent_runs, roster)
+spec fn is_game_of(game: IndexedGame, summary: GameSummary, roster: [Team]) -> Bool {
+  game.id == summary.id
+    and game.is_confirmed == summary.is_confirmed
+    and is_side_of(game.reporter, summary.reporter_id, summary.reporter_runs, roster)
+    and is_side_of(game.opponent, summary.opponent_id, summary.opponent_runs, roster)
 }
 
 spec fn is_side_of(side: Side, team_id: Int, runs: Int, roster: [Team]) -> Bool {
@@ -112,9 +112,9 @@ pub spec fn differ_only_in_disputes(a: Stored, b: Stored) -> Bool {
   a.entries == b.entries
     and a.cap == b.cap
     and a.final_order == b.final_order
-    and a.reports.size == b.reports.size
-    and every at, report in a.reports {
-      b.reports[at] == Score { ..report, is_disputed: b.reports[at].is_disputed }
+    and a.games.size == b.games.size
+    and every at, summary in a.games {
+      b.games[at] == GameSummary { ..summary, is_disputed: b.games[at].is_disputed }
     }
 }
 
@@ -123,7 +123,7 @@ pub spec fn differ_only_in_disputes(a: Stored, b: Stored) -> Bool {
 // The same teams have the same scores and cap, though any of them may have another name.
 pub spec fn has_same_play(a: Stored, b: Stored) -> Bool {
   is_permutation(a.entries.map(entry => entry.team.id), b.entries.map(entry => entry.team.id))
-    and a.reports == b.reports
+    and a.games == b.games
     and a.cap == b.cap
 }
 
@@ -158,7 +158,7 @@ pub proof fn final_order_is_kept(a: Stored, b: Stored, first: Snapshot, second: 
 // same names hold the final seeds.
 pub spec fn is_same_league(a: Stored, b: Stored) -> Bool {
   is_permutation(names(a.entries), names(b.entries))
-    and is_permutation(named_victories(a, a.reports), named_victories(b, b.reports))
+    and is_permutation(named_victories(a, a.games), named_victories(b, b.games))
     and every ours in a.entries, theirs in b.entries {
       if ours.name_key == theirs.name_key {
         a.final_order.find(ours.team.id.value) == b.final_order.find(theirs.team.id.value)
@@ -179,19 +179,19 @@ spec fn name_of(stored: Stored, id: Int) -> Name? {
 
 spec data NamedVictory { winner: Name?, loser: Name?, runs: Int }
 
-spec fn named_victory(stored: Stored, report: Score) -> NamedVictory {
-  lead = report.reporter_runs - report.opponent_runs
+spec fn named_victory(stored: Stored, summary: GameSummary) -> NamedVictory {
+  lead = summary.reporter_runs - summary.opponent_runs
   NamedVictory {
-    winner: name_of(stored, if lead > 0 { report.reporter_id } else { report.opponent_id }),
-    loser: name_of(stored, if lead > 0 { report.opponent_id } else { report.reporter_id }),
+    winner: name_of(stored, if lead > 0 { summary.reporter_id } else { summary.opponent_id }),
+    loser: name_of(stored, if lead > 0 { summary.opponent_id } else { summary.reporter_id }),
     runs: min(max(lead, -lead), stored.cap),
   }
 }
 
-spec fn named_victories(stored: Stored, reports: [Score]) -> [NamedVictory] {
-  reports
-    .filter(report => report.is_confirmed and report.reporter_runs != report.opponent_runs)
-    .map(report => named_victory(stored, report))
+spec fn named_victories(stored: Stored, summaries: [GameSummary]) -> [NamedVictory] {
+  summaries
+    .filter(summary => summary.is_confirmed and summary.reporter_runs != summary.opponent_runs)
+    .map(summary => named_victory(stored, summary))
 }
 
 pub proof fn same_league_makes_same_season(
@@ -217,8 +217,8 @@ pub proof fn same_league_makes_same_season(
   // The second has its own, and the same names turn both into positions.
   snapshot_has_named_victories(b, second)
   positions_keep_permutation(
-    named_victories(a, a.reports),
-    named_victories(b, b.reports),
+    named_victories(a, a.games),
+    named_victories(b, b.games),
     sorted_names(a),
   )
 }

@@ -7,8 +7,13 @@ fn entry(id: Int, name: Str) -> Entry {
   Entry { team: Team { id: Id(id), name }, name_key: name.lower_ascii() }
 }
 
-fn score(id: Int, reporter: (Int, Runs), opponent: (Int, Runs), is_confirmed: Bool) -> Score {
-  Score {
+fn summary(
+  id: Int,
+  reporter: (Int, Runs),
+  opponent: (Int, Runs),
+  is_confirmed: Bool,
+) -> GameSummary {
+  GameSummary {
     id,
     reporter_id: reporter.0,
     reporter_runs: reporter.1,
@@ -22,7 +27,7 @@ fn score(id: Int, reporter: (Int, Runs), opponent: (Int, Runs), is_confirmed: Bo
 test "a score follows its teams to their places in the roster, whatever their ids" {
   snapshot = Snapshot(Stored {
     entries: [entry(40, "Owls"), entry(1, "Crows"), entry(7, "bats")],
-    reports: [score(9, (40, 30), (7, 3), true), score(2, (7, 1), (1, 5), false)],
+    games: [summary(9, (40, 30), (7, 3), true), summary(2, (7, 1), (1, 5), false)],
     cap: 6,
     final_order: [],
   })
@@ -32,13 +37,13 @@ test "a score follows its teams to their places in the roster, whatever their id
     team_count: 3,
     cap: 6,
     games: [
-      Game {
+      IndexedGame {
         id: 9,
         reporter: Side { team: 2, runs: 30 },
         opponent: Side { team: 0, runs: 3 },
         is_confirmed: true,
       },
-      Game {
+      IndexedGame {
         id: 2,
         reporter: Side { team: 0, runs: 1 },
         opponent: Side { team: 1, runs: 5 },
@@ -52,8 +57,8 @@ test "a score follows its teams to their places in the roster, whatever their id
 fn seeded_ids(sample: Sample, names: [Text], final_order: [Int]) -> List<Int> {
   snapshot = Snapshot(Stored {
     entries: List.filled_by(names.size, id => entry(id, names[id])),
-    reports: sample.played.map(
-      game => score(0, (game.team, game.runs), (game.other, game.other_runs), game.is_confirmed)
+    games: sample.played.map(
+      game => summary(0, (game.team, game.runs), (game.other, game.other_runs), game.is_confirmed)
     ),
     cap: sample.cap,
     final_order,

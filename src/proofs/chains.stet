@@ -5,7 +5,7 @@ spec fn is_square<T: Exact>(grid: [List<T>], size: Int) -> Bool {
   grid.size == size and every row in grid { row.size == size }
 }
 
-spec fn are_real_wins(league: Season, wins: [List<Game?>]) -> Bool {
+spec fn are_real_wins(league: Season, wins: [List<IndexedGame?>]) -> Bool {
   is_square(wins, league.team_count) and every from in 0..wins.size, to in 0..wins.size {
     if wins[from][to] is some(game) {
       league.games.has(game) and victor(game) == from and beaten(game) == to
@@ -13,11 +13,11 @@ spec fn are_real_wins(league: Season, wins: [List<Game?>]) -> Bool {
   }
 }
 
-spec fn counted_if_any(win: Game?, cap: Int) -> Int {
+spec fn counted_if_any(win: IndexedGame?, cap: Int) -> Int {
   if win is some(game) { counted(game, cap) } else { 0 }
 }
 
-spec fn are_as_wide_as(games: [Game], cap: Int, wins: [List<Game?>]) -> Bool {
+spec fn are_as_wide_as(games: [IndexedGame], cap: Int, wins: [List<IndexedGame?>]) -> Bool {
   is_square(wins, wins.size) and every game in games {
     victor(game) < wins.size
       and beaten(game) < wins.size
@@ -63,7 +63,11 @@ spec fn is_round(before: [List<Runs>], after: [List<Runs>], via: Size) -> Bool {
     }
 }
 
-proof fn single_wins_are_chains(league: Season, wins: [List<Game?>], strengths: [List<Runs>]) {
+proof fn single_wins_are_chains(
+  league: Season,
+  wins: [List<IndexedGame?>],
+  strengths: [List<Runs>],
+) {
   require are_real_wins(league, wins), are_as_wide_as(league.games, league.cap, wins)
   require is_square(strengths, league.team_count)
   require every from in 0..wins.size, to in 0..wins.size {
@@ -95,7 +99,7 @@ proof fn round_keeps_bounds(league: Season, before: [List<Runs>], after: [List<R
 proof fn covers_chain(
   league: Season,
   strengths: [List<Runs>],
-  wins: [Game],
+  wins: [IndexedGame],
   from: Int,
   to: Int,
   runs: Int,

@@ -5,8 +5,8 @@ part of makeups
 proof fn chain_from_loser_is_old(
   before: Season,
   after: Season,
-  game: Game,
-  wins: [Game],
+  game: IndexedGame,
+  wins: [IndexedGame],
   to: Int,
   runs: Int,
 ) {
@@ -25,7 +25,7 @@ proof fn chain_from_loser_is_old(
   }
 }
 
-proof fn win_adds_no_chain_back(before: Season, after: Season, game: Game) {
+proof fn win_adds_no_chain_back(before: Season, after: Season, game: IndexedGame) {
   require after.cap == before.cap,
     after.games == before.games + [game],
     victor(game) != beaten(game)

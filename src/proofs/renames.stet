@@ -6,13 +6,13 @@ spec fn undoes(back: [Int], moves: [Int]) -> Bool {
     and every team in 0..moves.size { 0 <= moves[team] < back.size and back[moves[team]] == team }
 }
 
-spec fn is_moved(game: Game, twin: Game, moves: [Int], cap: Int) -> Bool {
+spec fn is_moved(game: IndexedGame, twin: IndexedGame, moves: [Int], cap: Int) -> Bool {
   moves.get(rules.victor(game)) == rules.victor(twin)
     and moves.get(rules.beaten(game)) == rules.beaten(twin)
     and rules.counted(game, cap) == rules.counted(twin, cap)
 }
 
-spec fn are_moved(games: [Game], twins: [Game], moves: [Int], cap: Int) -> Bool {
+spec fn are_moved(games: [IndexedGame], twins: [IndexedGame], moves: [Int], cap: Int) -> Bool {
   games.size == twins.size and every at, game in games { is_moved(game, twins[at], moves, cap) }
 }
 
@@ -24,7 +24,7 @@ proof fn chain_moves(
   a: Season,
   b: Season,
   moves: [Int],
-  wins: [Game],
+  wins: [IndexedGame],
   from: Int,
   to: Int,
   runs: Int,
@@ -86,7 +86,14 @@ proof fn keeps_count(moves: [Int], back: [Int], before: fn(Int) -> Bool, after: 
   count_same(teams, before, team => after(moves[team]))
 }
 
-proof fn keeps_gains(games: [Game], twins: [Game], moves: [Int], back: [Int], cap: Cap, team: Int) {
+proof fn keeps_gains(
+  games: [IndexedGame],
+  twins: [IndexedGame],
+  moves: [Int],
+  back: [Int],
+  cap: Cap,
+  team: Int,
+) {
   require are_moved(games, twins, moves, cap), undoes(back, moves), 0 <= team < moves.size
   decreases games.size
   claim victories(games, cap).sum(won => gain(won, team))

@@ -1,7 +1,13 @@
 // Facts about chains that follow from their definition.
 part of rules
 
-pub proof fn chain_is_at_most_best(league: Season, wins: [Game], from: Int, to: Int, runs: Int) {
+pub proof fn chain_is_at_most_best(
+  league: Season,
+  wins: [IndexedGame],
+  from: Int,
+  to: Int,
+  runs: Int,
+) {
   require is_chain(league, wins, from, to, runs)
   claim runs <= best_chain(league, from, to)
 }
@@ -13,7 +19,7 @@ pub proof fn best_chain_exists(league: Season, from: Int, to: Int) {
   }
 }
 
-pub proof fn win_is_a_chain(league: Season, game: Game) {
+pub proof fn win_is_a_chain(league: Season, game: IndexedGame) {
   require league.games.has(game)
   claim counted(game, league.cap) <= best_chain(league, victor(game), beaten(game))
 
@@ -39,7 +45,7 @@ pub proof fn best_chains_join(league: Season, from: Int, via: Int, to: Int) {
   }
 }
 
-proof fn win_is_a_chain_in_both(a: Season, b: Season, game: Game) {
+proof fn win_is_a_chain_in_both(a: Season, b: Season, game: IndexedGame) {
   require have_same_victories(a, b), a.games.has(game), counted(game, a.cap) > 0
   claim counted(game, a.cap) <= best_chain(b, victor(game), beaten(game))
 
@@ -50,7 +56,14 @@ proof fn win_is_a_chain_in_both(a: Season, b: Season, game: Game) {
   }
 }
 
-proof fn chain_is_in_both(a: Season, b: Season, wins: [Game], from: Int, to: Int, runs: Int) {
+proof fn chain_is_in_both(
+  a: Season,
+  b: Season,
+  wins: [IndexedGame],
+  from: Int,
+  to: Int,
+  runs: Int,
+) {
   require have_same_victories(a, b), is_chain(a, wins, from, to, runs)
   decreases wins.size
   claim runs <= best_chain(b, from, to)

@@ -98,7 +98,7 @@ proof fn chain_ends_one_game_further(
   found: Chains,
   was_reached: [Bool],
   is_reached: [Bool],
-  wins: [Game],
+  wins: [IndexedGame],
   from: Int,
   to: Int,
   runs: Int,
@@ -141,7 +141,7 @@ proof fn reaches_one_game_further(
 proof fn finished_search_follows(
   found: Chains,
   is_reached: [Bool],
-  wins: [Game],
+  wins: [IndexedGame],
   from: Int,
   to: Int,
   runs: Int,

@@ -37,7 +37,7 @@ proof fn stronger_has_better_record(league: Season, a: Standing, b: Standing) {
   }
 }
 
-proof fn only_victories_gain(games: [Game], cap: Cap, team: Int) {
+proof fn only_victories_gain(games: [IndexedGame], cap: Cap, team: Int) {
   claim games.sum(game => gain(rules.victory(game, cap), team))
     == victories(games, cap).sum(won => gain(won, team))
 }

@@ -33,7 +33,7 @@ pub proof fn disputes_never_change_the_seeds(a: Stored, b: Stored) {
 
 // Closing the season, which stores its seeds, changes no placing or explanation.
 pub proof fn closing_never_changes_the_seeds(open: Stored, closed: Stored) {
-  require open.entries == closed.entries, open.reports == closed.reports, open.cap == closed.cap
+  require open.entries == closed.entries, open.games == closed.games, open.cap == closed.cap
 
   claim if Snapshot(open) returns first
       and seeded_teams(first) returns seeded

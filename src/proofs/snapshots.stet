@@ -38,21 +38,21 @@ proof fn name_finds_position(stored: Stored, sorted: [Entry], at: Int) {
 proof fn victories_are_the_named_ones(
   stored: Stored,
   sorted: [Entry],
-  played: [Game],
-  reports: [Score],
+  played: [IndexedGame],
+  summaries: [GameSummary],
 ) {
   require is_permutation(sorted, stored.entries)
-  require are_games_of(played, reports, sorted.map(entry => entry.team))
-  decreases reports.size
+  require are_games_of(played, summaries, sorted.map(entry => entry.team))
+  decreases summaries.size
   claim rules.victories(played, stored.cap)
-    == by_positions(named_victories(stored, reports), names(sorted))
+    == by_positions(named_victories(stored, summaries), names(sorted))
 
   if played.last() is some(last) {
     victories_are_the_named_ones(
       stored,
       sorted,
       played[..played.size - 1],
-      reports[..reports.size - 1],
+      summaries[..summaries.size - 1],
     )
     name_finds_position(stored, sorted, last.reporter.team)
     name_finds_position(stored, sorted, last.opponent.team)
@@ -62,13 +62,13 @@ proof fn victories_are_the_named_ones(
 proof fn snapshot_has_named_victories(stored: Stored, snapshot: Snapshot) {
   require is_snapshot_of(snapshot, stored)
   claim rules.victories(snapshot.chains.season.games, snapshot.chains.season.cap)
-    == by_positions(named_victories(stored, stored.reports), sorted_names(stored))
+    == by_positions(named_victories(stored, stored.games), sorted_names(stored))
 
   victories_are_the_named_ones(
     stored,
     teams.in_name_order(stored.entries),
     snapshot.chains.season.games,
-    stored.reports,
+    stored.games,
   )
 }
 
@@ -123,10 +123,7 @@ proof fn same_play_is_relisted(
   moves: [Int],
   back: [Int],
 ) {
-  require a.reports == b.reports,
-    a.cap == b.cap,
-    is_snapshot_of(first, a),
-    is_snapshot_of(second, b)
+  require a.games == b.games, a.cap == b.cap, is_snapshot_of(first, a), is_snapshot_of(second, b)
   require follows_ids(moves, first.roster, second.roster),
     follows_ids(back, second.roster, first.roster)
   claim seeding.is_relisted(first.chains.season, second.chains.season, moves, back)
