@@ -17,9 +17,9 @@ pub fn margin_to_settle(found: Chains, team: Size, other: Size) -> Int? {
   strength + 1
 }
 
-pub spec fn can_be_settled(league: Season, team: Int, other: Int) -> Bool {
-  best_chain(league, team, other) == best_chain(league, other, team)
-    and best_chain(league, team, other) < league.cap
+pub spec fn can_be_settled(season: Season, team: Int, other: Int) -> Bool {
+  best_chain(season, team, other) == best_chain(season, other, team)
+    and best_chain(season, team, other) < season.cap
 }
 
 // Nobody plays a makeup game for nothing: whichever team wins by the margin outranks the other.
@@ -108,21 +108,21 @@ spec fn is_listed_before(first: Makeup, second: Makeup) -> Bool {
   gap < next_gap or (gap == next_gap and first.upper < second.upper)
 }
 
-spec fn is_worth_playing(league: Season, standings: [Standing], game: Makeup) -> Bool {
+spec fn is_worth_playing(season: Season, standings: [Standing], game: Makeup) -> Bool {
   if not (game.upper < game.lower < standings.size) { return false }
   (team, other) = (standings[game.upper].team, standings[game.lower].team)
-  can_be_settled(league, team, other) and game.win_by == best_chain(league, team, other) + 1
+  can_be_settled(season, team, other) and game.win_by == best_chain(season, team, other) + 1
 }
 
 spec fn is_covered(
-  league: Season,
+  season: Season,
   standings: [Standing],
   games: [Makeup],
   upper: Int,
   lower: Int,
 ) -> Bool {
   if 0 <= upper < lower < standings.size
-      and can_be_settled(league, standings[upper].team, standings[lower].team) {
+      and can_be_settled(season, standings[upper].team, standings[lower].team) {
     any game in games { game.upper == upper and game.lower == lower }
   } else {
     true

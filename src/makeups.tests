@@ -1,8 +1,8 @@
 import ./samples { Played, Sample, season_of }
 import ./season { Season }
 
-fn suggested(take league: Season) -> List<(Size, Size, Int)> {
-  found = Chains(league)
+fn suggested(take season: Season) -> List<(Size, Size, Int)> {
+  found = Chains(season)
   standings = seeding.seed(found, List.filled(found.season.team_count, none))
   suggest(found, standings)
     .map(game => (standings[game.upper].team, standings[game.lower].team, game.win_by))

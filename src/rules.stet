@@ -20,44 +20,44 @@ pub spec fn counted(game: IndexedGame, cap: Int) -> Int {
 }
 
 // "A chain is only as strong as its narrowest margin." This one is worth at least `runs`.
-pub spec fn is_chain(league: Season, wins: [IndexedGame], from: Int, to: Int, runs: Int) -> Bool {
+pub spec fn is_chain(season: Season, wins: [IndexedGame], from: Int, to: Int, runs: Int) -> Bool {
   runs >= 1
     and wins.size >= 1
     and victor(wins[0]) == from
     and beaten(wins[wins.size - 1]) == to
     and (every at in 1..wins.size { beaten(wins[at - 1]) == victor(wins[at]) })
-    and (every win in wins { league.games.has(win) and counted(win, league.cap) >= runs })
+    and (every win in wins { season.games.has(win) and counted(win, season.cap) >= runs })
 }
 
 pub spec data AnyGames { games: List<IndexedGame> }
 
-pub spec fn has_chain(league: Season, from: Int, to: Int, runs: Int) -> Bool {
+pub spec fn has_chain(season: Season, from: Int, to: Int, runs: Int) -> Bool {
   opaque
-  any wins: AnyGames { is_chain(league, wins.games, from, to, runs) }
+  any wins: AnyGames { is_chain(season, wins.games, from, to, runs) }
 }
 
 // The strength of the best chain, or 0 if there's none.
-pub spec fn best_chain(league: Season, from: Int, to: Int) -> Int {
+pub spec fn best_chain(season: Season, from: Int, to: Int) -> Int {
   opaque
 
-  claim 0 <= result <= league.cap
+  claim 0 <= result <= season.cap
 
-  best_up_to(league, from, to, league.cap)
+  best_up_to(season, from, to, season.cap)
 }
 
-spec fn best_up_to(league: Season, from: Int, to: Int, most: Int) -> Int {
+spec fn best_up_to(season: Season, from: Int, to: Int, most: Int) -> Int {
   decreases most
   claim 0 <= result <= max(most, 0)
-  claim result == 0 or has_chain(league, from, to, result)
-  claim every runs in result + 1..=most { not has_chain(league, from, to, runs) }
+  claim result == 0 or has_chain(season, from, to, result)
+  claim every runs in result + 1..=most { not has_chain(season, from, to, runs) }
 
   if most <= 0 { return 0 }
-  if has_chain(league, from, to, most) { most } else { best_up_to(league, from, to, most - 1) }
+  if has_chain(season, from, to, most) { most } else { best_up_to(season, from, to, most - 1) }
 }
 
 // "Its best chain to that team is stronger than the best chain back."
-pub spec fn is_stronger(league: Season, team: Int, other: Int) -> Bool {
-  best_chain(league, team, other) > best_chain(league, other, team)
+pub spec fn is_stronger(season: Season, team: Int, other: Int) -> Bool {
+  best_chain(season, team, other) > best_chain(season, other, team)
 }
 
 // All that's meant to matter about a game. It has no id, and doesn't say who reported it.

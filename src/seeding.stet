@@ -121,13 +121,13 @@ pub proof fn final_places_keep_the_seeds(
   same_members_sorted(kept, after, (upper, lower) => goes_before(upper, lower))
 }
 
-spec fn is_accurate(league: Season, standing: Standing) -> Bool {
-  teams = range_list(0, league.team_count)
-  standing.team < league.team_count
-    and standing.outranks == teams.count(other => is_stronger(league, standing.team, other))
-    and standing.outranked_by == teams.count(other => is_stronger(league, other, standing.team))
+spec fn is_accurate(season: Season, standing: Standing) -> Bool {
+  teams = range_list(0, season.team_count)
+  standing.team < season.team_count
+    and standing.outranks == teams.count(other => is_stronger(season, standing.team, other))
+    and standing.outranked_by == teams.count(other => is_stronger(season, other, standing.team))
     and standing.run_difference
-      == victories(league.games, league.cap).sum(won => gain(won, standing.team))
+      == victories(season.games, season.cap).sum(won => gain(won, standing.team))
 }
 
 spec fn goes_before(upper: Standing, lower: Standing) -> Bool {
@@ -146,8 +146,8 @@ spec fn is_first_by_name(upper: Standing, lower: Standing) -> Bool {
 }
 
 // Both standings are right, and `upper` is the one that `seed` puts first.
-pub spec fn is_seeded_above(league: Season, upper: Standing, lower: Standing) -> Bool {
-  is_accurate(league, upper) and is_accurate(league, lower) and goes_before(upper, lower)
+pub spec fn is_seeded_above(season: Season, upper: Standing, lower: Standing) -> Bool {
+  is_accurate(season, upper) and is_accurate(season, lower) and goes_before(upper, lower)
 }
 
 fn Standing.chain_record(self) -> Int { @outranks - @outranked_by }
@@ -192,9 +192,9 @@ pub fn reason(chains: Chains, upper: Standing, lower: Standing) -> Reason {
 }
 
 // The upper team is ahead on this count, and the two are level on all those before it.
-pub spec fn decides(league: Season, given: Reason, upper: Standing, lower: Standing) -> Bool {
-  chain_lead = rules.best_chain(league, upper.team, lower.team)
-    - rules.best_chain(league, lower.team, upper.team)
+pub spec fn decides(season: Season, given: Reason, upper: Standing, lower: Standing) -> Bool {
+  chain_lead = rules.best_chain(season, upper.team, lower.team)
+    - rules.best_chain(season, lower.team, upper.team)
   record_lead = (upper.outranks - upper.outranked_by) - (lower.outranks - lower.outranked_by)
   run_lead = upper.run_difference - lower.run_difference
   match given {

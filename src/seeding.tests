@@ -6,12 +6,12 @@ fn seed_open(found: Chains) -> List<Standing> {
   seed(found, List.filled(found.season.team_count, none))
 }
 
-fn order(take league: Season) -> List<Size> {
-  seed_open(Chains(league)).map(standing => standing.team)
+fn order(take season: Season) -> List<Size> {
+  seed_open(Chains(season)).map(standing => standing.team)
 }
 
-fn reasons(take league: Season) -> List<Reason> {
-  found = Chains(league)
+fn reasons(take season: Season) -> List<Reason> {
+  found = Chains(season)
   seeds = seed_open(found)
   List.filled_by(seeds.size - 1, at => reason(found, seeds[at], seeds[at + 1]))
 }
@@ -23,20 +23,20 @@ test "a league may have no teams, or no games" {
 }
 
 test "a circle is broken at its narrowest win" {
-  league = season_of(3, 10, [(2, 5, 1, 0), (1, 4, 0, 0), (0, 1, 2, 0)])
-  expect order(league) == [2, 1, 0]
-  expect reasons(league) == [:stronger_chain, :stronger_chain]
+  season = season_of(3, 10, [(2, 5, 1, 0), (1, 4, 0, 0), (0, 1, 2, 0)])
+  expect order(season) == [2, 1, 0]
+  expect reasons(season) == [:stronger_chain, :stronger_chain]
 }
 
 test "a narrow win over the leader counts for more than routs of the rest" {
-  league = season_of(4, 10, [(0, 20, 1, 0), (0, 20, 2, 0), (1, 20, 2, 0), (3, 1, 0, 0)])
-  expect order(league) == [3, 0, 1, 2]
+  season = season_of(4, 10, [(0, 20, 1, 0), (0, 20, 2, 0), (1, 20, 2, 0), (3, 1, 0, 0)])
+  expect order(season) == [3, 0, 1, 2]
 }
 
 test "a team that never played is between the winner and the loser" {
-  league = season_of(3, 10, [(2, 5, 1, 0)])
-  expect order(league) == [2, 0, 1]
-  expect reasons(league) == [:chain_record, :chain_record]
+  season = season_of(3, 10, [(2, 5, 1, 0)])
+  expect order(season) == [2, 0, 1]
+  expect reasons(season) == [:chain_record, :chain_record]
 }
 
 test "run difference breaks a tie, and counts runs only up to the cap" {
@@ -47,9 +47,9 @@ test "run difference breaks a tie, and counts runs only up to the cap" {
 }
 
 test "chain record is the reason even where run difference points the other way" {
-  league = season_of(5, 10, [(0, 9, 1, 0), (2, 1, 3, 0), (2, 1, 4, 0)])
-  expect order(league) == [2, 0, 3, 4, 1]
-  expect reasons(league) == [:chain_record, :chain_record, :name, :run_difference]
+  season = season_of(5, 10, [(0, 9, 1, 0), (2, 1, 3, 0), (2, 1, 4, 0)])
+  expect order(season) == [2, 0, 3, 4, 1]
+  expect reasons(season) == [:chain_record, :chain_record, :name, :run_difference]
 }
 
 test "the stronger chain is seeded higher, and is given as the reason" (sample: Sample) {

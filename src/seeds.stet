@@ -50,22 +50,23 @@ fn show_seeds(_: Anyone, request: http.Request) -> Seeds {
   request.compute(() => seeds_of(Snapshot(stored)))
 }
 
-fn seeds_of(league: Snapshot) -> Seeds {
+fn seeds_of(snapshot: Snapshot) -> Seeds {
   claim never panics
-  claim result.cap == league.chains.season.cap
-  claim result.is_final == league.is_closed
-  claim result.unconfirmed_games == league.chains.season.games.count(game => not game.is_confirmed)
-  claim result.disputed_games == league.disputed_games
-  claim result.seeds.size == league.chains.season.team_count
+  claim result.cap == snapshot.chains.season.cap
+  claim result.is_final == snapshot.is_closed
+  claim result.unconfirmed_games
+    == snapshot.chains.season.games.count(game => not game.is_confirmed)
+  claim result.disputed_games == snapshot.disputed_games
+  claim result.seeds.size == snapshot.chains.season.team_count
   claim every at, placing in result.seeds {
-    placing.seed == at + 1 and placing.team == league.roster[league.standings()[at].team]
+    placing.seed == at + 1 and placing.team == snapshot.roster[snapshot.standings()[at].team]
   }
 
   claim result.seeds.size == 1 or every placing in result.seeds {
     placing.why is some(why) and (why.upper == placing.team or why.lower == placing.team)
   }
 
-  spec order = league.standings()
+  spec order = snapshot.standings()
   claim every at, placing in result.seeds {
     placing.outranks == order[at].outranks
       and placing.outranked_by == order[at].outranked_by
@@ -74,26 +75,26 @@ fn seeds_of(league: Snapshot) -> Seeds {
 
   claim every upper in 0..result.seeds.size - 1 {
     result.seeds[upper].why
-      == explanations.compare(league.roster, league.chains, order[upper], order[upper + 1])
+      == explanations.compare(snapshot.roster, snapshot.chains, order[upper], order[upper + 1])
   }
 
   claim result.seeds.size != 1 or result.seeds[0].why is none
   claim result.seeds.size < 2
     or result.seeds[order.size - 1].why == result.seeds[order.size - 2].why
 
-  standings = league.standings()
+  standings = snapshot.standings()
   Seeds {
-    cap: league.chains.season.cap,
-    is_final: league.is_closed,
-    unconfirmed_games: league.chains.season.games.count(game => not game.is_confirmed),
-    disputed_games: league.disputed_games,
+    cap: snapshot.chains.season.cap,
+    is_final: snapshot.is_closed,
+    unconfirmed_games: snapshot.chains.season.games.count(game => not game.is_confirmed),
+    disputed_games: snapshot.disputed_games,
     seeds: List.filled_by(standings.size, at => Placing {
       seed: at + 1,
-      team: league.roster[standings[at].team],
+      team: snapshot.roster[standings[at].team],
       outranks: standings[at].outranks,
       outranked_by: standings[at].outranked_by,
       run_difference: standings[at].run_difference,
-      why: explain_placing(league.roster, league.chains, standings, at),
+      why: explain_placing(snapshot.roster, snapshot.chains, standings, at),
     }),
   }
 }
@@ -110,10 +111,10 @@ fn explain_placing(roster: [Team], found: Chains, standings: [Standing], at: Siz
 }
 
 // The bracket is drawn from these.
-pub fn seeded_teams(league: Snapshot) -> List<Team> {
-  claim result == seeds_of(league).seeds.map(placing => placing.team)
+pub fn seeded_teams(snapshot: Snapshot) -> List<Team> {
+  claim result == seeds_of(snapshot).seeds.map(placing => placing.team)
 
-  league.standings().map(standing => league.roster[standing.team])
+  snapshot.standings().map(standing => snapshot.roster[standing.team])
 }
 
 fn show_comparison(_: Anyone, request: http.Request, id: Int, other_id: Int) -> Comparison {
@@ -130,27 +131,27 @@ fn show_comparison(_: Anyone, request: http.Request, id: Int, other_id: Int) -> 
   error.found(request.compute(() => comparison_of(Snapshot(stored), id, other_id)))
 }
 
-fn comparison_of(league: Snapshot, id: Int, other_id: Int) -> Comparison? {
+fn comparison_of(snapshot: Snapshot, id: Int, other_id: Int) -> Comparison? {
   proved require id != other_id
   claim never panics
-  claim (result is not none) == (has_team(league, id) and has_team(league, other_id))
+  claim (result is not none) == (has_team(snapshot, id) and has_team(snapshot, other_id))
 
   // It's about just those two teams, and the upper one is whichever has the better seed.
-  spec order = league.standings()
+  spec order = snapshot.standings()
   claim every lower in 0..order.size, upper in 0..lower {
-    if is_either(league, order[upper], id, other_id)
-        and is_either(league, order[lower], id, other_id) {
-      result == explanations.compare(league.roster, league.chains, order[upper], order[lower])
+    if is_either(snapshot, order[upper], id, other_id)
+        and is_either(snapshot, order[lower], id, other_id) {
+      result == explanations.compare(snapshot.roster, snapshot.chains, order[upper], order[lower])
     }
   }
 
   claim if result is some(shown) { is_between(shown, id, other_id) }
 
-  standings = league.standings()
-  one = try standings.find_where(standing => league.roster[standing.team].id.value == id)
-  other = try standings.find_where(standing => league.roster[standing.team].id.value == other_id)
+  standings = snapshot.standings()
+  one = try standings.find_where(standing => snapshot.roster[standing.team].id.value == id)
+  other = try standings.find_where(standing => snapshot.roster[standing.team].id.value == other_id)
   (upper, lower) = (standings[min(one, other)], standings[max(one, other)])
-  explanations.compare(league.roster, league.chains, upper, lower)
+  explanations.compare(snapshot.roster, snapshot.chains, upper, lower)
 }
 
 spec fn is_between(shown: Comparison, id: Int, other_id: Int) -> Bool {
@@ -158,12 +159,12 @@ spec fn is_between(shown: Comparison, id: Int, other_id: Int) -> Bool {
   named == (id, other_id) or named == (other_id, id)
 }
 
-spec fn has_team(league: Snapshot, id: Int) -> Bool {
-  any team in league.roster { team.id.value == id }
+spec fn has_team(snapshot: Snapshot, id: Int) -> Bool {
+  any team in snapshot.roster { team.id.value == id }
 }
 
-spec fn is_either(league: Snapshot, standing: Standing, id: Int, other_id: Int) -> Bool {
-  league.roster.get(standing.team) is some(team)
+spec fn is_either(snapshot: Snapshot, standing: Standing, id: Int, other_id: Int) -> Bool {
+  snapshot.roster.get(standing.team) is some(team)
     and (team.id.value == id or team.id.value == other_id)
 }
 
@@ -185,15 +186,15 @@ fn list_makeups(_: Anyone, request: http.Request) -> MakeupList {
   request.compute(() => makeups_of(Snapshot(stored)))
 }
 
-fn makeups_of(league: Snapshot) -> MakeupList {
+fn makeups_of(snapshot: Snapshot) -> MakeupList {
   claim never panics
 
-  spec order = league.standings()
-  claim every game in result.items { is_worth_announcing(league, order, game) }
+  spec order = snapshot.standings()
+  claim every game in result.items { is_worth_announcing(snapshot, order, game) }
 
   // Every pair that a game could settle is listed.
   claim every lower in 0..order.size, upper in 0..lower {
-    if makeups.can_be_settled(league.chains.season, order[upper].team, order[lower].team) {
+    if makeups.can_be_settled(snapshot.chains.season, order[upper].team, order[lower].team) {
       any game in result.items { game.seeds[0] == upper + 1 and game.seeds[1] == lower + 1 }
     }
   }
@@ -203,9 +204,9 @@ fn makeups_of(league: Snapshot) -> MakeupList {
     is_announced_before(result.items[first], result.items[second])
   }
 
-  standings = league.standings()
-  seeded = standings.map(standing => league.roster[standing.team])
-  items = makeups.suggest(league.chains, standings).map(game => MakeupGame {
+  standings = snapshot.standings()
+  seeded = standings.map(standing => snapshot.roster[standing.team])
+  items = makeups.suggest(snapshot.chains, standings).map(game => MakeupGame {
     teams: [seeded[game.upper], seeded[game.lower]],
     seeds: [game.upper + 1, game.lower + 1],
     win_by: game.win_by,
@@ -215,13 +216,13 @@ fn makeups_of(league: Snapshot) -> MakeupList {
 }
 
 // The teams that are named hold the seeds that are named, and a win by that margin settles them.
-spec fn is_worth_announcing(league: Snapshot, order: [Standing], game: MakeupGame) -> Bool {
+spec fn is_worth_announcing(snapshot: Snapshot, order: [Standing], game: MakeupGame) -> Bool {
   if not (1 <= game.seeds[0] < game.seeds[1] <= order.size) { return false }
   (upper, lower) = (order[game.seeds[0] - 1].team, order[game.seeds[1] - 1].team)
-  league.roster.get(upper) == game.teams[0]
-    and league.roster.get(lower) == game.teams[1]
-    and makeups.can_be_settled(league.chains.season, upper, lower)
-    and game.win_by == rules.best_chain(league.chains.season, upper, lower) + 1
+  snapshot.roster.get(upper) == game.teams[0]
+    and snapshot.roster.get(lower) == game.teams[1]
+    and makeups.can_be_settled(snapshot.chains.season, upper, lower)
+    and game.win_by == rules.best_chain(snapshot.chains.season, upper, lower) + 1
 }
 
 // The closest seeds come first, and then the highest.

@@ -5,10 +5,10 @@ spec fn is_square<T: Exact>(grid: [List<T>], size: Int) -> Bool {
   grid.size == size and every row in grid { row.size == size }
 }
 
-spec fn are_real_wins(league: Season, wins: [List<IndexedGame?>]) -> Bool {
-  is_square(wins, league.team_count) and every from in 0..wins.size, to in 0..wins.size {
+spec fn are_real_wins(season: Season, wins: [List<IndexedGame?>]) -> Bool {
+  is_square(wins, season.team_count) and every from in 0..wins.size, to in 0..wins.size {
     if wins[from][to] is some(game) {
-      league.games.has(game) and victor(game) == from and beaten(game) == to
+      season.games.has(game) and victor(game) == from and beaten(game) == to
     }
   }
 }
@@ -25,23 +25,23 @@ spec fn are_as_wide_as(games: [IndexedGame], cap: Int, wins: [List<IndexedGame?>
   }
 }
 
-spec fn are_best(league: Season, strengths: [List<Runs>]) -> Bool {
-  is_square(strengths, league.team_count)
+spec fn are_best(season: Season, strengths: [List<Runs>]) -> Bool {
+  is_square(strengths, season.team_count)
     and every from in 0..strengths.size, to in 0..strengths.size {
-      strengths[from][to] == best_chain(league, from, to)
+      strengths[from][to] == best_chain(season, from, to)
     }
 }
 
-spec fn is_never_too_strong(league: Season, strengths: [List<Runs>]) -> Bool {
-  is_square(strengths, league.team_count)
+spec fn is_never_too_strong(season: Season, strengths: [List<Runs>]) -> Bool {
+  is_square(strengths, season.team_count)
     and every from in 0..strengths.size, to in 0..strengths.size {
-      strengths[from][to] <= best_chain(league, from, to)
+      strengths[from][to] <= best_chain(season, from, to)
     }
 }
 
-spec fn covers_wins(league: Season, strengths: [List<Runs>]) -> Bool {
-  is_square(strengths, league.team_count) and every game in league.games {
-    counted(game, league.cap) <= strengths[victor(game)][beaten(game)]
+spec fn covers_wins(season: Season, strengths: [List<Runs>]) -> Bool {
+  is_square(strengths, season.team_count) and every game in season.games {
+    counted(game, season.cap) <= strengths[victor(game)][beaten(game)]
   }
 }
 
@@ -64,71 +64,71 @@ spec fn is_round(before: [List<Runs>], after: [List<Runs>], via: Size) -> Bool {
 }
 
 proof fn single_wins_are_chains(
-  league: Season,
+  season: Season,
   wins: [List<IndexedGame?>],
   strengths: [List<Runs>],
 ) {
-  require are_real_wins(league, wins), are_as_wide_as(league.games, league.cap, wins)
-  require is_square(strengths, league.team_count)
+  require are_real_wins(season, wins), are_as_wide_as(season.games, season.cap, wins)
+  require is_square(strengths, season.team_count)
   require every from in 0..wins.size, to in 0..wins.size {
-    strengths[from][to] == counted_if_any(wins[from][to], league.cap)
+    strengths[from][to] == counted_if_any(wins[from][to], season.cap)
   }
 
-  claim covers_wins(league, strengths) and is_never_too_strong(league, strengths)
+  claim covers_wins(season, strengths) and is_never_too_strong(season, strengths)
 
   prove every from in 0..wins.size, to in 0..wins.size {
-    strengths[from][to] <= best_chain(league, from, to)
+    strengths[from][to] <= best_chain(season, from, to)
   } by {
-    if wins[from][to] is some(game) { rules.win_is_a_chain(league, game) }
+    if wins[from][to] is some(game) { rules.win_is_a_chain(season, game) }
   }
 }
 
-proof fn round_keeps_bounds(league: Season, before: [List<Runs>], after: [List<Runs>], via: Size) {
+proof fn round_keeps_bounds(season: Season, before: [List<Runs>], after: [List<Runs>], via: Size) {
   require is_round(before, after, via), joins_below(before, via)
-  require covers_wins(league, before), is_never_too_strong(league, before)
-  claim covers_wins(league, after) and is_never_too_strong(league, after)
+  require covers_wins(season, before), is_never_too_strong(season, before)
+  claim covers_wins(season, after) and is_never_too_strong(season, after)
   claim joins_below(after, via + 1)
 
   prove every from in 0..after.size, to in 0..after.size {
-    after[from][to] <= best_chain(league, from, to)
+    after[from][to] <= best_chain(season, from, to)
   } by {
-    rules.best_chains_join(league, from, via, to)
+    rules.best_chains_join(season, from, via, to)
   }
 }
 
 proof fn covers_chain(
-  league: Season,
+  season: Season,
   strengths: [List<Runs>],
   wins: [IndexedGame],
   from: Int,
   to: Int,
   runs: Int,
 ) {
-  require covers_wins(league, strengths), joins_below(strengths, league.team_count)
-  require is_chain(league, wins, from, to, runs)
+  require covers_wins(season, strengths), joins_below(strengths, season.team_count)
+  require is_chain(season, wins, from, to, runs)
   decreases wins.size
   claim 0 <= from < strengths.size and 0 <= to < strengths.size and runs <= strengths[from][to]
 
   spec last = wins[wins.size - 1]
   if wins.size > 1 {
-    covers_chain(league, strengths, wins[..wins.size - 1], from, victor(last), runs)
+    covers_chain(season, strengths, wins[..wins.size - 1], from, victor(last), runs)
   }
 }
 
-proof fn joined_strengths_are_best(league: Season, strengths: [List<Runs>]) {
-  require covers_wins(league, strengths), joins_below(strengths, league.team_count)
-  require is_never_too_strong(league, strengths)
-  claim are_best(league, strengths)
+proof fn joined_strengths_are_best(season: Season, strengths: [List<Runs>]) {
+  require covers_wins(season, strengths), joins_below(strengths, season.team_count)
+  require is_never_too_strong(season, strengths)
+  claim are_best(season, strengths)
 
   prove every from in 0..strengths.size, to in 0..strengths.size {
-    best_chain(league, from, to) <= strengths[from][to]
+    best_chain(season, from, to) <= strengths[from][to]
   } by {
-    spec best = best_chain(league, from, to)
+    spec best = best_chain(season, from, to)
     if best > 0 {
       prove every wins: rules.AnyGames {
-        if is_chain(league, wins.games, from, to, best) { best <= strengths[from][to] }
+        if is_chain(season, wins.games, from, to, best) { best <= strengths[from][to] }
       } by {
-        covers_chain(league, strengths, wins.games, from, to, best)
+        covers_chain(season, strengths, wins.games, from, to, best)
       }
     }
   }

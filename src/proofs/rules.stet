@@ -2,45 +2,45 @@
 part of rules
 
 pub proof fn chain_is_at_most_best(
-  league: Season,
+  season: Season,
   wins: [IndexedGame],
   from: Int,
   to: Int,
   runs: Int,
 ) {
-  require is_chain(league, wins, from, to, runs)
-  claim runs <= best_chain(league, from, to)
+  require is_chain(season, wins, from, to, runs)
+  claim runs <= best_chain(season, from, to)
 }
 
-pub proof fn best_chain_exists(league: Season, from: Int, to: Int) {
-  require best_chain(league, from, to) > 0
+pub proof fn best_chain_exists(season: Season, from: Int, to: Int) {
+  require best_chain(season, from, to) > 0
   claim any wins: AnyGames {
-    is_chain(league, wins.games, from, to, best_chain(league, from, to))
+    is_chain(season, wins.games, from, to, best_chain(season, from, to))
   }
 }
 
-pub proof fn win_is_a_chain(league: Season, game: IndexedGame) {
-  require league.games.has(game)
-  claim counted(game, league.cap) <= best_chain(league, victor(game), beaten(game))
+pub proof fn win_is_a_chain(season: Season, game: IndexedGame) {
+  require season.games.has(game)
+  claim counted(game, season.cap) <= best_chain(season, victor(game), beaten(game))
 
-  if counted(game, league.cap) > 0 {
-    chain_is_at_most_best(league, [game], victor(game), beaten(game), counted(game, league.cap))
+  if counted(game, season.cap) > 0 {
+    chain_is_at_most_best(season, [game], victor(game), beaten(game), counted(game, season.cap))
   }
 }
 
-pub proof fn best_chains_join(league: Season, from: Int, via: Int, to: Int) {
-  claim best_chain(league, from, to)
-    >= min(best_chain(league, from, via), best_chain(league, via, to))
+pub proof fn best_chains_join(season: Season, from: Int, via: Int, to: Int) {
+  claim best_chain(season, from, to)
+    >= min(best_chain(season, from, via), best_chain(season, via, to))
 
-  spec (first, second) = (best_chain(league, from, via), best_chain(league, via, to))
+  spec (first, second) = (best_chain(season, from, via), best_chain(season, via, to))
   if first > 0 and second > 0 {
     prove every a: AnyGames, b: AnyGames {
-      if is_chain(league, a.games, from, via, first)
-          and is_chain(league, b.games, via, to, second) {
-        best_chain(league, from, to) >= min(first, second)
+      if is_chain(season, a.games, from, via, first)
+          and is_chain(season, b.games, via, to, second) {
+        best_chain(season, from, to) >= min(first, second)
       }
     } by {
-      chain_is_at_most_best(league, a.games + b.games, from, to, min(first, second))
+      chain_is_at_most_best(season, a.games + b.games, from, to, min(first, second))
     }
   }
 }

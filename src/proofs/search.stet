@@ -1,33 +1,33 @@
 // Why the search for a chain's games always finds them, and finds the fewest.
 part of chains
 
-spec fn leads_from(league: Season, from: Int, route: Route, runs: Int) -> Bool {
+spec fn leads_from(season: Season, from: Int, route: Route, runs: Int) -> Bool {
   if route.wins.size == 0 {
     route.end == from
   } else {
-    is_chain(league, route.wins, from, route.end, runs)
+    is_chain(season, route.wins, from, route.end, runs)
   }
 }
 
-spec fn are_routes(league: Season, routes: [Route], from: Int, runs: Int, length: Int) -> Bool {
+spec fn are_routes(season: Season, routes: [Route], from: Int, runs: Int, length: Int) -> Bool {
   every route in routes {
-    route.end < league.team_count
+    route.end < season.team_count
       and route.wins.size == length
-      and leads_from(league, from, route, runs)
+      and leads_from(season, from, route, runs)
   }
 }
 
-spec fn extends(league: Season, shorter: Route, route: Route, runs: Int) -> Bool {
+spec fn extends(season: Season, shorter: Route, route: Route, runs: Int) -> Bool {
   last = route.wins.last() else return false
   route.wins == shorter.wins + [last]
-    and league.games.has(last)
-    and counted(last, league.cap) >= runs
+    and season.games.has(last)
+    and counted(last, season.cap) >= runs
     and victor(last) == shorter.end
     and beaten(last) == route.end
 }
 
-spec fn extends_one_of(league: Season, routes: [Route], route: Route, runs: Int) -> Bool {
-  any shorter in routes { extends(league, shorter, route, runs) }
+spec fn extends_one_of(season: Season, routes: [Route], route: Route, runs: Int) -> Bool {
+  any shorter in routes { extends(season, shorter, route, runs) }
 }
 
 spec fn count_unreached(is_reached: [Bool]) -> Int { is_reached.count(is_marked => not is_marked) }
@@ -83,14 +83,14 @@ spec fn has_gone_on_from_all(
 }
 
 spec fn reaches_all_within(
-  league: Season,
+  season: Season,
   is_reached: [Bool],
   from: Int,
   runs: Int,
   length: Int,
 ) -> Bool {
   every to in 0..is_reached.size, wins: rules.AnyGames {
-    if is_chain(league, wins.games, from, to, runs) and wins.games.size <= length { is_reached[to] }
+    if is_chain(season, wins.games, from, to, runs) and wins.games.size <= length { is_reached[to] }
   }
 }
 

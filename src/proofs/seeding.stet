@@ -1,39 +1,39 @@
 // Why sorting by chain record never goes against a chain.
 part of seeding
 
-proof fn stronger_is_transitive(league: Season, a: Int, b: Int, c: Int) {
-  claim if is_stronger(league, a, b) and is_stronger(league, b, c) { is_stronger(league, a, c) }
+proof fn stronger_is_transitive(season: Season, a: Int, b: Int, c: Int) {
+  claim if is_stronger(season, a, b) and is_stronger(season, b, c) { is_stronger(season, a, c) }
 
-  rules.best_chains_join(league, a, b, c)
-  rules.best_chains_join(league, b, c, a)
-  rules.best_chains_join(league, c, a, b)
+  rules.best_chains_join(season, a, b, c)
+  rules.best_chains_join(season, b, c, a)
+  rules.best_chains_join(season, c, a, b)
 }
 
-proof fn stronger_outranks_more(league: Season, team: Int, other: Int, teams: Int) {
-  require is_stronger(league, team, other), other >= 0
+proof fn stronger_outranks_more(season: Season, team: Int, other: Int, teams: Int) {
+  require is_stronger(season, team, other), other >= 0
   decreases teams
-  claim range_list(0, teams).count(third => is_stronger(league, team, third))
-    >= range_list(0, teams).count(third => is_stronger(league, other, third)) + Int(other < teams)
-  claim range_list(0, teams).count(third => is_stronger(league, third, team))
-    <= range_list(0, teams).count(third => is_stronger(league, third, other))
+  claim range_list(0, teams).count(third => is_stronger(season, team, third))
+    >= range_list(0, teams).count(third => is_stronger(season, other, third)) + Int(other < teams)
+  claim range_list(0, teams).count(third => is_stronger(season, third, team))
+    <= range_list(0, teams).count(third => is_stronger(season, third, other))
 
   if teams > 0 {
-    stronger_outranks_more(league, team, other, teams - 1)
+    stronger_outranks_more(season, team, other, teams - 1)
 
     // Whoever is below `other` is below `team`.
-    stronger_is_transitive(league, team, other, teams - 1)
+    stronger_is_transitive(season, team, other, teams - 1)
 
     // Whoever is above `team` is above `other`.
-    stronger_is_transitive(league, teams - 1, team, other)
+    stronger_is_transitive(season, teams - 1, team, other)
   }
 }
 
-proof fn stronger_has_better_record(league: Season, a: Standing, b: Standing) {
-  require is_accurate(league, a), is_accurate(league, b)
-  claim if is_stronger(league, a.team, b.team) { goes_before(a, b) }
+proof fn stronger_has_better_record(season: Season, a: Standing, b: Standing) {
+  require is_accurate(season, a), is_accurate(season, b)
+  claim if is_stronger(season, a.team, b.team) { goes_before(a, b) }
 
-  if is_stronger(league, a.team, b.team) {
-    stronger_outranks_more(league, a.team, b.team, league.team_count)
+  if is_stronger(season, a.team, b.team) {
+    stronger_outranks_more(season, a.team, b.team, season.team_count)
   }
 }
 
@@ -69,14 +69,14 @@ proof fn is_accurate_in_both(a: Season, b: Season, standing: Standing) {
 }
 
 spec fn are_standings_of(
-  league: Season,
+  season: Season,
   final_places: [FinalPlace],
   standings: [Standing],
 ) -> Bool {
-  (every standing in standings { is_accurate(league, standing) })
-    and final_places.size == league.team_count
+  (every standing in standings { is_accurate(season, standing) })
+    and final_places.size == season.team_count
     and (every standing in standings { standing.final_place == final_places[standing.team] })
-    and every team in 0..league.team_count {
+    and every team in 0..season.team_count {
       any standing in standings { standing.team == team }
     }
 }
