@@ -52,8 +52,8 @@ pub fn compare(roster: [Team], found: Chains, upper: Standing, lower: Standing) 
   }
 }
 
-// Final places can decide which team is the upper one, but nothing else in a comparison.
-pub proof fn final_places_are_not_shown(
+// Tie places can decide which team is the upper one, but nothing else in a comparison.
+pub proof fn tie_places_are_not_shown(
   roster: [Team],
   found: Chains,
   upper: Standing,
@@ -63,8 +63,8 @@ pub proof fn final_places_are_not_shown(
 ) {
   require seeding.is_seeded_above(found.season, upper, lower)
   require seeding.is_seeded_above(found.season, final_upper, final_lower)
-  require final_upper == Standing { ..upper, final_place: final_upper.final_place }
-  require final_lower == Standing { ..lower, final_place: final_lower.final_place }
+  require final_upper == Standing { ..upper, tie_place: final_upper.tie_place }
+  require final_lower == Standing { ..lower, tie_place: final_lower.tie_place }
   claim if compare(roster, found, upper, lower) returns before
       and compare(roster, found, final_upper, final_lower) returns after {
     before == after

@@ -3,7 +3,7 @@ import ./season { Season }
 
 fn suggested(take season: Season) -> List<(Size, Size, Int)> {
   found = Chains(season)
-  standings = seeding.seed(found, List.filled(found.season.team_count, none))
+  standings = seeding.seed(found, :open)
   suggest(found, standings)
     .map(game => (standings[game.upper].team, standings[game.lower].team, game.win_by))
 }

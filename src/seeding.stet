@@ -6,26 +6,31 @@ import ./season { Cap, IndexedGame, Season }
 
 part proofs/seeding, proofs/renames
 
-// A team's position in the seeds that were stored when the season closed. It's none in an open one.
-pub type FinalPlace = Int?
+// A closed season has each team's final place, which is its position in the seeds that were stored
+// when the season closed.
+pub type Stage = open | closed(List<Int>)
+
+// In a closed season, each team has a final place of its own.
+pub spec fn fits(stage: Stage, team_count: Int) -> Bool {
+  :closed(places) = stage else return true
+  places.size == team_count
+    and every second in 0..places.size, first in 0..second { places[first] != places[second] }
+}
 
 pub data Standing {
   team: Size,
   outranks: Int,
   outranked_by: Int,
   run_difference: Int,
-  final_place: FinalPlace,
+  tie_place: Int,  // This is the last tiebreak, and the smaller goes first.
 }
 
 // Returns every team's standing, with the top seed first.
 //
 // A team that outranks another also outranks all that the other does, and is outranked by fewer.
 // So sorting by chain record never goes against a chain, and also places teams that have none.
-//
-// Teams that are level go by name. In a closed season their final places come first, since those
-// have the order of the names as they were then.
-pub fn seed(chains: Chains, final_places: [FinalPlace]) -> List<Standing> {
-  proved require final_places.size == chains.season.team_count
+pub fn seed(chains: Chains, stage: Stage) -> List<Standing> {
+  proved require fits(stage, chains.season.team_count)
   claim never panics
 
   // Each team has one seed, and none is below a team that it has the stronger chain to.
@@ -40,20 +45,17 @@ pub fn seed(chains: Chains, final_places: [FinalPlace]) -> List<Standing> {
 
   // The figures are right, and the tiebreaks are applied in order.
   claim every standing in result { is_accurate(chains.season, standing) }
-  claim every standing in result { standing.final_place == final_places[standing.team] }
+  claim every standing in result { has_right_tie_place(stage, standing) }
   claim every upper in 0..result.size, lower in upper + 1..result.size {
     goes_before(result[upper], result[lower])
   }
 
-  standings =
-    List.filled_by(chains.season.team_count, team => standing_of(chains, team, final_places[team]))
+  standings = List.filled_by(
+    chains.season.team_count,
+    team => standing_of(chains, team, stage.tie_place(team)),
+  )
   seeds = standings.sorted_by(
-    standing => (
-      -standing.chain_record(),
-      -standing.run_difference,
-      standing.final_place else 0,
-      standing.team,
-    )
+    standing => (-standing.chain_record(), -standing.run_difference, standing.tie_place)
   )
   prove every upper in 0..seeds.size, lower in upper + 1..seeds.size {
     not is_stronger(chains.season, seeds[lower].team, seeds[upper].team)
@@ -66,14 +68,14 @@ pub fn seed(chains: Chains, final_places: [FinalPlace]) -> List<Standing> {
 
 // All that matters of the games is who beat whom, and by how many counted runs. The seeds don't
 // depend on their order, their ids, who reported them, unconfirmed scores or runs past the cap.
-pub proof fn only_victories_matter(a: Chains, b: Chains, final_places: [FinalPlace]) {
-  require a.season.team_count == b.season.team_count, final_places.size == a.season.team_count
+pub proof fn only_victories_matter(a: Chains, b: Chains, stage: Stage) {
+  require a.season.team_count == b.season.team_count, fits(stage, a.season.team_count)
   require rules.have_same_victories(a.season, b.season)
-  claim seed(a, final_places) == seed(b, final_places)
+  claim seed(a, stage) == seed(b, stage)
 
-  spec (first, second) = (seed(a, final_places), seed(b, final_places))
-  has_same_standings(a.season, b.season, first, second, final_places)
-  has_same_standings(b.season, a.season, second, first, final_places)
+  spec (first, second) = (seed(a, stage), seed(b, stage))
+  has_same_standings(a.season, b.season, first, second, stage)
+  has_same_standings(b.season, a.season, second, first, stage)
   same_members_sorted(first, second, (upper, lower) => goes_before(upper, lower))
 }
 
@@ -90,22 +92,23 @@ pub spec fn is_relisted(a: Season, b: Season, moves: [Int], back: [Int]) -> Bool
 // listed.
 pub proof fn final_places_keep_the_seeds(
   a: Chains,
-  a_places: [FinalPlace],
+  a_stage: Stage,
   b: Chains,
-  b_places: [FinalPlace],
+  b_places: List<Int>,
   moves: [Int],
   back: [Int],
 ) {
   require is_relisted(a.season, b.season, moves, back)
-  require a_places.size == moves.size, b_places.size == moves.size
-  require every at, standing in seed(a, a_places) { b_places[moves[standing.team]] == at }
-  claim every at, standing in seed(a, a_places) {
-    seed(b, b_places)[at] == Standing { ..standing, team: moves[standing.team], final_place: at }
+  require fits(a_stage, moves.size), fits(:closed(b_places), moves.size)
+  require every at, standing in seed(a, a_stage) { b_places[moves[standing.team]] == at }
+  claim every at, standing in seed(a, a_stage) {
+    seed(b, :closed(b_places))[at]
+      == Standing { ..standing, team: moves[standing.team], tie_place: at }
   }
 
-  spec (before, after) = (seed(a, a_places), seed(b, b_places))
+  spec (before, after) = (seed(a, a_stage), seed(b, :closed(b_places)))
   spec kept = range_list(0, before.size)
-    .map(at => Standing { ..before[at], team: moves[before[at].team], final_place: at })
+    .map(at => Standing { ..before[at], team: moves[before[at].team], tie_place: at })
   prove every at in 0..kept.size { is_accurate(b.season, kept[at]) } by {
     keeps_figures(a.season, b.season, moves, back, before[at], kept[at])
   }
@@ -116,8 +119,8 @@ pub proof fn final_places_keep_the_seeds(
     prove any at in 0..before.size { before[at].team == back[team] and kept[at].team == team }
   }
 
-  has_same_standings(b.season, b.season, kept, after, b_places)
-  has_same_standings(b.season, b.season, after, kept, b_places)
+  has_same_standings(b.season, b.season, kept, after, :closed(b_places))
+  has_same_standings(b.season, b.season, after, kept, :closed(b_places))
   same_members_sorted(kept, after, (upper, lower) => goes_before(upper, lower))
 }
 
@@ -137,12 +140,12 @@ spec fn goes_before(upper: Standing, lower: Standing) -> Bool {
     return upper.run_difference > lower.run_difference
   }
 
-  is_first_by_name(upper, lower)
+  upper.tie_place < lower.tie_place
 }
 
-spec fn is_first_by_name(upper: Standing, lower: Standing) -> Bool {
-  lead = (lower.final_place else 0) - (upper.final_place else 0)
-  if lead != 0 { lead > 0 } else { upper.team < lower.team }
+spec fn has_right_tie_place(stage: Stage, standing: Standing) -> Bool {
+  :closed(places) = stage else return standing.tie_place == standing.team
+  places.get(standing.team) == standing.tie_place
 }
 
 // Both standings are right, and `upper` is the one that `seed` puts first.
@@ -152,10 +155,19 @@ pub spec fn is_seeded_above(season: Season, upper: Standing, lower: Standing) ->
 
 fn Standing.chain_record(self) -> Int { @outranks - @outranked_by }
 
-fn standing_of(chains: Chains, team: Size, final_place: FinalPlace) -> Standing {
+// Level teams go by name, which is the order that they're listed in. In a closed season they go by
+// their final places, since those have the order of the names as they were then.
+fn Stage.tie_place(self, team: Size) -> Int {
+  match self {
+    :open => team
+    :closed(places) => places[team]
+  }
+}
+
+fn standing_of(chains: Chains, team: Size, tie_place: Int) -> Standing {
   proved require team < chains.season.team_count
   claim result.team == team and is_accurate(chains.season, result)
-  claim result.final_place == final_place
+  claim result.tie_place == tie_place
 
   teams = List.filled_by(chains.season.team_count, other => other)
   prove teams == range_list(0, chains.season.team_count)
@@ -165,7 +177,7 @@ fn standing_of(chains: Chains, team: Size, final_place: FinalPlace) -> Standing 
     outranks: teams.count(other => chains.outranks(team, other)),
     outranked_by: teams.count(other => chains.outranks(other, team)),
     run_difference: chains.season.games.sum(game => runs_gained(game, team, chains.season.cap)),
-    final_place,
+    tie_place,
   }
 }
 
@@ -202,6 +214,6 @@ pub spec fn decides(season: Season, given: Reason, upper: Standing, lower: Stand
     :chain_record => chain_lead == 0 and record_lead > 0
     :run_difference => chain_lead == 0 and record_lead == 0 and run_lead > 0
     :name =>
-      chain_lead == 0 and record_lead == 0 and run_lead == 0 and is_first_by_name(upper, lower)
+      chain_lead == 0 and record_lead == 0 and run_lead == 0 and upper.tie_place < lower.tie_place
   }
 }

@@ -2,9 +2,7 @@ import random
 import ./samples { Played, Sample, season_of }
 import ./season { Season }
 
-fn seed_open(found: Chains) -> List<Standing> {
-  seed(found, List.filled(found.season.team_count, none))
-}
+fn seed_open(found: Chains) -> List<Standing> { seed(found, :open) }
 
 fn order(take season: Season) -> List<Size> {
   seed_open(Chains(season)).map(standing => standing.team)

@@ -53,7 +53,7 @@ fn show_seeds(_: Anyone, request: http.Request) -> Seeds {
 fn seeds_of(snapshot: Snapshot) -> Seeds {
   claim never panics
   claim result.cap == snapshot.chains.season.cap
-  claim result.is_final == snapshot.is_closed
+  claim result.is_final == (snapshot.stage is :closed(_))
   claim result.unconfirmed_games
     == snapshot.chains.season.games.count(game => not game.is_confirmed)
   claim result.disputed_games == snapshot.disputed_games
@@ -85,7 +85,7 @@ fn seeds_of(snapshot: Snapshot) -> Seeds {
   standings = snapshot.standings()
   Seeds {
     cap: snapshot.chains.season.cap,
-    is_final: snapshot.is_closed,
+    is_final: snapshot.stage is :closed(_),
     unconfirmed_games: snapshot.chains.season.games.count(game => not game.is_confirmed),
     disputed_games: snapshot.disputed_games,
     seeds: List.filled_by(standings.size, at => Placing {

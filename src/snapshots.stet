@@ -5,7 +5,7 @@ import ./game_rows { GameSummary }
 import ./league
 import ./rules
 import ./season { Cap, IndexedGame, Season, Side }
-import ./seeding { FinalPlace, Standing }
+import ./seeding { Stage, Standing }
 import ./teams { Entry, Team }
 
 part proofs/snapshots
@@ -20,6 +20,9 @@ pub data Stored { entries: List<Entry>, games: List<GameSummary>, cap: Cap, fina
 pub fn Stored.is_closed(self) -> Bool { not @final_order.is_empty() }
 
 pub fn read_rows(edit tx: Tx) -> Stored {
+  // allow(slow-guard): the proofs need distinct ids and names, but can't see the database's keys.
+  // So each load compares every two teams, of 128 at most, which is far less work than seeding
+  // them.
   Stored {
     entries: teams.entries(edit tx),
     games: game_rows.season_in_order_played(edit tx),
@@ -34,10 +37,9 @@ pub type Snapshot {
   pub readonly roster: List<Team>,
   pub readonly chains: Chains,
   pub readonly disputed_games: Int,
-  pub readonly is_closed: Bool,
-  pub readonly final_places: List<FinalPlace>,
+  pub readonly stage: Stage,
 }
-  claim @final_places.size == @roster.size
+  claim seeding.fits(@stage, @roster.size)
   claim @roster.size == @chains.season.team_count
   claim every second in 0..@roster.size, first in 0..second {
     @roster[first].id != @roster[second].id
@@ -47,7 +49,6 @@ pub fn Snapshot.new(stored: Stored) -> Snapshot {
   claim is_snapshot_of(result, stored)
 
   roster = teams.in_name_order(stored.entries).map(entry => entry.team)
-  final_places = roster.map(team => stored.final_order.find(team.id.value))
   positions = positions_by_id(roster)
   played = stored.games.map(summary => IndexedGame {
     id: summary.id,
@@ -61,15 +62,26 @@ pub fn Snapshot.new(stored: Stored) -> Snapshot {
     // allow(slow-guard): this checks the games once, as they come from the database.
     chains: Chains(Season { team_count: roster.size, cap: stored.cap, games: played }),
     disputed_games: stored.games.count(summary => summary.is_disputed),
-    is_closed: stored.is_closed(),
-    final_places,
+    stage: stage_of(stored, roster),
   }
 }
 
-pub fn Snapshot.standings(self) -> List<Standing> {
-  claim result == seeding.seed(@chains, @final_places)
+// Closing the season stores a seed for every team, and no team can be added after that.
+fn stage_of(stored: Stored, roster: [Team]) -> Stage {
+  claim is_stage_of(result, stored.final_order, roster)
 
-  seeding.seed(@chains, @final_places)
+  if not stored.is_closed() { return :open }
+  :closed(
+    roster.map(
+      team => stored.final_order.find(team.id.value) else panic("every team has a final seed")
+    )
+  )
+}
+
+pub fn Snapshot.standings(self) -> List<Standing> {
+  claim result == seeding.seed(@chains, @stage)
+
+  seeding.seed(@chains, @stage)
 }
 
 pub spec fn is_snapshot_of(snapshot: Snapshot, stored: Stored) -> Bool {
@@ -77,8 +89,14 @@ pub spec fn is_snapshot_of(snapshot: Snapshot, stored: Stored) -> Bool {
     and snapshot.chains.season.cap == stored.cap
     and are_games_of(snapshot.chains.season.games, stored.games, snapshot.roster)
     and snapshot.disputed_games == stored.games.count(summary => summary.is_disputed)
-    and snapshot.is_closed == (stored.final_order.size > 0)
-    and snapshot.final_places == snapshot.roster.map(team => stored.final_order.find(team.id.value))
+    and is_stage_of(snapshot.stage, stored.final_order, snapshot.roster)
+}
+
+spec fn is_stage_of(stage: Stage, final_order: [Int], roster: [Team]) -> Bool {
+  :closed(places) = stage else return final_order.size == 0
+  final_order.size > 0
+    and places.size == roster.size
+    and every at, team in roster { final_order.find(team.id.value) == places[at] }
 }
 
 // There is one game for each summary, and there are no others.
@@ -134,7 +152,7 @@ pub proof fn final_order_is_kept(a: Stored, b: Stored, first: Snapshot, second: 
   claim every at, before in first.standings() {
     after = second.standings()[at]
     second.roster[after.team].id == first.roster[before.team].id
-      and after == Standing { ..before, team: after.team, final_place: at }
+      and after == Standing { ..before, team: after.team, tie_place: at }
   }
 
   rosters_have_same_teams(a, b, first, second)
@@ -146,9 +164,11 @@ pub proof fn final_order_is_kept(a: Stored, b: Stored, first: Snapshot, second: 
     second.roster[moves[standing.team]].id.value == b.final_order[at]
   }
 
-  seeding.final_places_keep_the_seeds(
-    first.chains, first.final_places, second.chains, second.final_places, moves, back,
-  )
+  if second.stage is :closed(places) {
+    seeding.final_places_keep_the_seeds(
+      first.chains, first.stage, second.chains, places, moves, back,
+    )
+  }
 }
 
 // ## The order of entry
@@ -203,7 +223,7 @@ pub proof fn same_league_makes_same_season(
   require is_same_league(a, b), is_snapshot_of(first, a), is_snapshot_of(second, b)
   claim first.roster.size == second.roster.size
   claim every at, team in first.roster { team.name == second.roster[at].name }
-  claim first.final_places == second.final_places
+  claim first.roster.size == 0 or first.stage == second.stage
   claim rules.have_same_victories(first.chains.season, second.chains.season)
 
   // Both rosters have the same name in each place.
@@ -212,6 +232,7 @@ pub proof fn same_league_makes_same_season(
     sorted_names(a)[at] == sorted_names(b)[at] and team.name == second.roster[at].name
   }
 
+  same_names_have_same_stage(a, b, first, second)
   snapshot_has_named_victories(a, first)
 
   // The second has its own, and the same names turn both into positions.

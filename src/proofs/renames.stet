@@ -113,7 +113,7 @@ proof fn keeps_figures(
   after: Standing,
 ) {
   require is_relisted(a, b, moves, back), is_accurate(a, before)
-  require after == Standing { ..before, team: moves[before.team], final_place: after.final_place }
+  require after == Standing { ..before, team: moves[before.team], tie_place: after.tie_place }
   claim is_accurate(b, after)
 
   spec (team, moved) = (before.team, after.team)

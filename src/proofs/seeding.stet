@@ -68,14 +68,10 @@ proof fn is_accurate_in_both(a: Season, b: Season, standing: Standing) {
   permutation_sum(victories(a.games, a.cap), victories(b.games, b.cap), won => gain(won, team))
 }
 
-spec fn are_standings_of(
-  season: Season,
-  final_places: [FinalPlace],
-  standings: [Standing],
-) -> Bool {
+spec fn are_standings_of(season: Season, stage: Stage, standings: [Standing]) -> Bool {
   (every standing in standings { is_accurate(season, standing) })
-    and final_places.size == season.team_count
-    and (every standing in standings { standing.final_place == final_places[standing.team] })
+    and fits(stage, season.team_count)
+    and (every standing in standings { has_right_tie_place(stage, standing) })
     and every team in 0..season.team_count {
       any standing in standings { standing.team == team }
     }
@@ -86,10 +82,10 @@ proof fn has_same_standings(
   b: Season,
   first: [Standing],
   second: [Standing],
-  final_places: [FinalPlace],
+  stage: Stage,
 ) {
   require a.team_count == b.team_count, rules.have_same_victories(a, b)
-  require are_standings_of(a, final_places, first), are_standings_of(b, final_places, second)
+  require are_standings_of(a, stage, first), are_standings_of(b, stage, second)
   claim every standing in first { second.has(standing) }
 
   prove every standing in first { second.has(standing) } by { is_accurate_in_both(a, b, standing) }

@@ -15,7 +15,9 @@ pub proof fn order_of_entry_is_ignored(a: Stored, b: Stored) {
 
   if Snapshot(a) returns first and Snapshot(b) returns second {
     snapshots.same_league_makes_same_season(a, b, first, second)
-    seeding.only_victories_matter(first.chains, second.chains, first.final_places)
+    if first.roster.size > 0 {
+      seeding.only_victories_matter(first.chains, second.chains, first.stage)
+    }
   }
 }
 
@@ -51,10 +53,10 @@ pub proof fn closing_never_changes_the_seeds(open: Stored, closed: Stored) {
     snapshots.final_order_is_kept(open, closed, first, second)
     prove first.roster == second.roster and first.chains == second.chains
     spec (ours, theirs) = (first.standings(), second.standings())
-    prove every at, standing in ours { theirs[at] == Standing { ..standing, final_place: at } }
+    prove every at, standing in ours { theirs[at] == Standing { ..standing, tie_place: at } }
     if seeds_of(first) returns before and seeds_of(second) returns after {
       prove every at in 0..ours.size - 1 { before.seeds[at].why == after.seeds[at].why } by {
-        explanations.final_places_are_not_shown(
+        explanations.tie_places_are_not_shown(
           first.roster,
           first.chains,
           ours[at],

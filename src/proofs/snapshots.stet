@@ -30,6 +30,26 @@ proof fn names_sort_alike(a: Stored, b: Stored) {
   permutation_sorted(sorted_names(a), sorted_names(b), (first, second) => first.key < second.key)
 }
 
+proof fn same_names_have_same_stage(a: Stored, b: Stored, first: Snapshot, second: Snapshot) {
+  require is_same_league(a, b), is_snapshot_of(first, a), is_snapshot_of(second, b)
+  require sorted_names(a) == sorted_names(b)
+  claim first.roster.size == 0 or first.stage == second.stage
+
+  spec (ours, theirs) = (teams.in_name_order(a.entries), teams.in_name_order(b.entries))
+  prove every at, team in first.roster {
+    a.final_order.find(team.id.value) == b.final_order.find(second.roster[at].id.value)
+  } by {
+    prove sorted_names(a)[at] == sorted_names(b)[at]
+    prove a.entries.has(ours[at]) and b.entries.has(theirs[at])
+  }
+
+  // A team has a final seed in both or in neither, so one can't be closed while the other is open.
+  if first.roster.size > 0 {
+    prove a.final_order.find(first.roster[0].id.value)
+      == b.final_order.find(second.roster[0].id.value)
+  }
+}
+
 proof fn name_finds_position(stored: Stored, sorted: [Entry], at: Int) {
   require is_permutation(sorted, stored.entries), 0 <= at < sorted.size
   claim position(names(sorted), name_of(stored, sorted[at].team.id.value)) == at
