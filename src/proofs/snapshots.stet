@@ -39,7 +39,6 @@ proof fn same_names_have_same_stage(a: Stored, b: Stored, first: Snapshot, secon
   prove every at, team in first.roster {
     a.final_order.find(team.id.value) == b.final_order.find(second.roster[at].id.value)
   } by {
-    prove sorted_names(a)[at] == sorted_names(b)[at]
     prove a.entries.has(ours[at]) and b.entries.has(theirs[at])
   }
 
@@ -125,9 +124,11 @@ proof fn rosters_have_same_teams(a: Stored, b: Stored, first: Snapshot, second: 
   roster_has_stored_ids(a, first)
   roster_has_stored_ids(b, second)
 
-  // So each finds all of its teams in the other.
-  moves_follow_ids(second.roster, first.roster)
+  // So the first finds all of its teams in the second.
   moves_follow_ids(first.roster, second.roster)
+
+  // And the second finds all of its teams in the first.
+  moves_follow_ids(second.roster, first.roster)
 }
 
 proof fn moves_follow_ids(roster: [Team], other: [Team]) {
