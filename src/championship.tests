@@ -2,8 +2,8 @@
 import keys
 import server/scenarios { anonymous, kill, start }
 import ./scenes {
-  Club, add_club, add_ladder, bracket, commissioner, entrant_at, forfeit, refusal, seeded_names,
-  sides_of, start_playoffs, undo_forfeit, with_server,
+  Club, add_ladder, bracket, commissioner, entrant_at, forfeit, refusal, seeded_names, sides_of,
+  start_playoffs, undo_forfeit, with_server,
 }
 
 with scenarios
@@ -46,13 +46,11 @@ fn close_the_season_twice(old_owls: Club, bats: Club, foxes: Club) -> Club {
     expect refusal(refused) == "409 season_closed"
   }
 
-  replaced = commissioner().post("/teams/{old_owls.id}/token", "")
-  expect replaced.status() == 201
+  owls = scenes.appoint_captain(old_owls.id, "Owls")
   expect seeded_names() == ["Owls", "Bats", "Crows", "Doves", "Emus", "Foxes"]
   seeds = anonymous().get("/seeds")
   expect seeds.json_at("is_final") == "true" and seeds.int_at("unconfirmed_games") == 1
 
-  owls = Club { id: old_owls.id, captain: scenes.with_token("Owls", replaced.text_at("token")) }
   expect commissioner().delete("/playoffs").status() == 204 and owls.confirm(rout).status() == 200
   expect anonymous().get("/seeds").json_at("is_final") == "false"
   expect seeded_names() == ["Foxes", "Bats", "Crows", "Doves", "Emus", "Owls"]
@@ -90,15 +88,15 @@ fn play_first_match(doves: Club, emus: Club, foxes: Club) -> Int {
 }
 
 fn forfeit_third_match(owls: Club, bats: Club, crows: Club) {
-  expect forfeit(3, owls).status() == 400
-  forfeited = forfeit(3, bats)
+  expect forfeit(3, owls.id).status() == 400
+  forfeited = forfeit(3, bats.id)
   expect forfeited.status() == 200 and entrant_at(forfeited, "matches.2.forfeited_by") == "Bats (2)"
   expect entrant_at(forfeited, "matches.2.winner") == "Crows (3)"
   expect sides_of(4) == "null and Crows (3)"
-  expect refusal(forfeit(3, bats)) == "409 match_has_result"
+  expect refusal(forfeit(3, bats.id)) == "409 match_has_result"
   expect refusal(bats.report_match(3, 4, crows, 1, "2026-08-01")) == "409 match_decided"
   expect undo_forfeit(3).status() == 204 and sides_of(4) == "null and null"
-  expect forfeit(3, bats).status() == 200
+  expect forfeit(3, bats.id).status() == 200
 }
 
 test "a season is closed, reopened and closed again, and its playoffs are played and corrected" {

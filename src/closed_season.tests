@@ -75,7 +75,7 @@ test "a caller who may not act is told so, and anyone else that the season is cl
   with_server(() => {
     [owls, bats, crows, _] = set_up() else panic("set_up adds four teams")
     _ = start_playoffs(2, leave_out_waiting: true)
-    for club in [bats, crows, Club { id: owls.id, captain: commissioner() }] {
+    for club in [bats, crows, owls.sent_by(commissioner())] {
       expect club.confirm(3).status() == 403 and club.dispute(3).status() == 403
     }
 

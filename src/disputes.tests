@@ -6,7 +6,7 @@ import tasks
 import server/db
 import server/scenarios { Reply, anonymous }
 import server/test_db
-import ./scenes { Club, add_club, commissioner, count_games, seeded_names, with_server }
+import ./scenes { add_club, commissioner, count_games, seeded_names, with_server }
 
 with scenarios
 with keys.Keys, keys.KeyChecks = scenes.fake_keys()
@@ -35,10 +35,10 @@ test "a wrong score is disputed in the open, reported afresh and confirmed" {
     expect game(1).body == first.body
 
     for captain in [owls.captain, crows.captain, commissioner()] {
-      expect Club { id: bats.id, captain }.dispute(1).status() == 403
+      expect bats.sent_by(captain).dispute(1).status() == 403
     }
 
-    expect Club { id: bats.id, captain: anonymous() }.dispute(1).status() == 401
+    expect bats.sent_by(anonymous()).dispute(1).status() == 401
     for reason in ["   ", "x".repeat(201)] { expect bats.dispute(1, reason).status() == 400 }
     expect bats.dispute(99).status() == 404
 
@@ -74,7 +74,7 @@ test "only the other captain disputes a score, and only until it's confirmed" {
     (waiting, confirmed) = (owls.report(7, bats, 3).int_at("id"), owls.play(2, bats, 1, number: 2))
     for id in [waiting, confirmed] {
       for captain in [owls.captain, crows.captain, commissioner()] {
-        expect Club { id: bats.id, captain }.dispute(id).status() == 403
+        expect bats.sent_by(captain).dispute(id).status() == 403
       }
     }
 
@@ -235,8 +235,8 @@ test "a dispute that races a correction never lands on the new report" {
 test "a repeated write gets its first reply and changes nothing, even once the score is gone" {
   with_server(() => {
     (owls, bats) = (add_club("Owls"), add_club("Bats"))
-    reporter = Club { id: owls.id, captain: owls.captain.with_header("idempotency-key", "k") }
-    objector = Club { id: bats.id, captain: bats.captain.with_header("idempotency-key", "k") }
+    reporter = owls.with_key("k")
+    objector = bats.with_key("k")
     reported = reporter.report(7, bats, 3)
     id = reported.int_at("id")
     first = objector.dispute(id, "First")

@@ -17,12 +17,12 @@ test "a forfeit advances the other side, until it's undone" {
   with_server(() => {
     (owls, bats, crows) = start_with_three()
     fresh = bracket().body
-    forfeited = forfeit(1, bats)
+    forfeited = forfeit(1, bats.id)
     expect forfeited.status() == 200 and forfeited.body == bracket().body
     expect entrant_at(forfeited, "matches.0.forfeited_by") == "Bats (2)"
     expect sides_of(2) == "Owls (1) and Crows (3)"
     expect refusal(commissioner().delete("/playoffs")) == "409 playoffs_under_way"
-    expect entrant_at(forfeit(2, crows), "champion") == "Owls (1)"
+    expect entrant_at(forfeit(2, crows.id), "champion") == "Owls (1)"
     expect refusal(undo_forfeit(1)) == "409 later_match_has_result"
 
     expect undo_forfeit(2).status() == 204 and bracket().body == forfeited.body
@@ -36,26 +36,26 @@ test "a forfeit advances the other side, until it's undone" {
 test "a forfeit's refusals come in order" {
   with_server(() => {
     [owls, bats, crows] = add_ladder(3) else panic("there are three")
-    expect forfeit(1, bats).status() == 404 and undo_forfeit(1).status() == 404
+    expect forfeit(1, bats.id).status() == 404 and undo_forfeit(1).status() == 404
     for (client, status) in [(bats.captain, 403), (anonymous(), 401)] {
       expect client.post("/playoffs/matches/1/forfeit", `{"team_id":3}`).status() == status
       expect client.delete("/playoffs/matches/1/forfeit").status() == status
     }
 
     _ = start_playoffs(3)
-    for number in [0, 3] { expect forfeit(number, bats).status() == 404 }
+    for number in [0, 3] { expect forfeit(number, bats.id).status() == 404 }
     for number in 0..=3 { expect undo_forfeit(number).status() == 404 }
-    for club in [owls, bats] { expect refusal(forfeit(2, club)) == "409 match_not_ready" }
+    for club in [owls, bats] { expect refusal(forfeit(2, club.id)) == "409 match_not_ready" }
 
     id = bats.report_match(1, 5, crows, 1).int_at("id")
-    expect refusal(forfeit(1, owls)) == "400 not_a_side"
-    expect refusal(forfeit(1, bats)) == "409 match_has_result"
+    expect refusal(forfeit(1, owls.id)) == "400 not_a_side"
+    expect refusal(forfeit(1, bats.id)) == "409 match_has_result"
 
     _ = crows.confirm(id)
-    _ = forfeit(2, owls)
+    _ = forfeit(2, owls.id)
     expect undo_forfeit(1).status() == 404
     expect refusal(commissioner().delete("/games/{id}")) == "409 later_match_has_result"
-    expect refusal(forfeit(2, bats)) == "409 match_has_result"
+    expect refusal(forfeit(2, bats.id)) == "409 match_has_result"
     expect crows.report_match(2, 5, owls, 5).status() == 403
     expect refusal(bats.report_match(2, 5, owls, 5)) == "400 tied_match"
     expect refusal(bats.report_match(2, 5, owls, 1)) == "409 match_decided"
@@ -79,8 +79,8 @@ test "of a report and both sides' forfeits at once, one is the result" {
     (_, bats, crows) = start_with_three()
     statuses = simulate(only: [], () => tasks.map_index(3, at => match at {
       0 => bats.report_match(1, 5, crows, 1).status()
-      1 => forfeit(1, bats).status()
-      else => forfeit(1, crows).status()
+      1 => forfeit(1, bats.id).status()
+      else => forfeit(1, crows.id).status()
     }))
 
     expect (statuses, sides_of(2)) is ([201, 409, 409], "Owls (1) and null")
@@ -93,14 +93,14 @@ test "a result that races a correction of the match before stays with its own si
   is_forfeit = each(false, true)
   with_server(() => {
     (owls, bats, crows) = start_with_three()
-    _ = forfeit(1, bats)
+    _ = forfeit(1, bats.id)
     (later, undone) = simulate(
       only: [],
       () => tasks.all(
-        () => if is_forfeit { forfeit(2, crows) } else { crows.report_match(2, 5, owls, 1) },
+        () => if is_forfeit { forfeit(2, crows.id) } else { crows.report_match(2, 5, owls, 1) },
         () => {
           undone = undo_forfeit(1)
-          _ = forfeit(1, crows)
+          _ = forfeit(1, crows.id)
           undone
         },
       ),

@@ -5,9 +5,7 @@ import server/scenarios { anonymous }
 import server/test_db
 import ./database
 import ./main
-import ./scenes {
-  Club, add_club, add_four_clubs, commissioner, count_games, seeded_names, with_server,
-}
+import ./scenes { add_club, add_four_clubs, commissioner, count_games, seeded_names, with_server }
 
 with scenarios
 with keys.Keys, keys.KeyChecks = scenes.fake_keys()
@@ -28,11 +26,10 @@ test "a captain's report is public, and starts unconfirmed" {
 test "a report needs a captain, another team, a real day and whole runs" {
   with_server(() => {
     (owls, bats) = (add_club("Owls"), add_club("Bats"))
-    expect Club { id: owls.id, captain: commissioner() }.report(1, bats, 0).status() == 403
-    expect Club { id: owls.id, captain: anonymous() }.report(1, bats, 0).status() == 401
+    expect owls.sent_by(commissioner()).report(1, bats, 0).status() == 403
+    expect owls.sent_by(anonymous()).report(1, bats, 0).status() == 401
     expect owls.report(1, owls, 0).text_at("code") == "same_team"
-    expect owls.report(1, Club { id: 99, captain: anonymous() }, 0).text_at("code")
-      == "no_such_team"
+    expect owls.report(1, scenes.unknown_club(), 0).text_at("code") == "no_such_team"
     for day in ["2027-02-30", "0000-01-01"] { expect owls.report(1, bats, 0, day).status() == 400 }
     for runs in ["-1", "2.5", "1000"] {
       body = `{"opponent_id":2,"played_on":"2027-02-06","our_runs":RUNS,"their_runs":0}`
@@ -328,7 +325,7 @@ test "a score that's annulled as it's being confirmed is shown as it ended up" {
 test "a report whose reply is lost can be sent again" {
   with_server(() => {
     (owls, bats) = (add_club("Owls"), add_club("Bats"))
-    retrying = Club { id: owls.id, captain: owls.captain.with_header("idempotency-key", "k") }
+    retrying = owls.with_key("k")
     _ = simulate(only: [:lost_reply], () => retrying.report(7, bats, 3))
     expect retrying.report(7, bats, 3).status() == 201
     expect count_games() == 1 and count_games("is_confirmed=true") == 0
@@ -453,14 +450,11 @@ test "a captain can't fill the database by confirming one score over and over" {
   with_server(() => {
     (owls, bats) = (add_club("Owls"), add_club("Bats"))
     id = owls.report(7, bats, 3).int_at("id")
-    for n in 0..1100 {
-      _ = bats.captain.with_header("idempotency-key", "key-{n}").post("/games/{id}/confirm", "")
-    }
+    for n in 0..1100 { _ = bats.with_key("key-{n}").confirm(id) }
 
     expect test_db.rows("select 1 from acted_once").size == 1000
 
-    token = commissioner().post("/teams/{bats.id}/token", "").text_at("token")
-    expect scenes.with_token("new captain", token).post("/games/{id}/confirm", "").status() == 200
+    expect scenes.appoint_captain(bats.id, "new captain").confirm(id).status() == 200
   })
 }
 

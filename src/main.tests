@@ -6,7 +6,7 @@ import server/access_test { Customer }
 import server/request_search
 import server/scenarios { anonymous }
 import server/test_db
-import ./scenes { Club, add_club, commissioner, with_server }
+import ./scenes { add_club, appoint_captain, commissioner, with_server }
 
 with scenarios
 with keys.Keys, keys.KeyChecks = scenes.fake_keys()
@@ -26,8 +26,8 @@ const staff_routes: List<Text> = [
 // The season is open again afterward.
 fn pass_through_playoffs() {
   _ = scenes.start_playoffs(2, leave_out_waiting: true)
-  absent = Club { id: scenes.bracket().int_at("matches.0.sides.0.team.id"), captain: anonymous() }
-  _ = [scenes.forfeit(1, absent), scenes.undo_forfeit(1)]
+  absent_id = scenes.bracket().int_at("matches.0.sides.0.team.id")
+  _ = [scenes.forfeit(1, absent_id), scenes.undo_forfeit(1)]
   expect commissioner().delete("/playoffs").status() == 204
 }
 
@@ -96,20 +96,14 @@ fn with_playoffs(scene: fn()) {
   })
 }
 
-fn take_over(name: Str, id: Int) -> Club {
-  token = commissioner().post("/teams/{id}/token", "").text_at("token")
-  Club { id, captain: scenes.with_token(name, token) }
-}
-
 // Each customer has the top seed of one half of the bracket, and is waiting on its semifinal's
 // score.
 fn set_up_semifinalist(name: Str) -> Customer {
   half = if name == access_test.names[0] { 0 } else { 1 }
-  (club, rival) = (take_over(name, 1 + half), take_over("{name} rival", 4 - half))
-  absent = Club { id: 5 + half, captain: anonymous() }
-  _ = club.win_match(1 + 2 * half, take_over("{name} loser", 8 - half))
-  _ = [scenes.forfeit(2 + 2 * half, rival), scenes.undo_forfeit(2 + 2 * half)]
-  _ = scenes.forfeit(2 + 2 * half, absent)
+  (club, rival) = (appoint_captain(1 + half, name), appoint_captain(4 - half, "{name} rival"))
+  _ = club.win_match(1 + 2 * half, appoint_captain(8 - half, "{name} loser"))
+  _ = [scenes.forfeit(2 + 2 * half, rival.id), scenes.undo_forfeit(2 + 2 * half)]
+  _ = scenes.forfeit(2 + 2 * half, absent_id: 5 + half)
   _ = rival.captain.delete("/games/{rival.report_match(5 + half, 9, club, 0).int_at("id")}")
   _ = club.dispute(rival.report_match(5 + half, 6, club, 5).int_at("id"))
   _ = scenes.rename(rival.id, "Sponsored {rival.id}")

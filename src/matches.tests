@@ -6,7 +6,7 @@ import server/db
 import server/scenarios { anonymous }
 import server/test_db
 import ./scenes {
-  Club, add_ladder, bracket, commissioner, entrant_at, refusal, sides_of, start_playoffs,
+  add_ladder, bracket, commissioner, entrant_at, refusal, sides_of, start_playoffs,
   start_with_three, with_server,
 }
 
@@ -49,7 +49,7 @@ test "a match's refusals come in order" {
     }
 
     expect refusal(bats.report_match(2, 5, crows, 5)) == "409 match_not_ready"
-    nobody = Club { id: 99, captain: commissioner() }
+    nobody = scenes.unknown_club().sent_by(commissioner())
     for (reporter, opponent) in [
       (owls, bats),
       (bats, owls),

@@ -47,7 +47,7 @@ fn report_a_doubleheader(owls: Club, bats: Club) -> Int {
   expect second.status() == 201 and second.json_at("is_confirmed") == "false"
   expect is_already_reported(bats.report(3, owls, 7, day, number: 2), "Bats 3, Owls 7.")
 
-  retrying = Club { id: owls.id, captain: owls.captain.with_header("idempotency-key", "k") }
+  retrying = owls.with_key("k")
   agreed = retrying.report(7, bats, 3, day, number: 2)
   expect agreed.status() == 201 and agreed.json_at("is_confirmed") == "true"
   repeated = retrying.report(7, bats, 3, day, number: 2)
@@ -74,10 +74,7 @@ fn remove_two_scores(second: Int, owls: Club, crows: Club) {
 }
 
 fn start_with_an_idle_team(bats: Club, crows: Club, doves: Club, zebras: Club) {
-  for (winner, loser) in [(bats, crows), (crows, doves)] {
-    expect loser.confirm(winner.report(7, loser, 3, "2026-06-06").int_at("id")).status() == 200
-  }
-
+  _ = [bats.play(7, crows, 3, "2026-06-06"), crows.play(7, doves, 3, "2026-06-06")]
   expect seeded_names() == ["Owls", "Bats", "Zebras", "Crows", "Doves"]
   for size in [3, 4] {
     refused = start_playoffs(size)

@@ -70,7 +70,7 @@ test "a renamed team goes by its new name, from the season to the title" {
     rename_in_season(owls, bats, crows)
     rename_during_dispute(bats, doves)
 
-    expect start_playoffs(4).status() == 201 and scenes.forfeit(1, doves).status() == 200
+    expect start_playoffs(4).status() == 201 and scenes.forfeit(1, doves.id).status() == 200
     expect_renamed(doves, "Ace Hardware Doves")
     for path in ["matches.0.sides.1", "matches.0.forfeited_by"] {
       expect entrant_at(bracket(), path) == "Ace Hardware Doves (4)"

@@ -26,12 +26,26 @@ pub fn post_team(name: Str) -> Reply {
   commissioner().post("/teams", json.object().put("name", name).finish())
 }
 
-pub data Club { id: Int, captain: TestClient }
+// A team, and the client that sends its captain's requests.
+pub type Club { pub readonly id: Int, pub readonly captain: TestClient }
 
-pub fn add_club(name: Str) -> Club {
-  id = post_team(name).int_at("id")
-  token = commissioner().post("/teams/{id}/token", "").text_at("token")
-  Club { id, captain: with_token(name, token) }
+// Gives the team a new captain, whose token ends the last one.
+pub fn appoint_captain(team_id: Int, name: Str) -> Club {
+  issued = commissioner().post("/teams/{team_id}/token", "")
+  expect issued.status() == 201
+  Club { id: team_id, captain: with_token(name, issued.text_at("token")) }
+}
+
+pub fn add_club(name: Str) -> Club { appoint_captain(post_team(name).int_at("id"), name) }
+
+// A team that isn't in the league.
+pub fn unknown_club(id: Int = 99) -> Club { Club { id, captain: anonymous() } }
+
+// Someone else sends this team's requests, with their own token or none.
+pub fn Club.sent_by(self, client: TestClient) -> Club { Club { id: @id, captain: client } }
+
+pub fn Club.with_key(self, idempotency_key: Str) -> Club {
+  @sent_by(@captain.with_header("idempotency-key", idempotency_key))
 }
 
 // Adds the Owls, Bats, Crows and Doves, in that order.
@@ -50,8 +64,11 @@ pub fn Club.report(
   theirs: Int,
   on: Str = "2027-02-06",
   number: Int = 1,
+  match_number: Int? = none,
 ) -> Reply {
-  body = json.object().put("played_on", on).put("number", number).put("opponent_id", opponent.id)
+  var body =
+    json.object().put("played_on", on).put("number", number).put("opponent_id", opponent.id)
+  if match_number is some(given) { body = body.put("match", given) }
   @captain.post("/games", body.put("our_runs", ours).put("their_runs", theirs).finish())
 }
 
@@ -124,11 +141,7 @@ pub fn Club.report_match(
   on: Str = "2027-02-20",
   number: Int = 1,
 ) -> Reply {
-  body = json.object().put("match", match_number).put("played_on", on).put("number", number)
-  @captain.post(
-    "/games",
-    body.put("opponent_id", opponent.id).put("our_runs", ours).put("their_runs", theirs).finish(),
-  )
+  @report(ours, opponent, theirs, on, number, match_number)
 }
 
 // Reports a match as won 5-1 and confirms it, and returns the game's id.
@@ -152,8 +165,8 @@ pub fn sides_of(number: Int) -> Text {
 
 pub fn refusal(reply: Reply) -> Text { "{reply.status()} {reply.text_at("code")}" }
 
-pub fn forfeit(number: Int, absent: Club) -> Reply {
-  body = json.object().put("team_id", absent.id).finish()
+pub fn forfeit(number: Int, absent_id: Int) -> Reply {
+  body = json.object().put("team_id", absent_id).finish()
   commissioner().post("/playoffs/matches/{number}/forfeit", body)
 }
 

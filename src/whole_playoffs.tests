@@ -231,7 +231,7 @@ fn Request.send(self, clubs: [Club], size: FieldSize) -> Reply {
     )
     :confirm(id, team) => clubs[team].confirm(id)
     :remove(id, team) => clubs[team].captain.delete("/games/{id}")
-    :forfeit(number, team) => scenes.forfeit(number, clubs[team])
+    :forfeit(number, team) => scenes.forfeit(number, clubs[team].id)
     :undo(number) => scenes.undo_forfeit(number)
     :reopen => commissioner().delete("/playoffs")
     :start => start_playoffs(size)
@@ -297,7 +297,7 @@ fn Model.is_shown(self, reply: Reply) -> Bool {
 
 // Returns the callers by id, and the model as it then stands.
 fn play(size: FieldSize, steps: [Step]) -> (List<Club>, Model) {
-  clubs = [Club { id: commissioner_id, captain: commissioner() }] + add_ladder(league_size)
+  clubs = [scenes.unknown_club(commissioner_id).sent_by(commissioner())] + add_ladder(league_size)
   expect start_playoffs(size).status() == 201
   var model = Model { size }
   for step in steps {
