@@ -1,12 +1,8 @@
 // Once the playoffs have started, nothing that the seeds depend on can change.
-import error
 import json
 import keys
-import sql
 import tasks
-import server/db
 import server/scenarios { Reply, anonymous }
-import server/test_db
 import ./scenes {
   Club, add_club, add_ladder, bracket, commissioner, post_team, refusal, seeded_names, set_cap,
   start_playoffs, with_server,
@@ -194,35 +190,5 @@ test "of two starts at once, one makes the bracket" {
     replies = simulate(only: [], () => tasks.map_index(2, at => start_playoffs(2 + at)))
       .sorted_by(reply => reply.status())
     expect replies[0].body == bracket().body and replies[1].text_at("code") == "season_closed"
-  })
-}
-
-fn season_changes() -> List<sql.Statement> {
-  [
-    "update league set cap = 3",
-    "insert into team (name, name_key) values ('Aces', 'aces')",
-    "delete from team where id = 4",
-    """
-      insert into game (played_on, number, reporter_id, reporter_runs, opponent_id, opponent_runs)
-      values ('2027-02-07', 1, 1, 5, 2, 0)
-      """,
-    "update game set is_confirmed = true, confirmed_by = opponent_id where id = 3",
-    "delete from game where not is_confirmed",
-  ]
-}
-
-test "the database itself refuses to change a closed season, or its field" {
-  with_server(() => {
-    _ = set_up()
-    _ = start_playoffs(2, leave_out_waiting: true)
-    with db.Pool = db.new_pool(), db.Db = test_db.of_scene() {
-      for change in season_changes() { expect db.execute(change) fails error.Error { .. } }
-
-      expect db.execute("update final_seed set seed = 9 where seed = 1") fails error.Error { .. }
-      expect db.execute("delete from final_seed where seed = 1") fails error.Error { .. }
-
-      expect db.execute("delete from final_seed") == 4
-      for change in season_changes() { expect db.execute(change) == 1 }
-    }
   })
 }

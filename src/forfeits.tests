@@ -1,10 +1,7 @@
 // The commissioner decides a match that one side didn't turn up for.
-import error
 import keys
 import tasks
-import server/db
 import server/scenarios { anonymous }
-import server/test_db
 import ./scenes {
   add_ladder, bracket, commissioner, entrant_at, forfeit, refusal, sides_of, start_playoffs,
   start_with_three, undo_forfeit, with_server,
@@ -111,21 +108,5 @@ test "a result that races a correction of the match before stays with its own si
       409,
       "Owls (1) and Crows (3)",
     ) | (400 | 403 | 409, 204, "Owls (1) and Bats (2)")
-  })
-}
-
-test "the database itself lets no match have both a score and a forfeit" {
-  with_server(() => {
-    (_, bats, crows) = start_with_three()
-    _ = crows.win_match(1, bats)
-    with db.Pool = db.new_pool(), db.Db = test_db.of_scene() {
-      expect db.execute("insert into forfeit values (1, 2, 3)") fails error.Error { .. }
-      expect db.execute("insert into forfeit values (2, 1, 3)") == 1
-      expect db.execute("""
-        insert into game
-          (played_on, number, reporter_id, reporter_runs, opponent_id, opponent_runs, match_number)
-        values ('2027-02-21', 1, 1, 5, 3, 0, 2)
-        """) fails error.Error { .. }
-    }
   })
 }

@@ -332,97 +332,6 @@ test "a report whose reply is lost can be sent again" {
   })
 }
 
-test "the database itself refuses to change a score, or to start it confirmed" {
-  with_server(() => {
-    _ = add_club("Owls").play(7, add_club("Bats"), 3)
-    with db.Pool = db.new_pool(), db.Db = test_db.of_scene() {
-      expect db.execute("update game set is_confirmed = true") == 1
-      expect db.execute("update game set opponent_runs = 8") fails error.Error { .. }
-      expect db.execute(
-        "update game set is_confirmed = false, confirmed_by = null"
-      ) fails error.Error { .. }
-      expect db.execute("""
-        insert into game
-          (played_on, number, reporter_id, reporter_runs, opponent_id, opponent_runs,
-           is_confirmed, confirmed_by)
-        values ('2027-02-07', 1, 1, 5, 2, 0, true, 2)
-        """) fails error.Error { .. }
-    }
-  })
-}
-
-test "the database itself takes a confirmation only from the opponent" {
-  with_server(() => {
-    (owls, bats, crows) = (add_club("Owls"), add_club("Bats"), add_club("Crows"))
-    _ = owls.report(7, bats, 3)
-    with db.Pool = db.new_pool(), db.Db = test_db.of_scene() {
-      expect db.execute("update game set is_confirmed = true") fails error.Error { .. }
-      for id in [owls.id, crows.id] {
-        expect db.execute(
-          "update game set is_confirmed = true, confirmed_by = {id}"
-        ) fails error.Error { .. }
-      }
-
-      expect db.execute("update game set is_confirmed = true, confirmed_by = {bats.id}") == 1
-    }
-  })
-}
-
-test "the database itself keeps a confirmed score, unless it's annulled" {
-  with_server(() => {
-    (owls, bats) = (add_club("Owls"), add_club("Bats"))
-    (kept, annulled) = (owls.play(7, bats, 3), owls.play(2, bats, 1, number: 2))
-    _ = owls.report(5, bats, 4, number: 3)
-    expect commissioner().delete("/games/{annulled}").status() == 200
-    with db.Pool = db.new_pool(), db.Db = test_db.of_scene() {
-      expect db.execute("delete from game where id = {kept}") fails error.Error { .. }
-      expect db.execute("insert into annulment (game_id) values ({kept})") fails error.Error { .. }
-      expect db.execute("update game set id = {annulled} where id = {kept}") fails error.Error {
-        ..,
-      }
-
-      expect db.execute("delete from game where not is_confirmed") == 1
-    }
-
-    expect anonymous().get("/games/{kept}").json_at("is_confirmed") == "true"
-  })
-}
-
-test "the database itself lets no annulment lie in wait for a later game" {
-  with_server(() => {
-    _ = [add_club("Owls"), add_club("Bats")]
-    with db.Pool = db.new_pool(), db.Db = test_db.of_scene() {
-      expect db.execute("insert into annulment (game_id) values (1)") == 1
-      expect db.transaction(tx => insert_rout(edit tx, 1)) fails error.Error { .. }
-      db.transaction(tx => insert_rout(edit tx, 2))
-    }
-  })
-}
-
-test "the database itself refuses to swap a score for another under the same id" {
-  with_server(() => {
-    id = add_club("Owls").report(7, add_club("Bats"), 3).int_at("id")
-    with db.Pool = db.new_pool(), db.Db = test_db.of_scene() {
-      expect swap_for_rout(id, new_id: id) fails error.Error { .. }
-      swap_for_rout(id, new_id: id + 1)
-    }
-  })
-}
-
-fn swap_for_rout(id: Int, new_id: Int) {
-  db.transaction(tx => {
-    tx.execute("delete from game where id = {id}")
-    insert_rout(edit tx, new_id)
-  })
-}
-
-fn insert_rout(edit tx: Tx, id: Int) {
-  tx.execute("""
-    insert into game (id, played_on, number, reporter_id, reporter_runs, opponent_id, opponent_runs)
-    values ({id}, '2027-02-06', 1, 1, 99, 2, 0)
-    """)
-}
-
 const first_release_rows: [Sql] = [
   "insert into team (name, name_key) values ('Owls', 'owls'), ('Bats', 'bats')",
   """

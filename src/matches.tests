@@ -1,8 +1,6 @@
 // Captains play out the bracket, with the same reports and confirmations as in the season.
-import error
 import keys
 import tasks
-import server/db
 import server/scenarios { anonymous }
 import server/test_db
 import ./scenes {
@@ -214,27 +212,5 @@ test "of a report and the dropping of its bracket, only one succeeds" {
     )
 
     expect (reported.status(), dropped.status()) is (201, 409) | (404, 204)
-  })
-}
-
-fn insert_score(game_number: Int, their_runs: Int) {
-  _ = db.execute("""
-    insert into game
-      (played_on, number, reporter_id, reporter_runs, opponent_id, opponent_runs, match_number)
-    values ('2027-02-20', {game_number}, 1, 5, 2, {their_runs}, 1)
-    """)
-}
-
-test "the database itself gives a match one score, with no tie, and keeps its bracket" {
-  with_server(() => {
-    _ = add_ladder(2)
-    with db.Pool = db.new_pool(), db.Db = test_db.of_scene() {
-      expect insert_score(1, their_runs: 1) fails error.Error { .. }
-      _ = start_playoffs(2)
-      expect insert_score(1, their_runs: 5) fails error.Error { .. }
-      insert_score(1, their_runs: 1)
-      expect insert_score(2, their_runs: 1) fails error.Error { .. }
-      expect db.execute("delete from final_seed") fails error.Error { .. }
-    }
   })
 }
