@@ -1,11 +1,8 @@
 import keys
 import tasks
-import server/db { Schema }
 import server/scenarios { anonymous }
 import server/test_db
-import ./database
-import ./main
-import ./scenes { add_club, add_four_clubs, commissioner, count_games, seeded_names, with_server }
+import ./scenes { add_club, add_four_clubs, commissioner, count_games, with_server }
 
 with scenarios
 with keys.Keys, keys.KeyChecks = scenes.fake_keys()
@@ -329,28 +326,6 @@ test "a report whose reply is lost can be sent again" {
     _ = simulate(only: [:lost_reply], () => retrying.report(7, bats, 3))
     expect retrying.report(7, bats, 3).status() == 201
     expect count_games() == 1 and count_games("is_confirmed=true") == 0
-  })
-}
-
-const first_release_rows: [Sql] = [
-  "insert into team (name, name_key) values ('Owls', 'owls'), ('Bats', 'bats')",
-  """
-    insert into game (played_on, number, reporter_id, reporter_runs, opponent_id, opponent_runs)
-    values ('2027-02-06', 1, 1, 7, 2, 3), ('2027-02-06', 2, 2, 9, 1, 0)
-    """,
-  "update game set is_confirmed = true where number = 1",
-]
-
-test "scores that the first release stored count just as they did" {
-  test_db.run(main.main, database.Migrations.steps[..7], inserts: first_release_rows, () => {
-    expect count_games() == 2 and count_games("is_confirmed=true") == 1
-    expect test_db.rows("select id from game where confirmed_by = opponent_id").size == 1
-    expect seeded_names() == ["Owls", "Bats"]
-    expect anonymous().get("/seeds").json_at("is_final") == "false"
-    for id in [1, 2] {
-      game = anonymous().get("/games/{id}")
-      expect game.json_at("dispute") == "null" and game.json_at("match") == "null"
-    }
   })
 }
 

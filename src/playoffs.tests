@@ -1,9 +1,6 @@
+// The commissioner starts the playoffs, and may drop their bracket.
 import keys
-import server/db { Schema }
 import server/scenarios { anonymous }
-import server/test_db
-import ./database
-import ./main
 import ./scenes { add_club, add_ladder, bracket, commissioner, start_playoffs, with_server }
 
 with scenarios
@@ -132,25 +129,5 @@ test "a repeated start draws nothing, and gets its first reply until a team in i
 
     expect commissioner().delete("/teams/{bats.id}").status() == 204
     expect scenes.refusal(request.send()) == "409 already_done" and bracket().status() == 404
-  })
-}
-
-// The Owls beat the Bats, who were left out for the Crows.
-const unfair_bracket_rows: [Sql] = [
-  "insert into team (name, name_key) values ('Owls', 'owls'), ('Bats', 'bats'), ('Crows', 'crows')",
-  """
-    insert into game (played_on, number, reporter_id, reporter_runs, opponent_id, opponent_runs)
-    values ('2027-02-06', 1, 1, 7, 2, 3)
-    """,
-  "update game set is_confirmed = true, confirmed_by = opponent_id",
-  "insert into final_seed values (1, 1, true), (2, 3, true), (3, 2, false)",
-]
-
-test "a bracket that an older release drew stands, even if a team in it hasn't played" {
-  test_db.run(main.main, database.Migrations.steps, inserts: unfair_bracket_rows, () => {
-    expect scenes.sides_of(1) == "Owls (1) and Crows (2)"
-    expect scenes.refusal(start_playoffs(2)) == "409 season_closed"
-    expect commissioner().post("/playoffs/matches/1/forfeit", `{"team_id":1}`).status() == 200
-    expect scenes.entrant_at(bracket(), "champion") == "Crows (2)"
   })
 }

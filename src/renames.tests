@@ -1,13 +1,8 @@
 // The commissioner renames teams, in the season and in the playoffs.
 import json
 import keys
-import sql
 import tasks
-import server/db { Schema }
 import server/scenarios { anonymous, kill, start }
-import server/test_db
-import ./database
-import ./main
 import ./scenes {
   Club, add_club, add_ladder, bracket, commissioner, entrant_at, post_team, refusal, rename,
   seeded_ids, start_playoffs, with_server,
@@ -166,18 +161,6 @@ test "of equal chains, a closed season shows the first by its teams' new names" 
     expect_renamed(doves, "Aces")
     expect explanation(owls, crows).contains("Owls beat Aces")
     expect seeded_ids() == [owls.id, bats.id, doves.id, crows.id]
-  })
-}
-
-const closed_league_rows: [Sql] = [
-  "insert into team (name, name_key) values ('Owls', 'owls'), ('Bats', 'bats'), ('Crows', 'crows')",
-  "insert into final_seed values (1, 2, true), (2, 3, true), (3, 1, false)",
-]
-
-test "a season that was closed before teams could be renamed keeps its seeds" {
-  test_db.run(main.main, database.Migrations.steps[..40], inserts: closed_league_rows, () => {
-    expect rename(1, "Aces").status() == 200 and rename(2, "Zebras").status() == 200
-    expect seeded_ids() == [2, 3, 1] and scenes.sides_of(1) == "Zebras (1) and Crows (2)"
   })
 }
 

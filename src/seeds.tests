@@ -1,3 +1,4 @@
+// The seeds, comparisons and makeup games, as anyone reads them from the server.
 import keys
 import server/scenarios { anonymous }
 import ./scenes { add_club, add_four_clubs, commissioner, seeded_names, set_cap, with_server }
